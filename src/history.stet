@@ -1,0 +1,259 @@
+// Reads the history of runs, which is what `sacct --parsable2` prints: a row for each job, followed
+// by a row for each of its steps. Only the steps say how much memory was used.
+import time { Date }
+import ./sizing { Peak, Shortage, Usage }
+import ./units { Amount }
+
+// Slurm keeps its counts in 32 bits.
+pub type Count = Int where 1 <= it < 1 << 32
+
+pub data Run {
+  id: Text,
+  name: Text,
+  user: Text,
+  nodes: Count,
+  cpus: Count,
+  gpus: Size,
+  succeeded: Bool,
+  time: Usage,
+  memory: Usage,  // on one node
+}
+
+// A history that's damaged anywhere is refused, since the damaged row could be the one with the
+// peak.
+pub data BadHistory { line: Int, problem: Text }
+
+table Column | heading: Str {
+  id         | "JobID"
+  name       | "JobName"
+  user       | "User"
+  state      | "State"
+  end        | "End"
+  elapsed    | "Elapsed"
+  time_limit | "Timelimit"
+  requested  | "ReqTRES"
+  tasks      | "NTasks"
+  nodes      | "NNodes"
+  max_rss    | "MaxRSS"
+}
+
+// `positions` says where each Column is.
+type Header { positions: List<Size>, width: Size }
+
+type Row { line: Int, cells: List<Str> }
+
+fn read_header(line: Str) -> Header {
+  headings = line.trim_prefix("\u{feff}").split('|').list()
+  var positions = List<Size>()
+  for column in Column.all {
+    position = headings.find(column.heading)
+      else fail BadHistory { line: 1, problem: "there's no column {column.heading}" }
+    positions.push(position)
+  }
+
+  Header { positions, width: headings.size }
+}
+
+// sacct doesn't escape a | in a job's name, so any extra cells are taken to be part of the name.
+fn Header.row(self, text: Str, line: Int) -> Row {
+  cells = text.split('|').list()
+  extra = cells.size - @width
+  if extra < 0 {
+    fail BadHistory { line, problem: "the row has too few cells" }
+  }
+
+  name_at = @positions[Int(Column.name)]
+  var row = Row {
+    line,
+    cells: @positions.map(at => cells[if at > name_at { at + extra } else { at }]),
+  }
+
+  name_start = cells[..name_at].sum(cell => cell.size + 1)
+  name_size = cells[name_at..=name_at + extra].sum(cell => cell.size) + extra
+  row.cells[Int(Column.name)] = text[name_start..name_start + name_size]
+  row
+}
+
+fn Row.cell(self, column: Column) -> Str { @cells[Int(column)] }
+
+fn Row.invalid(self, column: Column) -> BadHistory {
+  BadHistory { line: @line, problem: "can't read {column.heading} \"{@cell(column)}\"" }
+}
+
+fn read_count(digits: Str) -> Count? { Count.of(try digits.parse_digits(10)) }
+
+fn Row.count(self, column: Column) -> Count { read_count(@cell(column)) else fail @invalid(column) }
+
+fn Row.elapsed(self) -> Amount {
+  units.read_time(@cell(:elapsed))?.amount else fail @invalid(:elapsed)
+}
+
+// Returns none if it's still running. The time is the cluster's own, which is read as if in UTC.
+fn Row.end(self) -> Moment? {
+  if @cell(:end) is "Unknown" | "None" { return none }
+  some(time.parse("{@cell(:end)}Z") else fail @invalid(:end))
+}
+
+fn Row.end_date(self) -> Date { time.date(@end() else fail @invalid(:end)) }
+
+fn Row.never_started(self) -> Bool {
+  @cell(:state) == "PENDING" or (@cell(:state).starts_with("CANCELLED") and @elapsed() == 0)
+}
+
+fn Row.ran_out_of_memory(self) -> Bool { @cell(:state).starts_with("OUT_OF_ME") }
+
+// Finds one total in ReqTRES, which looks like cpu=4,gres/gpu=1,mem=16G,node=1.
+fn Row.requested(self, key: Str) -> Str? {
+  for entry in @cell(:requested).split(',') {
+    (name, value) = entry.cut('=')
+    if name == key { return value }
+  }
+
+  none
+}
+
+// The job's memory limit on each node, or 0 if it had none.
+fn Row.memory_limit(self) -> Amount {
+  total = @requested("mem") else return 0
+  kibibytes = units.read_measured_memory(total) else fail @invalid(:requested)
+  nodes = read_count(@requested("node") else @cell(:nodes)) else fail @invalid(:requested)
+  kibibytes.ceil_div(nodes)
+}
+
+fn Row.time_usage(self) -> Usage {
+  elapsed = @elapsed()
+  peak = Peak { at_least: elapsed, at_most: elapsed }
+  if @cell(:state) != "TIMEOUT" { return Usage { peak } }
+
+  // If the job had no limit of its own, it was killed at the queue's, which is about when it ended.
+  limit = if @cell(:time_limit) is "Partition_Limit" | "UNLIMITED" {
+    elapsed
+  } else {
+    units.read_time(@cell(:time_limit))?.amount else fail @invalid(:time_limit)
+  }
+
+  Usage { peak, shortage: Shortage { limit, date: @end_date() } }
+}
+
+// Reads a job's row. Its steps fill in the memory that it used.
+fn Row.run(self) -> Run {
+  id = @cell(:id)
+  if id.is_empty() or id.skip(0, ascii_set("0123456789_+")) < id.size { fail @invalid(:id) }
+  cpus = read_count(@requested("cpu") else "") else fail @invalid(:requested)
+  gpus = Size.of((@requested("gres/gpu") else "0").parse_digits(10) else -1)
+    else fail @invalid(:requested)
+
+  Run {
+    id,
+    name: @cell(:name),
+    user: @cell(:user),
+    nodes: @count(:nodes),
+    cpus,
+    gpus,
+    succeeded: @cell(:state) == "COMPLETED",
+    time: @time_usage(),
+    memory: Usage { peak: none },
+  }
+}
+
+// A step's memory, and the seconds from which and until which it was held.
+data Step { largest_task: Amount, on_a_node: Amount, from: Int, until: Int }
+
+// Returns none if the step wasn't measured, which sacct shows as a blank or a 0.
+fn Row.step(self) -> Step? {
+  if @cell(:max_rss).is_empty() { return none }
+  largest_task = units.read_measured_memory(@cell(:max_rss)) else fail @invalid(:max_rss)
+  if largest_task == 0 { return none }
+
+  // MaxRSS is of one task, and the others on its node may have used as much.
+  tasks_on_a_node = @count(:tasks).ceil_div(@count(:nodes))
+  on_a_node = Amount.of(largest_task.checked_mul(tasks_on_a_node) else fail @invalid(:max_rss))
+    else fail @invalid(:max_rss)
+
+  end = @end()?.seconds()
+    else return Step { largest_task, on_a_node, from: Int.min_value(), until: Int.max_value() }
+  from = end - @elapsed()
+  Step { largest_task, on_a_node, from, until: max(end, from + 1) }
+}
+
+// The most that steps running at the same time may have held, or none if that's out of range.
+fn most_at_once(steps: [Step]) -> Amount? {
+  // At the same second, the ends sort before the starts.
+  changes =
+    steps.flat_map(step => [(step.from, Int(step.on_a_node)), (step.until, -step.on_a_node)])
+  var held: Amount = 0, most: Amount = 0
+  for (_, change) in changes.sorted() {
+    held = try Amount.of(held + change)
+    most = max(most, held)
+  }
+
+  most
+}
+
+// Works out a job's memory from its own row and its steps' rows.
+fn Run.add_memory(edit self, job: Row, step_rows: [Row]) {
+  limit = job.memory_limit()
+  if job.ran_out_of_memory() { @memory.shortage = Shortage { limit, date: job.end_date() } }
+
+  var steps = List<Step>()
+  for row in step_rows {
+    if row.step() is some(step) { steps.push(step) }
+
+    // A script can outlive a step that died, and end as COMPLETED without having done its work.
+    if row.ran_out_of_memory() { @memory.shortage = Shortage { limit, date: row.end_date() } }
+    if row.ran_out_of_memory() or row.cell(:state) is "FAILED" | "TIMEOUT" { @succeeded = false }
+  }
+
+  largest_task = steps.map(step => step.largest_task).max() else return
+  estimate = most_at_once(steps)
+    else fail BadHistory { line: job.line, problem: "the steps' memory adds up to too much" }
+
+  // The job stayed within its limit, unless one task alone shows that the limit isn't enforced.
+  at_most = if largest_task <= limit { min(estimate, limit) } else { estimate }
+  @memory.peak = Peak { at_least: largest_task, at_most }
+}
+
+// Exports that overlap list a run twice. It counts once, with the most that either shows.
+fn Run.merge(edit self, other: Run) {
+  @succeeded = @succeeded and other.succeeded
+  if @memory.shortage is none { @memory.shortage = other.memory.shortage }
+  theirs = other.memory.peak else return
+  ours = @memory.peak else theirs
+  @memory.peak = Peak {
+    at_least: max(ours.at_least, theirs.at_least),
+    at_most: max(ours.at_most, theirs.at_most),
+  }
+}
+
+// Adds the job whose row is first in `rows`. A job that was requeued has a run for each end.
+fn add_job(edit runs: Map<Text, Run>, rows: [Row]) {
+  job = rows.first() else return
+  if job.never_started() { return }
+
+  var run = job.run()
+  run.add_memory(job, rows[1..])
+  key = "{run.id} {job.cell(:end)} {job.cell(:elapsed)}"
+  if edit runs.get(key) is some(earlier) { earlier.merge(run) } else { runs[key] = run }
+}
+
+pub fn read(text: Str) -> List<Run> {
+  lines = text.lines()
+  header = read_header(lines.first() else "")
+  var runs = Map<Text, Run>(), job_rows = List<Row>()
+  for index, line in lines {
+    if line.is_blank() or index == 0 or line == lines[0] { continue }
+    row = header.row(line, index + 1)
+    (job_id, step) = row.cell(:id).cut('.')
+    if step is none {
+      add_job(edit runs, job_rows)
+      job_rows.clear()
+    } else if job_rows.first()?.cell(:id) != job_id {
+      fail BadHistory { line: row.line, problem: "the step doesn't follow its job" }
+    }
+
+    job_rows.push(row)
+  }
+
+  add_job(edit runs, job_rows)
+  runs.values()
+}

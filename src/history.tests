@@ -1,0 +1,126 @@
+const header = "JobID|JobName|User|State|End|Elapsed|Timelimit|ReqTRES|NTasks|NNodes|MaxRSS"
+const today = Date { year: 2027, month: 1, day: 5 }
+
+fn job(state: Str, requested: Str = "cpu=4,mem=1000K,node=1", nodes: Int = 1) -> Text {
+  "7|fit|ann|{state}|2027-01-05T12:00:00|02:00:10|02:00:00|{requested}||{nodes}|"
+}
+
+fn step(
+  max_rss: Str,
+  end: Str = "12:00",
+  elapsed: Str = "02:00",
+  tasks: Int = 1,
+  nodes: Int = 1,
+  state: Str = "COMPLETED",
+) -> Text {
+  "7.0|python||{state}|2027-01-05T{end}:00|{elapsed}:00|||{tasks}|{nodes}|{max_rss}"
+}
+
+fn runs_of(rows: [Text]) -> List<Run> { read("{header}\n{rows.join("\n")}\n") }
+
+fn only_run(rows: [Text]) -> Run {
+  [run] = runs_of(rows) else panic("the test has one run")
+  run
+}
+
+fn between(at_least: Amount, at_most: Amount) -> Peak { Peak { at_least, at_most } }
+
+test "a finished job is read with its step" {
+  expect only_run([job("COMPLETED", "billing=4,cpu=4,gres/gpu=2,mem=16G,node=1"), step("300K")])
+    == Run {
+      id: "7",
+      name: "fit",
+      user: "ann",
+      nodes: 1,
+      cpus: 4,
+      gpus: 2,
+      succeeded: true,
+      time: Usage { peak: between(7210, 7210) },
+      memory: Usage { peak: between(300, 300) },
+    }
+}
+
+test "a killed job records the limit that it hit" {
+  expect only_run([job("TIMEOUT")]).time.shortage == Shortage { limit: 7200, date: today }
+  expect only_run([job("TIMEOUT").replace("|02:00:00|", "|Partition_Limit|")]).time.shortage?.limit
+    == 7210
+  expect only_run([job("OUT_OF_MEMORY", "cpu=4,mem=1000K,node=2", 2)]).memory.shortage
+    == Shortage { limit: 500, date: today }
+  expect not only_run([job(each("TIMEOUT", "OUT_OF_MEMORY", "FAILED", "CANCELLED by 5"))]).succeeded
+}
+
+test "a job isn't a success if one of its steps died" {
+  run = only_run([job("COMPLETED"), step("900K", state: "OUT_OF_MEMORY")])
+  expect not run.succeeded and run.memory.shortage?.limit == 1000
+  expect not only_run([job("COMPLETED"), step("9K", state: "FAILED")]).succeeded
+}
+
+test "tasks on a node, and steps that overlap, add up" {
+  done = job("COMPLETED")
+  expect only_run([done, step("100K", tasks: 7, nodes: 2)]).memory.peak == between(100, 400)
+  expect only_run([done, step("100K"), step("200K", "11:00", "00:30")]).memory.peak
+    == between(200, 300)
+  expect only_run([
+    done,
+    step("100K", "11:00", "01:00"),
+    step("200K", "12:00", "01:00"),
+  ]).memory.peak == between(200, 200)
+  expect only_run([done, step("100K", elapsed: "00:00")]).memory.peak == between(100, 100)
+}
+
+test "an estimate stops at the job's limit, if that was enforced" {
+  expect only_run([job("COMPLETED"), step("600K", tasks: 4)]).memory.peak == between(600, 1000)
+  expect only_run([job("COMPLETED"), step("1100K", tasks: 4)]).memory.peak == between(1100, 4400)
+}
+
+test "memory that wasn't measured isn't taken for none used" {
+  expect only_run([job("COMPLETED"), step(each("", "0"))]).memory.peak is none
+}
+
+test "a running job shows its time so far, and a waiting one shows nothing" {
+  running = only_run([job("RUNNING").replace("2027-01-05T12:00:00", "Unknown")])
+  expect not running.succeeded and running.time.peak == between(7210, 7210)
+  withdrawn = job("CANCELLED by 5").replace("7|fit", "7_[1-9]|fit").replace("02:00:10", "00:00:00")
+  expect runs_of([job("PENDING"), withdrawn]).is_empty()
+}
+
+test "a run that's exported twice counts once" {
+  done = job("COMPLETED")
+  expect only_run([done, header, done, step("300K"), done, step("200K")]).memory.peak
+    == between(300, 300)
+}
+
+test "columns are found by name, and a job's name may have a bar" {
+  text = "Extra|{header}\r\nx|{job("COMPLETED").replace("fit", "a|b")}\r\n"
+  expect read(text).map(run => (run.name, run.user)) == [("a|b", "ann")]
+}
+
+test "damage is refused, with its line" {
+  expect read("") fails BadHistory { line: 1, problem: "there's no column JobID" }
+  expect runs_of(["7|fit"]) fails BadHistory { line: 2, problem: "the row has too few cells" }
+  expect runs_of([step("1K")]) fails BadHistory {
+    line: 2,
+    problem: "the step doesn't follow its job",
+  }
+
+  expect runs_of([job("COMPLETED"), step("lots")]) fails BadHistory {
+    line: 3,
+    problem: "can't read MaxRSS \"lots\"",
+  }
+
+  expect runs_of([job("COMPLETED"), step("90000T", tasks: 4_000_000_000)]) fails BadHistory {
+    line: 3,
+    ..,
+  }
+
+  expect runs_of([job("COMPLETED"), step("90000T"), step("90000T")]) fails BadHistory {
+    line: 2,
+    ..,
+  }
+}
+
+test "no damage causes a panic" (position: u16, new_text: Text) {
+  text = "{header}\n{job("TIMEOUT")}\n{step("1.5M", state: "OUT_OF_MEMORY")}\n"
+  at = Int(position) % text.size
+  _ = read("{text[..at]}{new_text}{text[at + 1..]}") catch _ { [] }
+}
