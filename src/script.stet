@@ -1,0 +1,182 @@
+// Finds the options in a batch script. As sbatch does, it only looks at the header, which is the
+// comments and blank lines before the first command. A script is bytes, since it needn't be UTF-8.
+
+// Whether the last line of `text` has a # in it. In a header, that makes the rest a comment.
+pub spec fn ends_in_comment(text: [u8]) -> Bool {
+  last = text.last() else return false
+  last == '#' or (last != '\n' and ends_in_comment(text[..text.size - 1]))
+}
+
+// Whether a shell would find nothing to run in the first `size` bytes.
+pub spec fn has_no_command(source: [u8], size: Int) -> Bool {
+  every at in 0..min(size, source.size) {
+    source[at].is_space() or ends_in_comment(source[..at + 1])
+  }
+}
+
+// Returns where the line with the first command starts, or the end if there's no command.
+pub fn header_size(source: [u8]) -> Size {
+  claim result <= source.size and has_no_command(source, result)
+
+  var line_start: Size = 0, is_comment = false
+  for at, byte in source {
+    invariant line_start <= at and is_comment == ends_in_comment(source[..at])
+    invariant has_no_command(source, at)
+
+    if byte == '\n' {
+      (line_start, is_comment) = (at + 1, false)
+    } else if byte == '#' {
+      is_comment = true
+    } else if not is_comment and not byte.is_space() {
+      return line_start
+    }
+  }
+
+  source.size
+}
+
+// The options that matter here. `ties_to_queue` marks those whose meaning depends on the queue.
+pub table Key    | long: Str       | short: u8? = none | ties_to_queue: Bool = false {
+  time           | "time"          | 't'
+  time_min       | "time-min"
+  memory         | "mem"
+  memory_per_cpu | "mem-per-cpu"
+  memory_per_gpu | "mem-per-gpu"
+  partition      | "partition"     | 'p'
+  job_name       | "job-name"      | 'J'
+  nodes          | "nodes"         | 'N'
+  tasks          | "ntasks"        | 'n'
+  tasks_per_node | "ntasks-per-node"
+  cpus_per_task  | "cpus-per-task" | 'c'
+  gres           | "gres"          | none              | true
+  gpus           | "gpus"          | 'G'               | true
+  gpus_per_node  | "gpus-per-node" | none              | true
+  gpus_per_task  | "gpus-per-task" | none              | true
+  cpus_per_gpu   | "cpus-per-gpu"  | none              | true
+  constraint     | "constraint"    | 'C'               | true
+  qos            | "qos"           | 'q'               | true
+  reservation    | "reservation"   | none              | true
+  node_list      | "nodelist"      | 'w'               | true
+  clusters       | "clusters"      | 'M'               | true
+  local_disk     | "tmp"           | none              | true
+  exclusive      | "exclusive"     | none              | true
+}
+
+// sbatch's one-letter options that take no value, and so may be followed by another letter.
+const flags = ascii_set("HOQWksv")
+
+// The bytes from `start` up to `end` of a script.
+pub data Span { start: Size, end: Size } where start <= end
+
+// An option's value, and where it's written.
+pub data Value { text: Text, span: Span }
+
+// Why a script can't be trimmed, in words for its author.
+pub data BadScript { problem: Text }
+
+pub fn is_directive(line: [u8]) -> Bool { line.starts_with("#SBATCH") }
+
+fn is_quote(byte: u8) -> Bool { byte is '"' | '\'' }
+
+// Splits part of a line into words, up to any comment.
+fn words(source: [u8], line: Span) -> List<Span> {
+  var found = List<Span>(), at: Size = line.start
+  loop {
+    while at < line.end and source[at].is_space() { at += 1 }
+    if at == line.end or source[at] == '#' { return found }
+
+    start = at
+    var open_quote: u8? = none
+    while at < line.end {
+      byte = source[at]
+      if open_quote is none and (byte.is_space() or byte == '#') { break }
+      if byte == '\\' and at + 1 < line.end {
+        at += 1
+      } else if open_quote == byte {
+        open_quote = none
+      } else if open_quote is none and is_quote(byte) {
+        open_quote = byte
+      }
+
+      at += 1
+    }
+
+    if open_quote is not none {
+      fail BadScript { problem: "an #SBATCH line has an unclosed quote" }
+    }
+
+    found.push(inside_quotes(source, Span { start, end: at }))
+  }
+}
+
+fn inside_quotes(source: [u8], span: Span) -> Span {
+  text = source[span.start..span.end]
+  is_quoted = text.size >= 2 and is_quote(text[0]) and text[1..].find(text[0]) == text.size - 2
+  if is_quoted { Span { start: span.start + 1, end: span.end - 1 } } else { span }
+}
+
+// sbatch accepts the start of a long name, if only one option starts that way.
+fn long_key(name: [u8]) -> Key? {
+  if Key.all.first_where(key => key.long.bytes == name) is some(key) { return key }
+  [only] = Key.all.filter(key => key.long.starts_with(name)) else return none
+  only
+}
+
+// Returns the option that a word names, and the offset of its value if that's in the same word.
+fn option_in(word: [u8]) -> (Key, Size?)? {
+  if word.strip_prefix("--") is some(rest) {
+    (name, value) = rest.cut('=')
+    return (try long_key(name), if value is none { none } else { name.size + 3 })
+  }
+
+  if not word.starts_with("-") { return none }
+  at = word.skip(1, flags)
+  letter = try word.get(at)
+  (
+    try Key.all.first_where(key => key.short == letter),
+    if at + 1 < word.size { at + 1 } else { none },
+  )
+}
+
+fn add_options(edit options: Map<Key, Value>, source: [u8], line: Span) {
+  spans = words(source, line)
+  for index, span in spans {
+    word = source[span.start..span.end]
+    if index == 0 and (word == "hetjob".bytes or word == "packjob".bytes) {
+      fail BadScript { problem: "heterogeneous jobs aren't supported" }
+    }
+
+    (key, offset) = option_in(word) else continue
+    value = if offset is some(skipped) {
+      inside_quotes(source, Span { start: span.start + skipped, end: span.end })
+    } else if key is :exclusive {
+      Span { start: span.end, end: span.end }
+    } else {
+      spans.get(index + 1) else fail BadScript { problem: "--{key.long} has no value" }
+    }
+
+    options[key] = Value { text: source[value.start..value.end].utf8_lossy(), span: value }
+  }
+}
+
+// Returns the options in the header. Of one that's repeated, the last counts.
+pub fn options(source: [u8]) -> Map<Key, Value> {
+  var found = Map<Key, Value>(), start: Size = 0, has_directive = false
+  for line in source[..header_size(source)].split('\n') {
+    if is_directive(line) {
+      has_directive = true
+      add_options(edit found, source, Span {
+        start: start + "#SBATCH".size,
+        end: start + line.size,
+      })
+    }
+
+    start += line.size + 1
+  }
+
+  if not has_directive {
+    fail BadScript { problem: "no #SBATCH line comes before the commands" }
+  }
+
+  found
+}
