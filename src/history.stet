@@ -12,11 +12,31 @@ pub data Run {
   name: Text,
   user: Text,
   nodes: Count,
+  requested_nodes: Count,  // Slurm may spread a job over more.
   cpus: Count,
   gpus: Size,
   succeeded: Bool,
   time: Usage,
   memory: Usage,  // on one node
+}
+
+// Shares a node's memory among its CPUs. Where they're spread unevenly, this errs on the high side.
+pub fn Run.memory_per_cpu(self) -> Usage {
+  cpus_used = max(@cpus / @nodes, 1)
+  cpus_requested = max(@cpus / @requested_nodes, 1)
+  var usage = Usage { peak: none }
+  if @memory.peak is some(peak) {
+    usage.peak = Peak {
+      at_least: peak.at_least.ceil_div(cpus_used),
+      at_most: peak.at_most.ceil_div(cpus_used),
+    }
+  }
+
+  if @memory.shortage is some(shortage) {
+    usage.shortage = Shortage { ..shortage, limit: shortage.limit.ceil_div(cpus_requested) }
+  }
+
+  usage
 }
 
 // A history that's damaged anywhere is refused, since the damaged row could be the one with the
@@ -112,12 +132,15 @@ fn Row.requested(self, key: Str) -> Str? {
   none
 }
 
+fn Row.requested_nodes(self) -> Count {
+  read_count(@requested("node") else @cell(:nodes)) else fail @invalid(:requested)
+}
+
 // The job's memory limit on each node, or 0 if it had none.
 fn Row.memory_limit(self) -> Amount {
   total = @requested("mem") else return 0
   kibibytes = units.read_measured_memory(total) else fail @invalid(:requested)
-  nodes = read_count(@requested("node") else @cell(:nodes)) else fail @invalid(:requested)
-  kibibytes.ceil_div(nodes)
+  kibibytes.ceil_div(@requested_nodes())
 }
 
 fn Row.time_usage(self) -> Usage {
@@ -148,6 +171,7 @@ fn Row.run(self) -> Run {
     name: @cell(:name),
     user: @cell(:user),
     nodes: @count(:nodes),
+    requested_nodes: @requested_nodes(),
     cpus,
     gpus,
     succeeded: @cell(:state) == "COMPLETED",

@@ -32,6 +32,7 @@ test "a finished job is read with its step" {
       name: "fit",
       user: "ann",
       nodes: 1,
+      requested_nodes: 1,
       cpus: 4,
       gpus: 2,
       succeeded: true,
@@ -71,6 +72,12 @@ test "tasks on a node, and steps that overlap, add up" {
 test "an estimate stops at the job's limit, if that was enforced" {
   expect only_run([job("COMPLETED"), step("600K", tasks: 4)]).memory.peak == between(600, 1000)
   expect only_run([job("COMPLETED"), step("1100K", tasks: 4)]).memory.peak == between(1100, 4400)
+}
+
+test "memory is shared among CPUs, even if the job was spread over more nodes than it asked for" {
+  run = only_run([job("OUT_OF_MEMORY", nodes: 2), step("201K", tasks: 4, nodes: 2)])
+  expect run.memory_per_cpu()
+    == Usage { peak: between(101, 201), shortage: Shortage { limit: 250, date: today } }
 }
 
 test "memory that wasn't measured isn't taken for none used" {

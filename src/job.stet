@@ -1,0 +1,158 @@
+// What a script asks for, and which past runs are comparable with it.
+import ./history { Count, Run }
+import ./script { BadScript, Key, Span, Value }
+import ./sizing { Sample }
+import ./units { Quantity }
+
+pub type Resource = time | memory
+
+// An amount that may be rewritten, and where it's written.
+pub data Request { quantity: Quantity, span: Span }
+
+pub type Gpus = in_all(Size) | per_node(Count)
+
+// A request is none if the script has none, or has one that isn't a plain limit, such as --mem=0.
+// `nodes` is none if the script leaves that to Slurm.
+pub data Job {
+  name: Text,
+  nodes: Count?,
+  tasks: Count,
+  cpus_per_task: Count,
+  gpus: Gpus,
+  time: Request?,
+  memory: Request?,
+  is_memory_per_cpu: Bool,
+  queue: Value?,
+  is_tied_to_queue: Bool,
+}
+
+type Options = Map<Key, Value>
+
+fn unreadable(key: Key, value: Value) -> BadScript {
+  BadScript { problem: "can't read --{key.long}={value.text}" }
+}
+
+fn count_in(digits: Str) -> Count? { Count.of(try digits.parse_digits(10)) }
+
+fn count(options: Options, key: Key) -> Count? {
+  value = try options.get(key)
+
+  // A range of nodes is only understood if it's one number, as in 2-2.
+  (low, high) = value.text.cut('-')
+  digits = if key is :nodes and high == low { low } else { value.text[..] }
+  some(count_in(digits) else fail unreadable(key, value))
+}
+
+fn product(a: Count, b: Count) -> Count {
+  Count.of(i128(a) * i128(b)) else fail BadScript { problem: "it asks for too many CPUs or GPUs" }
+}
+
+// Reads a count that may follow a model's name, as in a100:2. A name alone means one.
+fn gpu_count(text: Str) -> Count? {
+  last = text.split(':').last() else text
+  if last.bytes.all(byte => byte.is_digit()) { count_in(last) } else { 1 }
+}
+
+fn gpu_option(options: Options, key: Key) -> Count? {
+  value = try options.get(key)
+  text = if key is :gres {
+    try value.text.split(',').first_where(entry => entry.cut(':').0 == "gpu")
+  } else {
+    value.text[..]
+  }
+
+  if text == "0" or text.ends_with(":0") { return none }
+  some(gpu_count(text) else fail unreadable(key, value))
+}
+
+fn gpus(options: Options, tasks: Count) -> Gpus {
+  if gpu_option(options, :gpus) is some(total) { return :in_all(total) }
+  if gpu_option(options, :gpus_per_task) is some(each) { return :in_all(product(each, tasks)) }
+  per_node = gpu_option(options, :gpus_per_node) else gpu_option(options, :gres)
+  if per_node is some(each) { :per_node(each) } else { :in_all(0) }
+}
+
+fn request(options: Options, key: Key) -> Request? {
+  value = try options.get(key)
+  if key is :time and value.text.upper_ascii() is "UNLIMITED" | "INFINITE" | "-1" { return none }
+  parsed = if key is :time { units.read_time(value.text) } else { units.read_memory(value.text) }
+  quantity = parsed else fail unreadable(key, value)
+  if quantity.amount == 0 { none } else { Request { quantity, span: value.span } }
+}
+
+// Reads a script. Slurm names a job after its file, unless the script gives a name.
+pub fn read(source: [u8], file_name: Str) -> Job {
+  options = script.options(source)
+  if options.has(:cpus_per_gpu) { fail BadScript { problem: "--cpus-per-gpu isn't supported" } }
+  if [Key.memory, Key.memory_per_cpu, Key.memory_per_gpu].count(key => options.has(key)) > 1 {
+    fail BadScript { problem: "it asks for memory in more than one way" }
+  }
+
+  given_nodes = count(options, :nodes)
+  per_node = count(options, :tasks_per_node)
+  tasks = count(options, :tasks) else product(given_nodes else 1, per_node else 1)
+  implied_nodes: Count? = if per_node is some(each) {
+    tasks.ceil_div(each)
+  } else if tasks == 1 {
+    1
+  } else {
+    none
+  }
+
+  is_memory_per_cpu = options.has(:memory_per_cpu)
+  Job {
+    name: options.get(:job_name)?.text else file_name,
+    nodes: given_nodes else implied_nodes,
+    tasks,
+    cpus_per_task: count(options, :cpus_per_task) else 1,
+    gpus: gpus(options, tasks),
+    // With --time-min, the author has chosen a range, and the job is meant to run until it's
+    // stopped.
+    time: if options.has(:time_min) { none } else { request(options, :time) },
+    memory: request(options, if is_memory_per_cpu { :memory_per_cpu } else { :memory }),
+    is_memory_per_cpu,
+    queue: options.get(:partition),
+    is_tied_to_queue: options.any((key, _) => key.ties_to_queue),
+  }
+}
+
+pub fn Job.request(self, resource: Resource) -> Request? {
+  match resource {
+    :time => @time
+    :memory => @memory
+  }
+}
+
+// The same job on other hardware takes another time, and another amount of memory.
+pub fn Job.is_comparable(self, run: Run) -> Bool {
+  has_same_gpus = match @gpus {
+    :in_all(total) => run.gpus == total
+    :per_node(each) => i128(run.gpus) == i128(each) * i128(run.nodes)
+  }
+
+  run.name == @name
+    and has_same_gpus
+    and (@nodes is none or @nodes == run.nodes)
+    and i128(run.cpus) == i128(@tasks) * i128(@cpus_per_task)
+}
+
+fn Job.sample(self, run: Run, resource: Resource) -> Sample {
+  (usage, justifies_cut) = match resource {
+    :time => (run.time, true)
+    :memory if @is_memory_per_cpu => (run.memory_per_cpu(), true)
+    // Tasks that Slurm chose to spread may all land on one node next time.
+    :memory => (run.memory, @nodes is not none or run.nodes == 1)
+  }
+
+  Sample {
+    job_id: run.id,
+    is_comparable: @is_comparable(run),
+    succeeded: run.succeeded and justifies_cut,
+    usage,
+  }
+}
+
+// What the runs with this job's name show about a resource, measured as its request is.
+pub fn Job.samples(self, runs: [Run], resource: Resource) -> List<Sample> {
+  runs.filter(run => run.name == @name).map(run => @sample(run, resource))
+}
