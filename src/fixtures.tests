@@ -2,6 +2,7 @@
 import time { Date }
 import ./history { Run }
 import ./job { Job }
+import ./queues { Queue }
 import ./sizing { Peak, Policy, Usage }
 import ./units { Amount }
 
@@ -29,3 +30,14 @@ pub fn finished(seconds: Amount, kibibytes: Amount) -> Run {
     memory: used(kibibytes),
   }
 }
+
+pub const queue_limits = """
+  name,    max_time,   memory_per_node, cpus_per_node, max_nodes, open
+  short,   4:00:00,    64G,             32,            4,         yes
+  normal*, 2-00:00:00, 128G,            32,            16,        yes
+  long,    7-00:00:00, 128G,            32,            4,         yes
+  bigmem,  1-00:00:00, 1T,              64,            1,         yes
+  gpu,     1-00:00:00, 256G,            48,            2,         no
+  """
+
+pub fn center() -> List<Queue> { queues.read(queue_limits) }

@@ -100,7 +100,7 @@ fn Row.invalid(self, column: Column) -> BadHistory {
   BadHistory { line: @line, problem: "can't read {column.heading} \"{@cell(column)}\"" }
 }
 
-fn read_count(digits: Str) -> Count? { Count.of(try digits.parse_digits(10)) }
+pub fn read_count(digits: Str) -> Count? { Count.of(try digits.parse_digits(10)) }
 
 fn Row.count(self, column: Column) -> Count { read_count(@cell(column)) else fail @invalid(column) }
 

@@ -1,5 +1,5 @@
 // What a script asks for, and which past runs are comparable with it.
-import ./history { Count, Run }
+import ./history { Count, Run, read_count }
 import ./script { BadScript, Key, Span, Value }
 import ./sizing { Sample }
 import ./units { Quantity }
@@ -32,15 +32,13 @@ fn unreadable(key: Key, value: Value) -> BadScript {
   BadScript { problem: "can't read --{key.long}={value.text}" }
 }
 
-fn count_in(digits: Str) -> Count? { Count.of(try digits.parse_digits(10)) }
-
 fn count(options: Options, key: Key) -> Count? {
   value = try options.get(key)
 
   // A range of nodes is only understood if it's one number, as in 2-2.
   (low, high) = value.text.cut('-')
   digits = if key is :nodes and high == low { low } else { value.text[..] }
-  some(count_in(digits) else fail unreadable(key, value))
+  some(read_count(digits) else fail unreadable(key, value))
 }
 
 fn product(a: Count, b: Count) -> Count {
@@ -50,7 +48,7 @@ fn product(a: Count, b: Count) -> Count {
 // Reads a count that may follow a model's name, as in a100:2. A name alone means one.
 fn gpu_count(text: Str) -> Count? {
   last = text.split(':').last() else text
-  if last.bytes.all(byte => byte.is_digit()) { count_in(last) } else { 1 }
+  if last.bytes.all(byte => byte.is_digit()) { read_count(last) } else { 1 }
 }
 
 fn gpu_option(options: Options, key: Key) -> Count? {

@@ -1,9 +1,11 @@
 // Times and memory sizes as Slurm spells them. A request remembers how it was spelled, so that a
 // new amount can be written in the same way.
 
-// Seconds of time, or kibibytes of memory. The limit is millions of years or about 90 pebibytes,
-// and leaves room to add headroom.
-pub type Amount = Int where 0 <= it <= 100_000_000_000_000
+// This is millions of years or about 90 pebibytes, and leaves room to add headroom.
+pub const max_amount = 100_000_000_000_000
+
+// Seconds of time, or kibibytes of memory.
+pub type Amount = Int where 0 <= it <= max_amount
 pub type Unit = Amount where it >= 1
 
 const minute = 60
