@@ -40,4 +40,6 @@ pub const queue_limits = """
   gpu,     1-00:00:00, 256G,            48,            2,         no
   """
 
-pub fn center() -> List<Queue> { queues.read(queue_limits) }
+pub fn center() -> List<Queue> {
+  queues.read(queue_limits) catch _ { panic("the limits are valid") }
+}

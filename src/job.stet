@@ -2,7 +2,7 @@
 import ./history { Count, Run, read_count }
 import ./script { BadScript, Key, Span, Value }
 import ./sizing { Sample }
-import ./units { Quantity }
+import ./units { Amount, Quantity }
 
 pub type Resource = time | memory
 
@@ -121,6 +121,14 @@ pub fn Job.request(self, resource: Resource) -> Request? {
   }
 }
 
+// Shows a measured amount, with what it's measured for.
+pub fn Job.show(self, resource: Resource, amount: Amount) -> Text {
+  match resource {
+    :time => units.show_time(amount)
+    :memory => units.show_memory(amount) + if @is_memory_per_cpu { "/CPU" } else { "" }
+  }
+}
+
 // The same job on other hardware takes another time, and another amount of memory.
 pub fn Job.is_comparable(self, run: Run) -> Bool {
   has_same_gpus = match @gpus {
@@ -134,7 +142,11 @@ pub fn Job.is_comparable(self, run: Run) -> Bool {
     and i128(run.cpus) == i128(@tasks) * i128(@cpus_per_task)
 }
 
-fn Job.sample(self, run: Run, resource: Resource) -> Sample {
+pub fn Job.sample(self, run: Run, resource: Resource) -> Sample {
+  claim result.is_comparable == @is_comparable(run) and (run.succeeded or not result.succeeded)
+  claim if resource is :time { result.usage == run.time }
+  claim if resource is :memory and not @is_memory_per_cpu { result.usage == run.memory }
+
   (usage, justifies_cut) = match resource {
     :time => (run.time, true)
     :memory if @is_memory_per_cpu => (run.memory_per_cpu(), true)
@@ -152,5 +164,7 @@ fn Job.sample(self, run: Run, resource: Resource) -> Sample {
 
 // What the runs with this job's name show about a resource, measured as its request is.
 pub fn Job.samples(self, runs: [Run], resource: Resource) -> List<Sample> {
+  claim result.count(sample => sample.is_comparable) == runs.count(run => @is_comparable(run))
+
   runs.filter(run => run.name == @name).map(run => @sample(run, resource))
 }

@@ -1,0 +1,157 @@
+// Settles a job's new requests together with its queue.
+import ./history { Run }
+import ./job { Job, Request, Resource }
+import ./queues { Queue, allows }
+import ./script { BadScript }
+import ./sizing { Need, Policy, covers }
+import ./units { Amount }
+
+// What a request becomes. That's less than the need's `wanted` if the queue has no more room.
+pub data Choice { before: Amount, after: Amount, need: Need }
+
+// A choice is none where the job has no request to rewrite.
+pub data Plan { time: Choice?, memory: Choice?, old_queue: Text, queue: Queue }
+
+pub fn Plan.choice(self, resource: Resource) -> Choice? {
+  match resource {
+    :time => @time
+    :memory => @memory
+  }
+}
+
+pub fn Plan.moves(self) -> Bool { @queue.name != @old_queue }
+
+pub fn Plan.resizes(self, resource: Resource) -> Bool {
+  @choice(resource) is some(choice) and choice.after != choice.before
+}
+
+pub fn Plan.changes_anything(self) -> Bool { @moves() or @resizes(:time) or @resizes(:memory) }
+
+// Whether a new amount is safe, given the past runs with this job's name.
+spec fn is_safe(
+  job: Job,
+  resource: Resource,
+  runs: [Run],
+  policy: Policy,
+  before: Int,
+  after: Int,
+) -> Bool {
+  after == before
+    or (after >= 1 and every run in runs {
+      if run.name == job.name {
+        covers(after, job.sample(run, resource))
+          and (if job.sample(run, resource).ran_out_recently(policy) { after > before })
+      }
+    })
+}
+
+// Sizes one request, and returns it as it stands, with its need.
+fn assess(job: Job, resource: Resource, runs: [Run], policy: Policy) -> Choice? {
+  claim (result is none) == (job.request(resource) is none)
+  claim if runs.count(run => job.is_comparable(run)) < policy.min_runs { not has_history(result) }
+  claim if result is some(choice) {
+    choice.before == choice.after == job.request(resource)?.quantity.amount and every amount: Int {
+      if choice.need.least <= amount <= choice.need.wanted {
+        is_safe(job, resource, runs, policy, choice.before, amount)
+      }
+    }
+  }
+
+  quantity = (try job.request(resource)).quantity
+  need = sizing.size(quantity.amount, quantity.step(), job.samples(runs, resource), policy)
+  Choice { before: quantity.amount, after: quantity.amount, need }
+}
+
+// Gives a request as much of what it wants as the queue has room for. Returns false if that's too
+// little.
+fn grant(edit choice: Choice?, job: Job, resource: Resource, queue: Queue) -> Bool {
+  room = queue.room(job, resource) else return false
+  request = job.request(resource) else return true
+  edit chosen = choice else return true
+  amount = min(chosen.need.wanted, room - room % request.quantity.unit())
+  if amount < chosen.need.least { return false }
+  chosen.after = amount
+  true
+}
+
+// The plan as it would be in this queue, or none if the job doesn't fit there.
+fn Plan.in_queue(self, job: Job, queue: Queue) -> Plan? {
+  var time = @time, memory = @memory
+  if not grant(edit time, job, :time, queue) { return none }
+  if not grant(edit memory, job, :memory, queue) { return none }
+  Plan { time, memory, old_queue: @old_queue, queue }
+}
+
+// The fraction of a wanted amount that isn't granted.
+fn shortfall(choice: Choice?) -> F64 {
+  chosen = choice else return 0.0
+  1.0 - F64(chosen.after) / F64(chosen.need.wanted)
+}
+
+// The smallest is best. Plans that grant all that's wanted tie, so the first of those wins.
+fn Plan.shortfalls(self) -> (F64, F64) {
+  (time, memory) = (shortfall(@time), shortfall(@memory))
+  (max(time, memory), min(time, memory))
+}
+
+// A request that a script leaves out is its queue's default, which a move could reduce.
+fn may_move(job: Job, home: Queue) -> Bool {
+  home.is_open and not job.is_tied_to_queue and job.time is not none and job.memory is not none
+}
+
+fn has_history(choice: Choice?) -> Bool {
+  choice is some(chosen) and chosen.need.verdict is not :too_little_history
+}
+
+// Plans a job's requests from one user's runs.
+pub fn make(job: Job, runs: [Run], center: [Queue], policy: Policy) -> Plan {
+  claim if succeeds {
+    result.queue == queues.current(center, job)
+      or (result.queue.is_open and center.has(result.queue))
+  }
+
+  claim if succeeds and runs.count(run => job.is_comparable(run)) < policy.min_runs {
+    not result.changes_anything()
+  }
+
+  claim if succeeds {
+    every resource: Resource {
+      if result.choice(resource) is some(choice) {
+        choice.before == job.request(resource)?.quantity.amount
+          and is_safe(job, resource, runs, policy, choice.before, choice.after)
+          and (if result.changes_anything() { allows(result.queue, job, resource, choice.after) })
+      }
+    }
+  }
+
+  home = queues.current(center, job)
+  unchanged = Plan {
+    time: assess(job, :time, runs, policy),
+    memory: assess(job, :memory, runs, policy),
+    old_queue: home.name,
+    queue: home,
+  }
+
+  if not has_history(unchanged.time) and not has_history(unchanged.memory) { return unchanged }
+
+  candidates = if may_move(job, home) { center.filter(queue => queue.is_open) } else { [home] }
+  candidates.filter_map(queue => unchanged.in_queue(job, queue)).min_by(plan => plan.shortfalls())
+    else fail no_room(job, unchanged)
+}
+
+fn no_room(job: Job, unchanged: Plan) -> BadScript {
+  var needs: List<Text> = ["its CPUs"]
+  for resource in Resource.all {
+    choice = unchanged.choice(resource) else continue
+    least = Amount.of(choice.need.least) else continue
+    needs.push("{job.show(resource, least)} of {resource.name}")
+  }
+
+  subject = if may_move(job, unchanged.queue) {
+    "no open queue has"
+  } else {
+    "queue {unchanged.old_queue} has no"
+  }
+
+  BadScript { problem: "{subject} room for {needs.join(" and ")}" }
+}

@@ -1,0 +1,54 @@
+import ./fixtures { center, finished, gibibyte, hour, job_with, policy, today, used }
+import ./sizing { Shortage, Usage }
+
+fn three_runs(hours: Amount, gibibytes: Amount) -> List<Run> {
+  List.filled(3, finished(hours * hour, gibibytes * gibibyte))
+}
+
+fn timed_out(hours: Amount) -> Run {
+  time = Usage { ..used(hours * hour), shortage: Shortage { limit: hours * hour, date: today } }
+  Run { ..finished(0, gibibyte), succeeded: false, time }
+}
+
+fn planned(options: Str, runs: [Run]) -> Text {
+  job = job_with(options)
+  plan = make(job, runs, center(), policy) catch e { return e.problem }
+  amounts =
+    Resource.all.filter_map(resource => job.show(resource, (try plan.choice(resource)).after))
+  "{amounts.join(" ")} {plan.queue.name}"
+}
+
+test "a job goes to the first open queue that has room" {
+  expect planned("-p long -t 7-0:0 --mem=100G", three_runs(1, 10)) == "01:15:00 12G short"
+  expect planned("-t 2-0:0 --mem=100G", three_runs(1, 60)) == "01:15:00 72G normal"
+  expect planned("-p short -t 4:0:0 --mem=2G", three_runs(1, 1) + [timed_out(4)])
+    == "06:00:00 2G normal"
+  expect planned("-t 1-0:0 --mem=128G", three_runs(1, 120)) == "01:15:00 144G bigmem"
+}
+
+test "a job stays if its queue is closed, is a list, or supplies something that it relies on" {
+  runs = three_runs(1, 10)
+  expect planned("-p gpu -t 1-0:0 --mem=100G", runs) == "01:15:00 12G gpu"
+  expect planned("-p long,normal -t 1-0:0 --mem=100G", runs) == "01:15:00 12G long,normal"
+  expect planned("-p long -q slow -t 1-0:0 --mem=100G", runs) == "01:15:00 12G long"
+  expect planned("-p long -t 1-0:0", runs) == "01:15:00 long"
+  expect planned("-p long --mem=100G", runs) == "12G long"
+}
+
+test "with too little history, even a job that would suit another queue stays" {
+  expect planned("-p long -t 60 --mem=1G", three_runs(1, 1)[..2]) == "01:00:00 1G long"
+}
+
+test "headroom gives way to a queue's limit, and the peak doesn't" {
+  expect planned("-p long -t 7-0:0 --mem=9G", three_runs(160, 1)) == "7-00:00:00 2G long"
+  expect planned("-p gpu -t 23:0:0 --mem=9G", three_runs(23, 1)) == "1-00:00:00 2G gpu"
+  expect planned("-p gpu -t 9:0:0 --mem=9G", three_runs(25, 1))
+    == "queue gpu has no room for its CPUs and 1-01:00:00 of time and 1G of memory"
+  expect planned("-p long -t 7-0:0 --mem=9G", three_runs(1, 1) + [timed_out(168)])
+    == "no open queue has room for its CPUs and 7-00:00:01 of time and 1G of memory"
+}
+
+test "if no queue has room for all the headroom, the one that's nearest is chosen" {
+  expect planned("-t 1-0:0 --mem=200G", three_runs(23, 127)) == "1-00:00:00 153G bigmem"
+  expect planned("-t 1-0:0 --mem=200G", three_runs(23, 110)) == "1-03:40:00 128G normal"
+}
