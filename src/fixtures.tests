@@ -3,7 +3,7 @@ import time { Date }
 import ./history { Run }
 import ./job { Job }
 import ./queues { Queue }
-import ./sizing { Peak, Policy, Usage }
+import ./sizing { Peak, Policy, Shortage, Usage }
 import ./units { Amount }
 
 pub const hour = 3600
@@ -29,6 +29,11 @@ pub fn finished(seconds: Amount, kibibytes: Amount) -> Run {
     time: used(seconds),
     memory: used(kibibytes),
   }
+}
+
+pub fn timed_out(hours: Amount) -> Run {
+  time = Usage { ..used(hours * hour), shortage: Shortage { limit: hours * hour, date: today } }
+  Run { ..finished(0, gibibyte), id: "9", succeeded: false, time }
 }
 
 pub const queue_limits = """

@@ -1,13 +1,7 @@
-import ./fixtures { center, finished, gibibyte, hour, job_with, policy, today, used }
-import ./sizing { Shortage, Usage }
+import ./fixtures { center, finished, gibibyte, hour, job_with, policy, timed_out }
 
 fn three_runs(hours: Amount, gibibytes: Amount) -> List<Run> {
   List.filled(3, finished(hours * hour, gibibytes * gibibyte))
-}
-
-fn timed_out(hours: Amount) -> Run {
-  time = Usage { ..used(hours * hour), shortage: Shortage { limit: hours * hour, date: today } }
-  Run { ..finished(0, gibibyte), succeeded: false, time }
 }
 
 fn planned(options: Str, runs: [Run]) -> Text {

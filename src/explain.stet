@@ -1,0 +1,95 @@
+// Puts a plan and its evidence into words, for the report and for the comment in the script.
+import ./history { Run }
+import ./job { Job, Resource }
+import ./plan { Choice, Plan }
+import ./sizing { Policy, Sample }
+
+// One line about the time, the memory or the queue, which is its `subject`.
+pub data Remark { subject: Text, is_change: Bool, text: Text }
+
+fn describe_peak(job: Job, resource: Resource, samples: [Sample]) -> Text? {
+  peaks = samples.filter_map(sample => (try sample.usage.peak, sample.job_id[..]))
+  (peak, job_id) = try peaks.max_by(((peak, _)) => peak.at_most)
+  (at_least, at_most) = (job.show(resource, peak.at_least), job.show(resource, peak.at_most))
+  "peak {if at_least == at_most { "" } else { "up to " }}{at_most} (job {job_id})"
+}
+
+fn describe_kills(job: Job, resource: Resource, samples: [Sample]) -> Text? {
+  kills = samples.filter_map(sample => ((try sample.usage.shortage).limit, sample.job_id[..]))
+  (limit, job_id) = try kills.max_by(((limit, _)) => limit)
+  "{kills.size} killed at {if kills.size > 1 { "up to " } else { "" }}{job.show(resource, limit)} (job {job_id})"
+}
+
+fn evidence(job: Job, resource: Resource, samples: [Sample]) -> Text {
+  comparable = samples.filter(sample => sample.is_comparable)
+  successes = comparable.count(sample => sample.is_measured_success())
+  var parts: List<Text> = [successes.with_noun("successful run", "successful runs")]
+  not_killed = comparable.filter(sample => not sample.is_kill())
+  if describe_peak(job, resource, not_killed) is some(peak) { parts.push(peak) }
+  if describe_kills(job, resource, comparable) is some(kills) { parts.push(kills) }
+  parts.join(", ")
+}
+
+// Says why a request isn't simply its peak with headroom, if it isn't.
+fn caveat(choice: Choice, samples: [Sample], policy: Policy) -> Text? {
+  if choice.after < choice.need.wanted { return "held to the queue's limit" }
+  match choice.need.verdict {
+    :raise | :cut | :already_right => none
+    :too_few_successes => "a cut needs {policy.min_runs} successful runs"
+    :too_little_history => {
+      others = samples.count(sample => not sample.is_comparable)
+      hint = if others == 0 { "" } else { " ({others} had other CPUs, nodes or GPUs)" }
+      "too little history, {policy.min_runs} runs are needed{hint}"
+    }
+    :recently_ran_out => {
+      shortages =
+        samples.filter_map(sample => ((try sample.usage.shortage).date, sample.job_id[..]))
+      (date, job_id) = shortages.max_by(((date, _)) => date) else panic("a run ran out")
+      "not cut, since job {job_id} ran out on {date}"
+    }
+  }
+}
+
+fn resource_remark(
+  job: Job,
+  resource: Resource,
+  plan: Plan,
+  runs: [Run],
+  policy: Policy,
+) -> Remark {
+  subject = resource.name
+  (some(request), some(choice)) = (job.request(resource), plan.choice(resource))
+    else return Remark {
+      subject,
+      is_change: false,
+      text: "{subject} is left alone: the script sets no plain limit",
+    }
+
+  samples = job.samples(runs, resource)
+  is_change = plan.resizes(resource)
+  before = request.quantity.spell(choice.before)
+  outcome = if is_change {
+    "{before} -> {request.quantity.spell(choice.after)}"
+  } else {
+    "stays {before}"
+  }
+
+  var text = "{subject} {outcome}: {evidence(job, resource, samples)}"
+  if caveat(choice, samples, policy) is some(reason) { text.add("; {reason}") }
+  Remark { subject, is_change, text }
+}
+
+fn queue_remark(plan: Plan) -> Remark {
+  text = if plan.moves() {
+    "queue {plan.old_queue} -> {plan.queue.name}: the best fit for these requests"
+  } else {
+    "queue stays {plan.old_queue}"
+  }
+
+  Remark { subject: "queue", is_change: plan.moves(), text }
+}
+
+pub fn remarks(job: Job, plan: Plan, runs: [Run], policy: Policy) -> List<Remark> {
+  Resource.all.map(resource => resource_remark(job, resource, plan, runs, policy))
+    + [queue_remark(plan)]
+}

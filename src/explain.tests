@@ -1,0 +1,40 @@
+import ./fixtures { center, finished, gibibyte, hour, job_with, policy, timed_out }
+import ./sizing { Peak, Usage }
+
+fn said(options: Str, runs: [Run]) -> List<Text> {
+  job = job_with(options)
+  remarks(job, plan.make(job, runs, center(), policy), runs, policy).map(remark => remark.text)
+}
+
+fn three_runs() -> List<Run> {
+  [finished(600, gibibyte), Run { ..finished(hour, 5 * gibibyte / 2), id: "8" }, finished(60, 9)]
+}
+
+test "a change names the run that set it" {
+  expect said("-t 48:00:00 --mem=64gb", three_runs()) == [
+    "time 48:00:00 -> 01:15:00: 3 successful runs, peak 01:00:00 (job 8)",
+    "memory 64gb -> 3gb: 3 successful runs, peak 2.5G (job 8)",
+    "queue normal -> short: the best fit for these requests",
+  ]
+}
+
+test "a request that stays says why" {
+  expect said("-t 600", three_runs() + [timed_out(2)]) == [
+    "time stays 600: 3 successful runs, peak 01:00:00 (job 8), 1 killed at 02:00:00 (job 9); not cut, since job 9 ran out on 2027-01-07",
+    "memory is left alone: the script sets no plain limit",
+    "queue stays normal",
+  ]
+  expect said("-t 600 -c 2", three_runs())[0]
+    == "time stays 600: 0 successful runs; too little history, 3 runs are needed (3 had other CPUs, nodes or GPUs)"
+}
+
+test "a request that a queue holds back says so" {
+  expect said("-p short -t 180", [timed_out(1), timed_out(3), timed_out(2)])[0]
+    == "time 180 -> 240: 0 successful runs, 3 killed at up to 03:00:00 (job 9); held to the queue's limit"
+}
+
+test "an estimated peak is marked" {
+  memory = Usage { peak: Peak { at_least: gibibyte, at_most: 4 * gibibyte } }
+  expect said("--mem-per-cpu=9G", three_runs() + [Run { ..finished(1, 1), memory }])[1]
+    == "memory 9G -> 5G: 4 successful runs, peak up to 4G/CPU (job 7)"
+}
