@@ -67,7 +67,7 @@ fn resource_remark(
 
   samples = job.samples(runs, resource)
   is_change = plan.resizes(resource)
-  before = request.quantity.spell(choice.before)
+  before = request.written.text
   outcome = if is_change {
     "{before} -> {request.quantity.spell(choice.after)}"
   } else {

@@ -1,13 +1,13 @@
 // What a script asks for, and which past runs are comparable with it.
 import ./history { Count, Run, read_count }
-import ./script { BadScript, Key, Span, Value }
+import ./script { BadScript, Key, Value }
 import ./sizing { Sample }
 import ./units { Amount, Quantity }
 
 pub type Resource = time | memory
 
-// An amount that may be rewritten, and where it's written.
-pub data Request { quantity: Quantity, span: Span }
+// An amount that may be rewritten, and how and where it's written.
+pub data Request { quantity: Quantity, written: Value }
 
 pub type Gpus = in_all(Size) | per_node(Count)
 
@@ -75,7 +75,7 @@ fn request(options: Options, key: Key) -> Request? {
   if key is :time and value.text.upper_ascii() is "UNLIMITED" | "INFINITE" | "-1" { return none }
   parsed = if key is :time { units.read_time(value.text) } else { units.read_memory(value.text) }
   quantity = parsed else fail unreadable(key, value)
-  if quantity.amount == 0 { none } else { Request { quantity, span: value.span } }
+  if quantity.amount == 0 { none } else { Request { quantity, written: value } }
 }
 
 // Reads a script. Slurm names a job after its file, unless the script gives a name.

@@ -1,0 +1,88 @@
+// Writes a plan into a script's header. The commands are copied without being looked at.
+import ./explain { Remark }
+import ./job as jobs { Job, Resource }
+import ./plan { Plan }
+import ./script { Span, has_no_command, header_size }
+
+const comment_start = "# jobtrim: "
+
+data Replacement { span: Span, text: Text }
+
+fn replacements(job: Job, plan: Plan) -> List<Replacement> {
+  var found = List<Replacement>()
+  for resource in Resource.all {
+    if not plan.resizes(resource) { continue }
+    (some(request), some(choice)) =
+      (job.request(resource), plan.choice(resource)) else panic("only a request is resized")
+    found.push(Replacement {
+      span: request.written.span,
+      text: request.quantity.spell(choice.after),
+    })
+  }
+
+  if plan.moves() and job.queue is some(queue) {
+    found.push(Replacement { span: queue.span, text: plan.queue.name })
+  }
+
+  found.sorted_by(replacement => replacement.span.start)
+}
+
+fn with_new_values(header: [u8], job: Job, plan: Plan) -> List<u8> {
+  var text = List<u8>(), copied: Size = 0
+  for replacement in replacements(job, plan) {
+    text.extend(header[copied..replacement.span.start])
+    text.extend(replacement.text)
+    copied = replacement.span.end
+  }
+
+  text.extend(header[copied..])
+  text
+}
+
+// Puts `added` after the last #SBATCH line, and drops the comments that `changes` supersede.
+fn with_new_lines(header: [u8], added: [Text], changes: [Remark]) -> List<u8> {
+  var lines: List<List<u8>> = header.split('\n').map(line => copy line)
+  lines.retain(
+    line => not changes.any(change => line.starts_with("{comment_start}{change.subject} "))
+  )
+  last = lines.find_last_where(line => script.is_directive(line)) else panic("it has a request")
+  carriage_return = if lines[last].ends_with("\r") { "\r" } else { "" }
+  for at, line in added { lines.insert(last + 1 + at, concat([line, carriage_return])) }
+  lines.join("\n")
+}
+
+fn new_header(header: [u8], job: Job, plan: Plan, remarks: [Remark]) -> List<u8> {
+  changes = remarks.filter(remark => remark.is_change)
+  var added = changes.map(change => "{comment_start}{change.text}")
+  if plan.moves() and job.queue is none { added.insert(0, "#SBATCH --partition={plan.queue.name}") }
+  with_new_lines(with_new_values(header, job, plan), added, changes)
+}
+
+// Whether a script asks for just what was planned.
+fn follows(source: [u8], job: Job, plan: Plan) -> Bool {
+  reread = jobs.read(source, job.name) catch _ { return false }
+  queue = if plan.moves() { some(plan.queue.name) } else { job.queue?.text }
+  reread.queue?.text == queue and Resource.all.all(resource => {
+    reread.request(resource)?.quantity.amount == plan.choice(resource)?.after
+  })
+}
+
+// Returns the new script. `job` is what was read from `source`.
+pub fn apply(source: [u8], job: Job, plan: Plan, remarks: [Remark]) -> List<u8> {
+  claim if not plan.changes_anything() { result == source }
+
+  // The commands end the result byte for byte, and no command comes before them.
+  spec commands = source[header_size(source)..]
+  claim result.size >= commands.size and result[result.size - commands.size..] == commands
+  claim has_no_command(result, result.size - commands.size)
+
+  if not plan.changes_anything() { return copy source }
+
+  end = header_size(source)
+  var rewritten = new_header(source[..end], job, plan, remarks)
+  new_end = rewritten.size
+  rewritten.extend(source[end..])
+  if header_size(rewritten) != new_end { panic("the new header has only comments") }
+  if not follows(rewritten, job, plan) { panic("the new script reads back as planned") }
+  rewritten
+}
