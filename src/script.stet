@@ -140,7 +140,9 @@ fn option_in(word: [u8]) -> (Key, Size?)? {
 
 fn add_options(edit options: Map<Key, Value>, source: [u8], line: Span) {
   spans = words(source, line)
+  var taken_as_value: Int? = none
   for index, span in spans {
+    if taken_as_value == index { continue }
     word = source[span.start..span.end]
     if index == 0 and (word == "hetjob".bytes or word == "packjob".bytes) {
       fail BadScript { problem: "heterogeneous jobs aren't supported" }
@@ -152,6 +154,7 @@ fn add_options(edit options: Map<Key, Value>, source: [u8], line: Span) {
     } else if key is :exclusive {
       Span { start: span.end, end: span.end }
     } else {
+      taken_as_value = index + 1
       spans.get(index + 1) else fail BadScript { problem: "--{key.long} has no value" }
     }
 

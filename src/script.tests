@@ -31,6 +31,10 @@ test "what sbatch doesn't read as an option is passed over" {
     == "time=1"
 }
 
+test "a value that looks like an option is only a value" {
+  expect found("#SBATCH -J -t5\n") == "job-name=-t5"
+}
+
 test "a script that can't be understood is refused" {
   expect options("run\n#SBATCH -t 5\n") fails BadScript {
     problem: "no #SBATCH line comes before the commands",
