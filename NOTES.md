@@ -18,3 +18,41 @@
 5. My commands stay exactly as I wrote them, and my requests stay in my units.
 6. A script that was changed fits the queue that it's in.
 7. My script is never left half written.
+
+## Other rules
+**Runs**
+- A history with several people's runs is refused unless `--user` picks one. A damaged row anywhere
+  refuses the whole history, since it could be the one with the peak.
+- A job with no `--job-name` has its file's name. If a script leaves the number of nodes to Slurm,
+  runs on any number are comparable.
+- A run succeeded if it's COMPLETED and none of its steps failed, timed out or ran out of memory.
+  Failed, canceled and running jobs raise the peak, but don't count as enough history.
+- A run whose memory wasn't measured says nothing about memory.
+- A recent kill forbids a cut even if that run had other CPUs, nodes or GPUs. The 30th day still
+  counts as recent, and so does a date in the future.
+- A run that's listed twice counts once. Each task of an array is a run.
+
+**Memory**
+- sacct only gives a step's largest task. So a node's peak is estimated as that times the tasks on
+  a node, added up over steps that overlap, and no more than the job's limit if that was enforced.
+  Comments show it as "up to". The estimate limits a cut, but only the largest task causes a raise.
+- If `--mem` is used and the number of nodes is left to Slurm, runs that were spread over several
+  nodes don't count toward a change, since next time the tasks may share one.
+
+**Scripts**
+- As in sbatch, `#SBATCH` lines after the first command are ignored, and the last of a repeated
+  option counts.
+- Time and memory are judged separately, so one may change while the other lacks history.
+- A missing request isn't added. An unlimited time, a time with `--time-min`, `--mem=0` and
+  `--mem-per-gpu` are left alone.
+- Heterogeneous jobs, ranges of nodes, `--cpus-per-gpu` and unlisted queues are refused.
+- A new comment replaces jobtrim's earlier one on the same subject.
+- If `--headroom` is over 50, killed runs get that much too.
+
+**Queues**
+- A job stays in its queue if that's closed or is a list, if its time or memory is left alone as
+  above, or if it asks for GPUs or other `--gres`, a constraint, a QOS, a reservation, a cluster,
+  particular nodes, local disk or exclusive use. In a list, it has to fit every queue.
+- A job with enough history moves to an earlier queue that fits even if its requests don't change.
+- If no queue has room for all the headroom, the one that falls least short is chosen. If none has
+  room for the peak, the whole script is left alone and reported.
