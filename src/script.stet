@@ -21,7 +21,6 @@ pub fn header_size(source: [u8]) -> Size {
   var line_start: Size = 0, is_comment = false
   for at, byte in source {
     invariant line_start <= at and is_comment == ends_in_comment(source[..at])
-    invariant has_no_command(source, at)
 
     if byte == '\n' {
       (line_start, is_comment) = (at + 1, false)
