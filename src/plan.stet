@@ -1,6 +1,6 @@
 // Settles a job's new requests together with its queue.
 import ./history { Run }
-import ./job { Job, Request, Resource }
+import ./job { Job, Resource }
 import ./queues { Queue, allows }
 import ./script { BadScript }
 import ./sizing { Need, Policy, covers }
@@ -112,6 +112,12 @@ pub fn make(job: Job, runs: [Run], center: [Queue], policy: Policy) -> Plan {
 
   claim if succeeds and runs.count(run => job.is_comparable(run)) < policy.min_runs {
     not result.changes_anything()
+  }
+
+  claim if succeeds {
+    every resource: Resource {
+      (result.choice(resource) is none) == (job.request(resource) is none)
+    }
   }
 
   claim if succeeds {
