@@ -214,17 +214,31 @@ fn most_at_once(steps: [Step]) -> Amount? {
   most
 }
 
+// A run may report running out more than once. The highest limit and the latest date are kept.
+fn add_shortage(edit usage: Usage, shortage: Shortage) {
+  known = usage.shortage else shortage
+  usage.shortage = Shortage {
+    limit: max(known.limit, shortage.limit),
+    date: if known.date < shortage.date { shortage.date } else { known.date },
+  }
+}
+
 // Works out a job's memory from its own row and its steps' rows.
 fn Run.add_memory(edit self, job: Row, step_rows: [Row]) {
   limit = job.memory_limit()
-  if job.ran_out_of_memory() { @memory.shortage = Shortage { limit, date: job.end_date() } }
+  if job.ran_out_of_memory() {
+    add_shortage(edit @memory, Shortage { limit, date: job.end_date() })
+  }
 
   var steps = List<Step>()
   for row in step_rows {
     if row.step() is some(step) { steps.push(step) }
 
     // A script can outlive a step that died, and end as COMPLETED without having done its work.
-    if row.ran_out_of_memory() { @memory.shortage = Shortage { limit, date: row.end_date() } }
+    if row.ran_out_of_memory() {
+      add_shortage(edit @memory, Shortage { limit, date: row.end_date() })
+    }
+
     if row.ran_out_of_memory() or row.cell(:state) is "FAILED" | "TIMEOUT" { @succeeded = false }
   }
 
@@ -240,7 +254,8 @@ fn Run.add_memory(edit self, job: Row, step_rows: [Row]) {
 // Exports that overlap list a run twice. It counts once, with the most that either shows.
 fn Run.merge(edit self, other: Run) {
   @succeeded = @succeeded and other.succeeded
-  if @memory.shortage is none { @memory.shortage = other.memory.shortage }
+  if other.time.shortage is some(shortage) { add_shortage(edit @time, shortage) }
+  if other.memory.shortage is some(shortage) { add_shortage(edit @memory, shortage) }
   theirs = other.memory.peak else return
   ours = @memory.peak else theirs
   @memory.peak = Peak {

@@ -97,6 +97,21 @@ test "a run that's exported twice counts once" {
     == between(300, 300)
 }
 
+test "a run that ran out of memory more than once is dated by the last time" {
+  late = step("900K", state: "OUT_OF_MEMORY")
+  early = late.replace("2027-01-05", "2026-12-01")
+  (done, killed) = (job("COMPLETED"), job("OUT_OF_MEMORY"))
+  expect only_run([killed, early]).memory.shortage?.date == today
+  expect only_run([done, each(early, late), late, each(early, late)]).memory.shortage?.date == today
+  expect only_run([done, early, done, late]).memory.shortage?.date == today
+}
+
+test "a kill counts if either export of a run shows it" {
+  (ending, killed) = (job("COMPLETING"), job(each("TIMEOUT", "OUT_OF_MEMORY")))
+  expect only_run([ending, killed]) == only_run([killed])
+  expect only_run([killed, ending]) == only_run([killed])
+}
+
 test "columns are found by name, and a job's name may have a bar" {
   text = "Extra|{header}\r\nx|{job("COMPLETED").replace("fit", "a|b")}\r\n"
   expect read(text).map(run => (run.name, run.user)) == [("a|b", "ann")]
