@@ -181,7 +181,14 @@ fn Row.run(self) -> Run {
 }
 
 // A step's memory, and the seconds from which and until which it was held.
-data Step { largest_task: Amount, on_a_node: Amount, from: Int, until: Int }
+data Step { largest_task: Amount, on_a_node: Amount, is_spread_evenly: Bool, from: Int, until: Int }
+
+// A step that hasn't ended may overlap any other.
+fn Row.seconds_held(self) -> (Int, Int) {
+  end = @end()?.seconds() else return (Int.min_value(), Int.max_value())
+  from = end - @elapsed()
+  (from, max(end, from + 1))
+}
 
 // Returns none if the step wasn't measured, which sacct shows as a blank or a 0.
 fn Row.step(self) -> Step? {
@@ -194,10 +201,9 @@ fn Row.step(self) -> Step? {
   on_a_node = Amount.of(largest_task.checked_mul(tasks_on_a_node) else fail @invalid(:max_rss))
     else fail @invalid(:max_rss)
 
-  end = @end()?.seconds()
-    else return Step { largest_task, on_a_node, from: Int.min_value(), until: Int.max_value() }
-  from = end - @elapsed()
-  Step { largest_task, on_a_node, from, until: max(end, from + 1) }
+  is_spread_evenly = @count(:tasks) % @count(:nodes) == 0
+  (from, until) = @seconds_held()
+  Step { largest_task, on_a_node, is_spread_evenly, from, until }
 }
 
 // The most that steps running at the same time may have held, or none if that's out of range.
@@ -246,8 +252,12 @@ fn Run.add_memory(edit self, job: Row, step_rows: [Row]) {
   estimate = most_at_once(steps)
     else fail BadHistory { line: job.line, problem: "the steps' memory adds up to too much" }
 
+  // `limit` is the nodes' average. With --mem-per-cpu, a node that has more tasks gets more.
+  is_limit_known = @requested_nodes == 1
+    or (@cpus % @requested_nodes == 0 and steps.all(step => step.is_spread_evenly))
+
   // The job stayed within its limit, unless one task alone shows that the limit isn't enforced.
-  at_most = if largest_task <= limit { min(estimate, limit) } else { estimate }
+  at_most = if is_limit_known and largest_task <= limit { min(estimate, limit) } else { estimate }
   @memory.peak = Peak { at_least: largest_task, at_most }
 }
 

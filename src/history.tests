@@ -74,6 +74,22 @@ test "an estimate stops at the job's limit, if that was enforced" {
   expect only_run([job("COMPLETED"), step("1100K", tasks: 4)]).memory.peak == between(1100, 4400)
 }
 
+test "an estimate doesn't stop at the average limit of nodes that may have had different ones" {
+  (six_cpus, three_cpus) = ("cpu=6,mem=3000K,node=2", "cpu=3,mem=3000K,node=2")
+  expect only_run([job("COMPLETED", six_cpus, 2), step("990K", tasks: 3, nodes: 2)]).memory.peak
+    == between(990, 1980)
+  expect only_run([job("COMPLETED", three_cpus, 2), step("990K"), step("990K")]).memory.peak
+    == between(990, 1980)
+  expect only_run([job("COMPLETED", six_cpus, 2), step("990K", tasks: 6, nodes: 2)]).memory.peak
+    == between(990, 1500)
+}
+
+test "a step that's still running adds to every other" {
+  running = step("100K", state: "RUNNING").replace("2027-01-05T12:00:00", "Unknown")
+  expect only_run([job("RUNNING"), step("200K", "01:00", "00:30"), running]).memory.peak
+    == between(200, 300)
+}
+
 test "memory is shared among CPUs, even if the job was spread over more nodes than it asked for" {
   run = only_run([job("OUT_OF_MEMORY", nodes: 2), step("201K", tasks: 4, nodes: 2)])
   expect run.memory_per_cpu()
