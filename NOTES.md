@@ -45,6 +45,8 @@
 **Scripts**
 - As in sbatch, `#SBATCH` lines after the first command are ignored, and the last of a repeated
   option counts.
+- The value of `--comment`, `--wrap`, `--output`, `--error`, `--input` or `--chdir` is never taken
+  for an option, even if it looks like one.
 - Time and memory are judged separately, so one may change while the other lacks history.
 - A missing request isn't added. An unlimited time, a time with `--time-min`, `--mem=0` and
   `--mem-per-gpu` are left alone.

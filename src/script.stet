@@ -64,6 +64,10 @@ pub table Key    | long: Str       | short: u8? = none | ties_to_queue: Bool = f
 // sbatch's one-letter options that take no value, and so may be followed by another letter.
 const flags = ascii_set("HOQWksv")
 
+// Other options whose value is free text, which may look like an option itself.
+const free_text_names: List<Text> = ["comment", "wrap", "output", "error", "input", "chdir"]
+const free_text_letters = ascii_set("oeiD")
+
 // The bytes from `start` up to `end` of a script.
 pub data Span { start: Size, end: Size } where start <= end
 
@@ -137,6 +141,15 @@ fn option_in(word: [u8]) -> (Key, Size?)? {
   )
 }
 
+fn is_followed_by_free_text(word: [u8]) -> Bool {
+  if word.strip_prefix("--") is some(name) {
+    return free_text_names.any(long => long.starts_with(name))
+  }
+
+  if not word.starts_with("-") { return false }
+  word[word.skip(1, flags)..] is [letter] and free_text_letters.has(letter)
+}
+
 fn add_options(edit options: Map<Key, Value>, source: [u8], line: Span) {
   spans = words(source, line)
   var taken_as_value: Int? = none
@@ -147,7 +160,11 @@ fn add_options(edit options: Map<Key, Value>, source: [u8], line: Span) {
       fail BadScript { problem: "heterogeneous jobs aren't supported" }
     }
 
-    (key, offset) = option_in(word) else continue
+    (key, offset) = option_in(word) else {
+      if is_followed_by_free_text(word) { taken_as_value = index + 1 }
+      continue
+    }
+
     value = if offset is some(skipped) {
       inside_quotes(source, Span { start: span.start + skipped, end: span.end })
     } else if key is :exclusive {

@@ -33,6 +33,13 @@ test "what sbatch doesn't read as an option is passed over" {
 
 test "a value that looks like an option is only a value" {
   expect found("#SBATCH -J -t5\n") == "job-name=-t5"
+  option = each("--comment", "--comm", "--wrap", "--output", "-o", "-He")
+  expect found("#SBATCH -t 600 {option} '--time=900' -c 2\n") == "time=600 cpus-per-task=2"
+}
+
+test "an option that has its value, or takes none, doesn't hide the next one" {
+  expect found("#SBATCH {each("--comment=x", "-oe", "--requeue", "--wait", "-H")} -t5\n")
+    == "time=5"
 }
 
 test "a script that can't be understood is refused" {
