@@ -51,7 +51,8 @@
 - A missing request isn't added. An unlimited time, a time with `--time-min`, `--mem=0` and
   `--mem-per-gpu` are left alone.
 - Heterogeneous jobs, ranges of nodes, `--cpus-per-gpu` and unlisted queues are refused.
-- A new comment replaces jobtrim's earlier one on the same subject.
+- A new comment replaces jobtrim's earlier one on the same subject. A line is taken for jobtrim's if
+  it starts with `# jobtrim: ` and has ` -> ` in it.
 - If `--headroom` is over 50, killed runs get that much too.
 
 **Queues**

@@ -39,12 +39,17 @@ fn with_new_values(header: [u8], job: Job, plan: Plan) -> List<u8> {
   text
 }
 
+// Whether a line is jobtrim's comment on a change. One that only starts like it is the author's.
+fn is_evidence(line: [u8]) -> Bool { line.starts_with(comment_start) and line.contains(" -> ") }
+
+fn is_superseded(line: [u8], changes: [Remark]) -> Bool {
+  is_evidence(line) and changes.any(change => line.starts_with("{comment_start}{change.subject} "))
+}
+
 // Puts `added` after the last #SBATCH line, and drops the comments that `changes` supersede.
 fn with_new_lines(header: [u8], added: [Text], changes: [Remark]) -> List<u8> {
   var lines: List<List<u8>> = header.split('\n').map(line => copy line)
-  lines.retain(
-    line => not changes.any(change => line.starts_with("{comment_start}{change.subject} "))
-  )
+  lines.retain(line => not is_superseded(line, changes))
   last = lines.find_last_where(line => script.is_directive(line)) else panic("it has a request")
   carriage_return = if lines[last].ends_with("\r") { "\r" } else { "" }
   for at, line in added { lines.insert(last + 1 + at, concat([line, carriage_return])) }

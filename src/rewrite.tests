@@ -39,6 +39,12 @@ test "a comment replaces the earlier one on its subject" {
     == "#SBATCH -t 75\n# jobtrim: time 600 -> 75\n# jobtrim: memory 1 -> 2\nrun\n"
 }
 
+test "an author's comment is kept, even if it starts like jobtrim's" {
+  note = "# jobtrim: time is padded on purpose\n"
+  expect trimmed("#SBATCH -t 600\n{note}run\n").utf8()
+    == "#SBATCH -t 75\n# jobtrim: time 600 -> 75\n{note}run\n"
+}
+
 test "line endings, and bytes that aren't UTF-8, are kept" {
   expect trimmed(concat(["# caf", [0xe9], "\r\n#SBATCH -t 600\r\nrun ", [0xff], "\r\n"]))
     == concat([
