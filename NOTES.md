@@ -37,8 +37,9 @@
 **Memory**
 - sacct only gives a step's largest task. So a node's peak is estimated as that times the tasks on
   a node, added up over steps that overlap, and no more than the job's limit if that was enforced.
-  That limit isn't used if the job asked for several nodes and didn't fill them evenly. Comments
-  show the estimate as "up to". It limits a cut, but only the largest task causes a raise.
+  If the job asked for several nodes, that limit is only used if a step ran a task on each CPU and
+  those divide evenly among the nodes. Comments show the estimate as "up to". It limits a cut, but
+  only the largest task causes a raise.
 - If `--mem` is used and the number of nodes is left to Slurm, successes that were spread over
   several nodes don't count as enough history, since next time the tasks may share one.
 

@@ -181,7 +181,7 @@ fn Row.run(self) -> Run {
 }
 
 // A step's memory, and the seconds from which and until which it was held.
-data Step { largest_task: Amount, on_a_node: Amount, is_spread_evenly: Bool, from: Int, until: Int }
+data Step { largest_task: Amount, on_a_node: Amount, tasks: Count, from: Int, until: Int }
 
 // A step that hasn't ended may overlap any other.
 fn Row.seconds_held(self) -> (Int, Int) {
@@ -197,13 +197,13 @@ fn Row.step(self) -> Step? {
   if largest_task == 0 { return none }
 
   // MaxRSS is of one task, and the others on its node may have used as much.
-  tasks_on_a_node = @count(:tasks).ceil_div(@count(:nodes))
+  tasks = @count(:tasks)
+  tasks_on_a_node = tasks.ceil_div(@count(:nodes))
   on_a_node = Amount.of(largest_task.checked_mul(tasks_on_a_node) else fail @invalid(:max_rss))
     else fail @invalid(:max_rss)
 
-  is_spread_evenly = @count(:tasks) % @count(:nodes) == 0
   (from, until) = @seconds_held()
-  Step { largest_task, on_a_node, is_spread_evenly, from, until }
+  Step { largest_task, on_a_node, tasks, from, until }
 }
 
 // The most that steps running at the same time may have held, or none if that's out of range.
@@ -253,8 +253,9 @@ fn Run.add_memory(edit self, job: Row, step_rows: [Row]) {
     else fail BadHistory { line: job.line, problem: "the steps' memory adds up to too much" }
 
   // `limit` is the nodes' average. With --mem-per-cpu, a node that has more tasks gets more.
+  // Only a step with a task on each CPU shows that the nodes had the same number.
   is_limit_known = @requested_nodes == 1
-    or (@cpus % @requested_nodes == 0 and steps.all(step => step.is_spread_evenly))
+    or (@cpus % @requested_nodes == 0 and steps.any(step => step.tasks == @cpus))
 
   // The job stayed within its limit, unless one task alone shows that the limit isn't enforced.
   at_most = if is_limit_known and largest_task <= limit { min(estimate, limit) } else { estimate }

@@ -80,6 +80,8 @@ test "an estimate doesn't stop at the average limit of nodes that may have had d
     == between(990, 1980)
   expect only_run([job("COMPLETED", three_cpus, 2), step("990K"), step("990K")]).memory.peak
     == between(990, 1980)
+  expect only_run([job("COMPLETED", six_cpus, 2), step("990K"), step("990K")]).memory.peak
+    == between(990, 1980)
   expect only_run([job("COMPLETED", six_cpus, 2), step("990K", tasks: 6, nodes: 2)]).memory.peak
     == between(990, 1500)
 }
