@@ -1,125 +1,181 @@
 // Takes generated histories and scripts from text to text, and checks the rules in NOTES.md on what
 // comes out. The expectations use only the generated numbers, and none of the program's logic.
-import ./fixtures { center, policy, today }
+import ./fixtures { center, policy }
+import ./generated { Asked, Home, Past, Requests, sacct_output }
 
-// These reach a little past the largest queue's limits.
-type Minutes = Int where 1 <= it <= 11_000
-type Gigabytes = Int where 1 <= it <= 1100
-type DaysAgo = Int where -2 <= it <= 60
+// Few generated runs are comparable successes, so most histories would be too short without these.
+type Successes = List<Past> where it.size <= 4
 
-table Ending | state: Str {
-  completed  | "COMPLETED"
-  timed_out  | "TIMEOUT"
-  no_memory  | "OUT_OF_MEMORY"
-  failed     | "FAILED"
+fn history_of(successes: Successes, others: [Past]) -> List<Past> {
+  successes.map(past => Past { ..past, ending: :completed, difference: none }) + others
 }
 
-// A killed run used all that it had of the resource that it was killed for.
-data Past {
-  ending: Ending,
-  minutes: Minutes,
-  gigabytes: Gigabytes,
-  days_ago: DaysAgo,
-  has_other_cpus: Bool,
+fn trimmer_for(asked: Asked, pasts: [Past], center: [Queue]) -> Trimmer {
+  Trimmer.new(history.read(sacct_output(asked, pasts)), "ann", center, policy)
 }
 
-table Home | minutes: Int | gigabytes: Int {
-  short    | 240          | 64
-  normal   | 2880         | 128
-  long     | 10_080       | 128
-  bigmem   | 1440         | 1024
-  gpu      | 1440         | 256
+// Whether the queue can run the job, spread as thinly as the script and the queue allow.
+fn fits(asked: Asked, requests: Requests) -> Bool {
+  home = requests.home
+  nodes = asked.nodes() else home.nodes
+  nodes <= home.nodes
+    and asked.cpus_on_a_node(nodes) <= home.cpus
+    and requests.time <= home.minutes * 60
+    and asked.memory_on_a_node(requests.memory, nodes) <= home.gigabytes << 20
 }
 
-data Asked { minutes: Minutes, gigabytes: Gigabytes, home: Home }
+fn expect_safe(asked: Asked, after: Requests, past: Past) {
+  before = asked.requests()
+  if past.is_of_this_job() and past.days_ago <= 30 {
+    if past.ending is :timed_out { expect after.time >= before.time }
+    if past.ran_out_of_memory() { expect after.memory >= before.memory }
+  }
 
-const commands = "\nrun --time=5\n#SBATCH --mem=1G\n"
+  if not past.is_comparable(asked) { return }
+  if after.time != before.time {
+    expect after.time >= past.elapsed()
+    if past.ending is :timed_out { expect after.time > past.elapsed() }
+  }
 
-fn sacct_rows(id: Int, past: Past) -> Text {
-  end = "{today.plus_days(-past.days_ago) else panic("it's a date")}T12:00:00"
-  elapsed = "{past.minutes / 60}:{(past.minutes % 60).zero_pad(2)}:00"
-  limit = if past.ending is :timed_out { elapsed } else { "30-00:00:00" }
-  memory = if past.ending is :no_memory { past.gigabytes } else { 2000 }
-  cpus = if past.has_other_cpus { 2 } else { 1 }
-  "{id}|fit|ann|{past.ending.state}|{end}|{elapsed}|{limit}|cpu={cpus},mem={memory}G,node=1||1|\n"
-    + "{id}.batch|batch||{past.ending.state}|{end}|{elapsed}|||1|1|{past.gigabytes}G\n"
-}
-
-fn trimmer_for(pasts: [Past], center: [Queue]) -> Trimmer {
-  var text = "JobID|JobName|User|State|End|Elapsed|Timelimit|ReqTRES|NTasks|NNodes|MaxRSS\n"
-  for id, past in pasts { text.add(sacct_rows(id, past)) }
-  Trimmer.new(history.read(text), none, center, policy)
-}
-
-fn script_for(asked: Asked) -> Text {
-  "#SBATCH -t {asked.minutes} --mem {asked.gigabytes}G -p {asked.home.name}\n{commands}"
-}
-
-// Returns the numbers on the first line, which have to be in the units that they were written in.
-fn first_line(script: [u8]) -> (Int, Int, Home)? {
-  [_, _, minutes, _, memory, _, home] = script.cut('\n').0.words().list() else return none
-  (
-    try minutes.to_int(),
-    try (try memory.strip_suffix("G")).to_int(),
-    try Home.from_name(try home.utf8()),
-  )
-}
-
-fn expect_safe(before: Int, after: Int, pasts: [Past], kill: Ending, used: fn(Past) -> Int) {
-  for past in pasts {
-    if past.ending == kill and past.days_ago <= 30 { expect after >= before }
-    if past.has_other_cpus or after == before { continue }
-    expect after >= used(past)
-    if past.ending == kill { expect after > used(past) }
+  if after.memory != before.memory {
+    expect asked.memory_on_a_node(after.memory, past.nodes(asked)) >= past.peak(asked)
+    if past.ran_out_of_memory() { expect after.memory > past.memory_request(asked) }
   }
 }
 
-test "no history leads to a harmful script" (asked: Asked, pasts: List<Past>) {
-  trimmer = trimmer_for(pasts, center())
-  source = script_for(asked)
+test "no history leads to a harmful script" (
+  asked: Asked,
+  successes: Successes,
+  others: List<Past>,
+) {
+  pasts = history_of(successes, others)
+  trimmer = trimmer_for(asked, pasts, center())
+  source = asked.script()
   script = trimmer.trim(source, "fit").script catch e {
     expect e.problem.contains("room for")
     return
   }
 
-  (minutes, gigabytes, home) = first_line(script) else panic("the first line keeps its form")
-  expect script.ends_with(commands)
-  expect_safe(asked.minutes, minutes, pasts, :timed_out, past => past.minutes)
-  expect_safe(asked.gigabytes, gigabytes, pasts, :no_memory, past => past.gigabytes)
-  if pasts.count(past => not past.has_other_cpus) < 3 { expect script == source.bytes }
-  if script != source.bytes {
-    expect minutes <= home.minutes and gigabytes <= home.gigabytes
-  }
+  after = asked.read_back(script) else panic("only the requests change, and they keep their units")
+  for past in pasts { expect_safe(asked, after, past) }
+  if pasts.count(past => past.is_comparable(asked)) < 3 { expect script == source.bytes }
+  if script != source.bytes { expect fits(asked, after) }
 
-  expect (home is :gpu) == (asked.home is :gpu)
+  home = asked.requests().home
+  if home is :gpu or asked.gpus is not none { expect after.home == home }
+  expect (after.home is :gpu) == (home is :gpu)
   expect trimmer.trim(script, "fit").script == script
 }
 
-// The README's rule for one request, by counting up to the answer.
-fn modeled(before: Int, step: Int, pasts: [Past], kill: Ending, used: fn(Past) -> Int) -> Int {
-  comparable = pasts.filter(past => not past.has_other_cpus)
-  successes = comparable.count(past => past.ending is :completed)
-  if successes + comparable.count(past => past.ending == kill) < 3 { return before }
+// What a comparable run shows about one resource, measured as the request is.
+data Evidence { certain: Int, possible: Int, killed_at: Int?, is_success: Bool }
 
-  tenths =
-    comparable.map(past => used(past) * if past.ending == kill { 15 } else { 12 }).max() else 0
-  var target = step
-  while target * 10 < tenths { target += step }
-  if before * 10 < tenths { return target }
-
-  ran_out = pasts.any(past => past.ending == kill and past.days_ago <= 30)
-  if ran_out or successes < 3 { before } else { min(before, target) }
+fn time_evidence(past: Past) -> Evidence {
+  Evidence {
+    certain: past.elapsed(),
+    possible: past.elapsed(),
+    killed_at: if past.ending is :timed_out { past.elapsed() } else { none },
+    is_success: past.ending is :completed,
+  }
 }
 
-test "in a queue with no limits, the requests match a model" (asked: Asked, pasts: List<Past>) {
-  roomy = queues.read(
-    "name,max_time,memory_per_node,cpus_per_node,max_nodes,open\n{asked.home.name},unlimited,99T,1,1,no"
+fn memory_evidence(asked: Asked, past: Past) -> Evidence {
+  (cpus, nodes) = (asked.tasks * asked.cpus_per_task, past.nodes(asked))
+  var sharers = 1, limit = past.memory_request(asked)
+  if asked.is_per_cpu {
+    // CPUs that don't divide among the nodes make these err high.
+    requested_nodes = asked.nodes() else 1
+    sharers = cpus / nodes
+    limit = (limit * cpus).ceil_div(requested_nodes).ceil_div(cpus / requested_nodes)
+  }
+
+  may_share_a_node = not asked.is_per_cpu and asked.nodes() is none and nodes > 1
+  Evidence {
+    certain: past.largest_task().ceil_div(sharers),
+    possible: past.peak(asked).ceil_div(sharers),
+    killed_at: if past.ran_out_of_memory() { limit } else { none },
+    is_success: past.ending is :completed and not may_share_a_node,
+  }
+}
+
+// The rule in README.md and NOTES.md for one request, or none if there's too little history.
+fn modeled(before: Int, step: Int, runs: [Evidence], ran_out_recently: Bool) -> Int? {
+  if runs.count(run => run.is_success or run.killed_at is not none) < 3 { return none }
+
+  var peak = 0, needed_tenths = 0, ample_tenths = 0
+  for run in runs {
+    peak = max(peak, run.possible)
+    needed_tenths = max(needed_tenths, max(run.certain * 12, (run.killed_at else 0) * 15))
+    ample_tenths = max(ample_tenths, max(run.possible * 12, needed_tenths))
+  }
+
+  if before * 10 < needed_tenths {
+    return max(needed_tenths, peak * 10).ceil_div(step * 10) * step
+  }
+
+  if ran_out_recently or runs.count(run => run.is_success) < 3 { return before }
+  min(before, ample_tenths.ceil_div(step * 10) * step)
+}
+
+fn modeled_amounts(asked: Asked, pasts: [Past]) -> (Int?, Int?) {
+  comparable = pasts.filter(past => past.is_comparable(asked))
+  recent = pasts.filter(past => past.is_of_this_job() and past.days_ago <= 30)
+  time = modeled(
+    asked.requests().time,
+    max(asked.time_style.unit(), 300),
+    comparable.map(time_evidence),
+    recent.any(past => past.ending is :timed_out),
   )
-  script = trimmer_for(pasts, roomy).trim(script_for(asked), "fit").script
-  expect first_line(script)
-    == (
-      modeled(asked.minutes, 5, pasts, :timed_out, past => past.minutes),
-      modeled(asked.gigabytes, 1, pasts, :no_memory, past => past.gigabytes),
-      asked.home,
-    )
+
+  memory = modeled(
+    asked.requests().memory,
+    max(asked.memory_style.unit, 100 << 10),
+    comparable.map(past => memory_evidence(asked, past)),
+    recent.any(past => past.ran_out_of_memory()),
+  )
+
+  (time, memory)
+}
+
+test "in a queue with no limits, the requests match a model" (
+  asked: Asked,
+  successes: Successes,
+  others: List<Past>,
+) {
+  (pasts, before) = (history_of(successes, others), asked.requests())
+  roomy = queues.read(
+    "name,max_time,memory_per_node,cpus_per_node,max_nodes,open\n{before.home.name}*,unlimited,90000T,999,9,no"
+  )
+  script = trimmer_for(asked, pasts, roomy).trim(asked.script(), "fit").script
+  (time, memory) = modeled_amounts(asked, pasts)
+  expect asked.read_back(script) == Requests {
+    time: time else before.time,
+    memory: memory else before.memory,
+    home: before.home,
+  }
+}
+
+test "a job gets all of its headroom in the first queue that has room for it" (
+  asked: Asked,
+  successes: Successes,
+  others: List<Past>,
+) {
+  (pasts, before) = (history_of(successes, others), asked.requests())
+  (time, memory) = modeled_amounts(asked, pasts)
+  may_move = before.home is not :gpu and asked.gpus is none
+  homes = Home.all.filter(home => if may_move { home is not :gpu } else { home == before.home })
+  wanted = homes.map(home => Requests {
+    time: time else before.time,
+    memory: memory else before.memory,
+    home,
+  })
+
+  expected = if time is none and memory is none {
+    before
+  } else {
+    wanted.first_where(requests => fits(asked, requests)) else return
+  }
+
+  script = trimmer_for(asked, pasts, center()).trim(asked.script(), "fit").script
+  expect asked.read_back(script) == expected
 }
