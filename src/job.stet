@@ -1,5 +1,6 @@
 // What a script asks for, and which past runs are comparable with it.
 import ./history { Count, Run, read_count }
+import ./rules
 import ./script { BadScript, Key, Value }
 import ./sizing { Sample }
 import ./units { Amount, Quantity }
@@ -131,6 +132,8 @@ pub fn Job.show(self, resource: Resource, amount: Amount) -> Text {
 
 // The same job on other hardware takes another time, and another amount of memory.
 pub fn Job.is_comparable(self, run: Run) -> Bool {
+  claim result == rules.is_comparable(self, run)
+
   has_same_gpus = match @gpus {
     :in_all(total) => run.gpus == total
     :per_node(each) => i128(run.gpus) == i128(each) * i128(run.nodes)
@@ -146,6 +149,12 @@ pub fn Job.sample(self, run: Run, resource: Resource) -> Sample {
   claim result.is_comparable == @is_comparable(run) and (run.succeeded or not result.succeeded)
   claim if resource is :time { result.usage == run.time }
   claim if resource is :memory and not @is_memory_per_cpu { result.usage == run.memory }
+  claim result.usage.shortage?.date == rules.usage(run, resource).shortage?.date
+  claim every amount: Int {
+    if result.is_comparable and sizing.covers(amount, result) {
+      rules.covers(self, resource, amount, run)
+    }
+  }
 
   (usage, justifies_cut) = match resource {
     :time => (run.time, true)

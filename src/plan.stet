@@ -2,8 +2,9 @@
 import ./history { Run }
 import ./job { Job, Resource }
 import ./queues { Queue, allows }
+import ./rules { is_safe }
 import ./script { BadScript }
-import ./sizing { Need, Policy, covers }
+import ./sizing { Need, Policy }
 import ./units { Amount }
 
 // What a request becomes. That's less than the need's `wanted` if the queue has no more room.
@@ -26,24 +27,6 @@ pub fn Plan.resizes(self, resource: Resource) -> Bool {
 }
 
 pub fn Plan.changes_anything(self) -> Bool { @moves() or @resizes(:time) or @resizes(:memory) }
-
-// Whether a new amount is safe, given the past runs with this job's name.
-spec fn is_safe(
-  job: Job,
-  resource: Resource,
-  runs: [Run],
-  policy: Policy,
-  before: Int,
-  after: Int,
-) -> Bool {
-  after == before
-    or (after >= 1 and every run in runs {
-      if run.name == job.name {
-        covers(after, job.sample(run, resource))
-          and (if job.sample(run, resource).ran_out_recently(policy) { after > before })
-      }
-    })
-}
 
 // Sizes one request, and returns it as it stands, with its need.
 fn assess(job: Job, resource: Resource, runs: [Run], policy: Policy) -> Choice? {

@@ -1,0 +1,62 @@
+// The rules in NOTES.md, said of a job and its runs as they were read. Only claims use these. They
+// call none of the code that decides, so that one slip can't change both.
+import ./history { Run }
+import ./job { Job, Resource }
+import ./sizing { Policy, Usage }
+
+pub spec fn is_comparable(job: Job, run: Run) -> Bool {
+  gpus = match job.gpus {
+    :in_all(total) => Int(total)
+    :per_node(each) => each * run.nodes
+  }
+
+  run.name == job.name
+    and run.cpus == job.tasks * job.cpus_per_task
+    and run.nodes == (job.nodes else run.nodes)
+    and run.gpus == gpus
+}
+
+pub spec fn usage(run: Run, resource: Resource) -> Usage {
+  if resource is :time { run.time } else { run.memory }
+}
+
+// What a request gives to a node, if the run's CPUs are shared among `nodes`. Where they don't
+// divide evenly, it's to a node that has the fewer.
+pub spec fn on_a_node(job: Job, resource: Resource, amount: Int, run: Run, nodes: Int) -> Int {
+  if resource is :time or not job.is_memory_per_cpu { return amount }
+  amount * max(run.cpus / max(nodes, 1), 1)
+}
+
+// Rules 1 and 3: a request is enough for a run's peak, and is above a limit that killed it.
+pub spec fn covers(job: Job, resource: Resource, amount: Int, run: Run) -> Bool {
+  used = usage(run, resource)
+  (if used.peak is some(peak) {
+    on_a_node(job, resource, amount, run, run.nodes) >= peak.at_most
+  })
+    and (if used.shortage is some(shortage) {
+      on_a_node(job, resource, amount, run, run.requested_nodes) > shortage.limit
+    })
+}
+
+// For rule 2, a run only needs the job's name.
+pub spec fn ran_out_recently(job: Job, resource: Resource, run: Run, policy: Policy) -> Bool {
+  run.name == job.name
+    and usage(run, resource).shortage is some(shortage)
+    and policy.today.day_number() - shortage.date.day_number() <= policy.recent_days
+}
+
+// Whether a request may go from `before` to `after`. Slurm takes 0 to mean "no limit".
+pub spec fn is_safe(
+  job: Job,
+  resource: Resource,
+  runs: [Run],
+  policy: Policy,
+  before: Int,
+  after: Int,
+) -> Bool {
+  after == before
+    or (after >= 1 and every run in runs {
+      (if is_comparable(job, run) { covers(job, resource, after, run) })
+        and (if ran_out_recently(job, resource, run, policy) { after > before })
+    })
+}
