@@ -149,6 +149,8 @@ pub fn Job.sample(self, run: Run, resource: Resource) -> Sample {
   claim result.is_comparable == @is_comparable(run) and (run.succeeded or not result.succeeded)
   claim if resource is :time { result.usage == run.time }
   claim if resource is :memory and not @is_memory_per_cpu { result.usage == run.memory }
+  claim result.is_measured_success() == rules.is_success(self, resource, run)
+  claim result.is_kill() == rules.is_kill(self, resource, run)
   claim result.usage.shortage?.date == rules.usage(run, resource).shortage?.date
   claim every amount: Int {
     if result.is_comparable and sizing.covers(amount, result) {
@@ -174,6 +176,11 @@ pub fn Job.sample(self, run: Run, resource: Resource) -> Sample {
 // What the runs with this job's name show about a resource, measured as its request is.
 pub fn Job.samples(self, runs: [Run], resource: Resource) -> List<Sample> {
   claim result.count(sample => sample.is_comparable) == runs.count(run => @is_comparable(run))
+  claim result.count(sample => sample.is_measured_success())
+    == runs.count(run => rules.is_success(self, resource, run))
+  claim result.count(sample => sample.is_measured_success() or sample.is_kill()) == runs.count(
+    run => rules.is_success(self, resource, run) or rules.is_kill(self, resource, run)
+  )
 
   runs.filter(run => run.name == @name).map(run => @sample(run, resource))
 }

@@ -2,7 +2,7 @@
 import ./history { Run }
 import ./job { Job, Resource }
 import ./queues { Queue, allows }
-import ./rules { is_safe }
+import ./rules { has_enough_history, is_founded, is_safe, lacks_history }
 import ./script { BadScript }
 import ./sizing { Need, Policy }
 import ./units { Amount }
@@ -31,11 +31,13 @@ pub fn Plan.changes_anything(self) -> Bool { @moves() or @resizes(:time) or @res
 // Sizes one request, and returns it as it stands, with its need.
 fn assess(job: Job, resource: Resource, runs: [Run], policy: Policy) -> Choice? {
   claim (result is none) == (job.request(resource) is none)
-  claim if runs.count(run => job.is_comparable(run)) < policy.min_runs { not has_history(result) }
+  claim has_history(result)
+    == (result is not none and has_enough_history(job, resource, runs, policy))
   claim if result is some(choice) {
     choice.before == choice.after == job.request(resource)?.quantity.amount and every amount: Int {
       if choice.need.least <= amount <= choice.need.wanted {
         is_safe(job, resource, runs, policy, choice.before, amount)
+          and is_founded(job, resource, runs, policy, choice.before, amount)
       }
     }
   }
@@ -93,9 +95,7 @@ pub fn make(job: Job, runs: [Run], center: [Queue], policy: Policy) -> Plan {
       or (result.queue.is_open and center.has(result.queue))
   }
 
-  claim if succeeds and runs.count(run => job.is_comparable(run)) < policy.min_runs {
-    not result.changes_anything()
-  }
+  claim if succeeds and lacks_history(job, runs, policy) { not result.changes_anything() }
 
   claim if succeeds {
     every resource: Resource {
@@ -108,6 +108,7 @@ pub fn make(job: Job, runs: [Run], center: [Queue], policy: Policy) -> Plan {
       if result.choice(resource) is some(choice) {
         choice.before == job.request(resource)?.quantity.amount
           and is_safe(job, resource, runs, policy, choice.before, choice.after)
+          and is_founded(job, resource, runs, policy, choice.before, choice.after)
           and (if result.changes_anything() { allows(result.queue, job, resource, choice.after) })
       }
     }

@@ -60,3 +60,43 @@ pub spec fn is_safe(
         and (if ran_out_recently(job, resource, run, policy) { after > before })
     })
 }
+
+// Tasks that Slurm chose to spread may share a node next time, so such a run can't justify a --mem.
+pub spec fn is_success(job: Job, resource: Resource, run: Run) -> Bool {
+  is_per_node = resource is :memory and not job.is_memory_per_cpu
+  is_comparable(job, run)
+    and run.succeeded
+    and usage(run, resource).peak is not none
+    and not (is_per_node and job.nodes is none and run.nodes > 1)
+}
+
+pub spec fn is_kill(job: Job, resource: Resource, run: Run) -> Bool {
+  is_comparable(job, run) and usage(run, resource).shortage is not none
+}
+
+// Rule 4 counts the comparable runs that succeeded, or that ran out of this resource.
+pub spec fn has_enough_history(job: Job, resource: Resource, runs: [Run], policy: Policy) -> Bool {
+  runs.count(run => is_success(job, resource, run) or is_kill(job, resource, run))
+    >= policy.min_runs
+}
+
+// Whether none of the job's requests has enough history.
+pub spec fn lacks_history(job: Job, runs: [Run], policy: Policy) -> Bool {
+  (job.time is none or not has_enough_history(job, :time, runs, policy))
+    and (job.memory is none or not has_enough_history(job, :memory, runs, policy))
+}
+
+// A change needs enough history of its own resource, and for a cut only successes count.
+pub spec fn is_founded(
+  job: Job,
+  resource: Resource,
+  runs: [Run],
+  policy: Policy,
+  before: Int,
+  after: Int,
+) -> Bool {
+  (if after != before { has_enough_history(job, resource, runs, policy) })
+    and (if after < before {
+      runs.count(run => is_success(job, resource, run)) >= policy.min_runs
+    })
+}
