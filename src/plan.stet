@@ -2,7 +2,7 @@
 import ./history { Run }
 import ./job { Job, Resource }
 import ./queues { Queue, allows }
-import ./rules { has_enough_history, is_founded, is_safe, lacks_history }
+import ./rules { has_enough_history, has_room, is_founded, is_safe, lacks_history }
 import ./script { BadScript }
 import ./sizing { Need, Policy }
 import ./units { Amount }
@@ -114,7 +114,22 @@ pub fn make(job: Job, runs: [Run], center: [Queue], policy: Policy) -> Plan {
     }
   }
 
+  claim if succeeds { result.old_queue == queues.current(center, job).name }
+  claim if succeeds and result.changes_anything() {
+    every resource: Resource {
+      if result.choice(resource) is some(choice) {
+        has_room(center, result.queue.name, job, resource, choice.after)
+      }
+    }
+  }
+
   home = queues.current(center, job)
+  prove every resource: Resource, amount: Amount {
+    if allows(home, job, resource, amount) { has_room(center, home.name, job, resource, amount) }
+  } by {
+    rules.current_has_room(center, job, home, resource, amount)
+  }
+
   unchanged = Plan {
     time: assess(job, :time, runs, policy),
     memory: assess(job, :memory, runs, policy),

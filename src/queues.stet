@@ -60,7 +60,15 @@ fn read_queue(row: csv.Reader) -> Queue {
   }
 }
 
+spec fn has_distinct_names(queues: [Queue]) -> Bool {
+  every at, queue in queues {
+    every earlier in queues[..at] { earlier.name != queue.name }
+  }
+}
+
 fn read_rows(text: Str) -> List<Queue> {
+  claim if succeeds { has_distinct_names(result) }
+
   var row = csv.named_reader(text, ','), queues = List<Queue>()
   row.rename_columns(name => name.trim())
   for column in columns {
@@ -81,6 +89,11 @@ fn read_rows(text: Str) -> List<Queue> {
 
 // Returns the queues in the file's order, which is the center's order of preference.
 pub fn read(text: Str) -> List<Queue> {
+  // So there's never a doubt about which limits a script is held to.
+  claim if succeeds {
+    has_distinct_names(result) and result.count(queue => queue.is_default) <= 1
+  }
+
   queues = read_rows(text) catch csv.ParseError(e) { fail BadQueues { problem: "{e}" } }
   if queues.count(queue => queue.is_default) > 1 {
     fail BadQueues { problem: "more than one queue is marked as the default" }
@@ -94,9 +107,23 @@ fn named(queues: [Queue], name: Str) -> Queue {
     else fail BadScript { problem: "its queue \"{name}\" isn't among the queue limits" }
 }
 
+pub spec fn is_within(tight: Queue, loose: Queue) -> Bool {
+  tight.max_time <= loose.max_time
+    and tight.memory_per_node <= loose.memory_per_node
+    and tight.cpus_per_node <= loose.cpus_per_node
+    and tight.max_nodes <= loose.max_nodes
+}
+
 // The queue that a job is in now. A list such as short,normal acts as one closed queue with the
 // tightest of their limits, so the job stays able to run in each.
 pub fn current(queues: [Queue], job: Job) -> Queue {
+  claim if succeeds and job.queue is none { result.is_default and queues.has(result) }
+  claim if succeeds and job.queue is some(value) {
+    result.name == value.text and every name in value.text.bytes.parts(',') {
+      any queue in queues { queue.name.bytes == name and is_within(result, queue) }
+    }
+  }
+
   listed = job.queue else {
     return queues.first_where(queue => queue.is_default)
       else fail BadScript { problem: "it names no queue, and none is marked as the default" }
@@ -127,6 +154,19 @@ pub spec fn allows(queue: Queue, job: Job, resource: Resource, amount: Int) -> B
   nodes <= queue.max_nodes and cpus <= queue.cpus_per_node and match resource {
     :time => amount <= queue.max_time
     :memory => amount * (if job.is_memory_per_cpu { cpus } else { 1 }) <= queue.memory_per_node
+  }
+}
+
+// A job that fits the tightest limits in a list of queues fits each of them.
+pub proof fn looser_limits_allow(
+  tight: Queue,
+  loose: Queue,
+  job: Job,
+  resource: Resource,
+  amount: Amount,
+) {
+  claim if is_within(tight, loose) and allows(tight, job, resource, amount) {
+    allows(loose, job, resource, amount)
   }
 }
 

@@ -2,7 +2,9 @@
 // call none of the code that decides, so that one slip can't change both.
 import ./history { Run }
 import ./job { Job, Resource }
+import ./queues { Queue, allows }
 import ./sizing { Policy, Usage }
+import ./units { Amount }
 
 pub spec fn is_comparable(job: Job, run: Run) -> Bool {
   gpus = match job.gpus {
@@ -99,4 +101,49 @@ pub spec fn is_founded(
     and (if after < before {
       runs.count(run => is_success(job, resource, run)) >= policy.min_runs
     })
+}
+
+pub spec fn queue_allows(
+  center: [Queue],
+  name: [u8],
+  job: Job,
+  resource: Resource,
+  amount: Int,
+) -> Bool {
+  any queue in center {
+    queue.name.bytes == name and allows(queue, job, resource, amount)
+  }
+}
+
+// Rule 6: the center's queue of this name has room for a request, or each in a list of names has.
+pub spec fn has_room(
+  center: [Queue],
+  names: [u8],
+  job: Job,
+  resource: Resource,
+  amount: Int,
+) -> Bool {
+  queue_allows(center, names, job, resource, amount)
+    or every name in names.parts(',') { queue_allows(center, name, job, resource, amount) }
+}
+
+pub proof fn current_has_room(
+  center: [Queue],
+  job: Job,
+  home: Queue,
+  resource: Resource,
+  amount: Amount,
+) {
+  require queues.current(center, job) returns found and found == home
+  claim if allows(home, job, resource, amount) {
+    has_room(center, home.name, job, resource, amount)
+  }
+
+  prove every queue in center {
+    if queues.is_within(home, queue) and allows(home, job, resource, amount) {
+      allows(queue, job, resource, amount)
+    }
+  } by {
+    queues.looser_limits_allow(home, queue, job, resource, amount)
+  }
 }
