@@ -1,7 +1,7 @@
 // Writes a plan into a script's header. The commands are copied without being looked at.
 import ./explain { Remark }
-import ./job as jobs { Job, Resource }
-import ./plan { Plan }
+import ./job as jobs { Job, Request, Resource }
+import ./plan { Choice, Plan }
 import ./script { Span, has_no_command, header_size }
 
 const comment_start = "# jobtrim: "
@@ -63,17 +63,27 @@ fn new_header(header: [u8], job: Job, plan: Plan, remarks: [Remark]) -> List<u8>
   with_new_lines(with_new_values(header, job, plan), added, changes)
 }
 
-// Whether a script asks for just what was planned.
-fn follows(source: [u8], job: Job, plan: Plan) -> Bool {
-  reread = jobs.read(source, job.name) catch _ { return false }
-  queue = if plan.moves() { some(plan.queue.name) } else { job.queue?.text }
-  reread.queue?.text == queue and Resource.all.all(resource => {
-    reread.request(resource)?.quantity.amount == plan.choice(resource)?.after
-  })
+fn is_as_chosen(request: Request?, choice: Choice?, original: Request?) -> Bool {
+  (some(after), some(before)) =
+    (request?.quantity, original?.quantity) else return request is none and original is none
+  after.amount == choice?.after and after.has_same_units(before)
 }
 
-// Returns the new script. `job` is what was read from `source`.
-pub fn apply(source: [u8], job: Job, plan: Plan, remarks: [Remark]) -> List<u8> {
+// Whether `reread` is the same job, with the planned requests and queue and in the same units.
+fn follows(reread: Job, job: Job, plan: Plan) -> Bool {
+  queue = if plan.moves() { some(plan.queue.name) } else { job.queue?.text }
+  Job { ..reread, time: job.time, memory: job.memory, queue: job.queue } == job
+    and reread.queue?.text == queue
+    and is_as_chosen(reread.time, plan.time, job.time)
+    and is_as_chosen(reread.memory, plan.memory, job.memory)
+}
+
+// Returns the new script. `job` is what was read from `source` and `file_name`.
+pub fn apply(source: [u8], file_name: Str, job: Job, plan: Plan, remarks: [Remark]) -> List<u8> {
+  claim if plan.changes_anything() {
+    jobs.read(result, file_name) returns reread and follows(reread, job, plan)
+  }
+
   claim if not plan.changes_anything() { result == source }
 
   // The commands end the result byte for byte, and no command comes before them.
@@ -88,6 +98,7 @@ pub fn apply(source: [u8], job: Job, plan: Plan, remarks: [Remark]) -> List<u8> 
   new_end = rewritten.size
   rewritten.extend(source[end..])
   if header_size(rewritten) != new_end { panic("the new header has only comments") }
-  if not follows(rewritten, job, plan) { panic("the new script reads back as planned") }
+  reread = jobs.read(rewritten, file_name) catch _ { panic("the new script can be read") }
+  if not follows(reread, job, plan) { panic("the new script reads back as planned") }
   rewritten
 }

@@ -1,4 +1,4 @@
-import ./fixtures { center, finished, gibibyte, hour, policy }
+import ./fixtures { center, finished, gibibyte, hour, job_with, policy }
 
 // Rewrites a script for three runs that each took an hour and 10G.
 fn trimmed(source: [u8]) -> List<u8> {
@@ -6,7 +6,7 @@ fn trimmed(source: [u8]) -> List<u8> {
   job = jobs.read(source, "fit")
   planned = plan.make(job, runs, center(), policy)
   remarks = explain.remarks(job, planned, runs, policy)
-  apply(source, job, planned, remarks.map(remark => Remark {
+  apply(source, "fit", job, planned, remarks.map(remark => Remark {
     ..remark,
     text: remark.text.cut_text(": ").0,
   }))
@@ -63,4 +63,25 @@ test "whatever follows the first command is kept, and a second pass changes noth
   once = trimmed(concat(["#SBATCH -t 600\n", commands]))
   expect once == concat(["#SBATCH -t 75\n# jobtrim: time 600 -> 75\n", commands])
   expect trimmed(once) == once
+}
+
+test "the check on a new script notices anything that wasn't planned" {
+  job = job_with("-t 600 --mem=64G -p long")
+  planned = plan.make(job, List.filled(3, finished(hour, 10 * gibibyte)), center(), policy)
+  right = "-t 75 --mem=12G -p short"
+  expect follows(job_with(right), job, planned)
+
+  unplanned = each(
+    "-t 74",
+    "-t 75:00",
+    "-t 0",
+    "--mem=13G",
+    "--mem=12288",
+    "-p long",
+    "-J other",
+    "-c 2",
+    "-G 1",
+  )
+  expect not follows(job_with("{right} {unplanned}"), job, planned)
+  expect not follows(job_with(right.replace("--mem", "--mem-per-cpu")), job, planned)
 }

@@ -31,5 +31,5 @@ pub fn Trimmer.trim(self, source: [u8], file_name: Str) -> Trimmed {
   runs: [Run] = if @runs_by_name.get(asked.name) is some(found) { found } else { [] }
   planned = plan.make(asked, runs, @center, @policy)
   remarks = explain.remarks(asked, planned, runs, @policy)
-  Trimmed { script: rewrite.apply(source, asked, planned, remarks), remarks }
+  Trimmed { script: rewrite.apply(source, file_name, asked, planned, remarks), remarks }
 }

@@ -104,6 +104,13 @@ pub fn Quantity.unit(self) -> Unit {
   }
 }
 
+pub fn Quantity.has_same_units(self, other: Quantity) -> Bool {
+  match (@style, other.style) {
+    (:time(form, _), :time(other_form, _)) => form == other_form
+    else => @style == other.style
+  }
+}
+
 // New requests are rounded up to a multiple of this, so that they look like a person's.
 pub fn Quantity.step(self) -> Unit {
   max(@unit(), if @style is :time(_, _) { 5 * minute } else { 100 * mebibyte })
