@@ -147,3 +147,63 @@ pub proof fn current_has_room(
     queues.looser_limits_allow(home, queue, job, resource, amount)
   }
 }
+
+// Whether two jobs have the same name and hardware, and ask for memory in the same way.
+pub spec fn is_same_job(a: Job, b: Job) -> Bool {
+  Job { ..a, time: b.time, memory: b.memory, queue: b.queue } == b
+}
+
+// Rules 1 to 4, for one request of a job as it was `before` and as it is `after`.
+pub spec fn is_rightly_sized(
+  before: Job,
+  after: Job,
+  resource: Resource,
+  runs: [Run],
+  policy: Policy,
+) -> Bool {
+  old_amount = amount_of(before, resource) else return amount_of(after, resource) is none
+  new_amount = amount_of(after, resource) else return false
+  is_safe(before, resource, runs, policy, old_amount, new_amount)
+    and is_founded(before, resource, runs, policy, old_amount, new_amount)
+}
+
+pub spec fn amount_of(job: Job, resource: Resource) -> Amount? {
+  if resource is :time { job.time?.quantity.amount } else { job.memory?.quantity.amount }
+}
+
+// Rule 6, for one request of a job in the queue that it names, or else in the default one.
+pub spec fn fits(center: [Queue], job: Job, resource: Resource) -> Bool {
+  amount = amount_of(job, resource) else return true
+  if job.queue is some(named) { return has_room(center, named.text, job, resource, amount) }
+  any queue in center {
+    queue.is_default and has_room(center, queue.name, job, resource, amount)
+  }
+}
+
+pub proof fn other_jobs_runs_are_ignored(
+  job: Job,
+  resource: Resource,
+  all_runs: [Run],
+  runs: [Run],
+) {
+  require runs == all_runs.filter(run => run.name == job.name)
+  claim runs.count(run => is_success(job, resource, run))
+    == all_runs.count(run => is_success(job, resource, run))
+  claim every policy: Policy {
+    has_enough_history(job, resource, runs, policy)
+      == has_enough_history(job, resource, all_runs, policy)
+  }
+
+  claim every policy: Policy, before: Amount, after: Amount {
+    if is_safe(job, resource, runs, policy, before, after) {
+      is_safe(job, resource, all_runs, policy, before, after)
+    }
+  }
+}
+
+pub proof fn same_job_has_same_room(center: [Queue], a: Job, b: Job, resource: Resource) {
+  require is_same_job(a, b)
+  claim every names: Text, amount: Amount {
+    if has_room(center, names, a, resource, amount) { has_room(center, names, b, resource, amount) }
+  }
+}

@@ -1,35 +1,94 @@
 // Trims one script, from its bytes to its new bytes.
 import ./explain { Remark }
 import ./history { Run }
-import ./job
+import ./job { Resource }
 import ./plan
 import ./queues { Queue }
 import ./rewrite
+import ./rules
 import ./sizing { Policy }
 
-// All that scripts are judged by.
-pub type Trimmer { runs_by_name: Map<Text, List<Run>>, center: List<Queue>, policy: Policy }
+// All that scripts are judged by. `runs` is all of the user's runs.
+pub type Trimmer {
+  pub readonly runs: ProofOnly<List<Run>>,
+  runs_by_name: Map<Text, List<Run>>,
+  pub readonly center: List<Queue>,
+  pub readonly policy: Policy,
+}
+  claim is_index_of(@runs_by_name, @runs)
+
+spec fn is_index_of(runs_by_name: Map<Text, List<Run>>, runs: [Run]) -> Bool {
+  every name: Text {
+    (runs_by_name.get(name) else []) == runs.filter(run => run.name == name)
+  }
+}
 
 pub data Trimmed { script: List<u8>, remarks: List<Remark> }
 
 pub data SeveralUsers {}
 
+pub spec fn runs_of(user: Text?, runs: [Run]) -> [Run] {
+  runs.filter(run => user is none or user == run.user)
+}
+
 // Keeps one user's runs, since other people's jobs of the same name are other programs.
 pub fn Trimmer.new(take runs: List<Run>, user: Text?, center: [Queue], policy: Policy) -> Trimmer {
+  claim fails
+    == (user is none and any one in old runs {
+      any other in old runs { one.user != other.user }
+    })
+
+  claim if succeeds {
+    result.runs == runs_of(user, old runs) and result.center == center and result.policy == policy
+  }
+
   if user is none and runs.any(run => run.user != runs[0].user) { fail SeveralUsers {} }
 
+  spec own_runs = runs_of(user, runs)
   var runs_by_name = Map<Text, List<Run>>()
-  for run in take runs {
+  for at, run in take runs {
+    invariant is_index_of(runs_by_name, runs_of(user, (old runs)[..at]))
+
     if user is none or user == run.user { runs_by_name.get_or_insert(run.name, []).push(run) }
   }
 
-  Trimmer { runs_by_name, center, policy }
+  Trimmer { runs: proof_only(own_runs), runs_by_name, center, policy }
 }
 
+// These claims compare the job in the old script with the one that's read from the new script.
 pub fn Trimmer.trim(self, source: [u8], file_name: Str) -> Trimmed {
+  claim if succeeds {
+    job.read(source, file_name) returns before
+      and job.read(result.script, file_name) returns after
+      and rules.is_same_job(before, after)
+      and (if rules.lacks_history(before, @runs, @policy) { result.script == source })
+      and every resource: Resource {
+        rules.is_rightly_sized(before, after, resource, @runs, @policy)
+          and (result.script == source or rules.fits(@center, after, resource))
+      }
+  }
+
   asked = job.read(source, file_name)
   runs: [Run] = if @runs_by_name.get(asked.name) is some(found) { found } else { [] }
   planned = plan.make(asked, runs, @center, @policy)
   remarks = explain.remarks(asked, planned, runs, @policy)
-  Trimmed { script: rewrite.apply(source, file_name, asked, planned, remarks), remarks }
+  script = rewrite.apply(source, file_name, asked, planned, remarks)
+
+  spec reread = job.read(script, file_name)
+  prove rules.is_same_job(asked, reread)
+  prove every resource: Resource {
+    rules.amount_of(reread, resource) == planned.choice(resource)?.after
+  }
+
+  prove every resource: Resource {
+    rules.is_rightly_sized(asked, reread, resource, @runs, @policy)
+  } by {
+    rules.other_jobs_runs_are_ignored(asked, resource, @runs, runs)
+  }
+
+  prove every resource: Resource { script == source or rules.fits(@center, reread, resource) } by {
+    rules.same_job_has_same_room(@center, asked, reread, resource)
+  }
+
+  Trimmed { script, remarks }
 }
