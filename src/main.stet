@@ -44,6 +44,26 @@ fn complain(exit_code: u8, message: Str) -> u8 {
 }
 
 fn load(options: Options) -> Trimmer {
+  claim if succeeds {
+    any io.read(path, _) returned contents {
+      path == options.history.path()
+        and history.read(contents.utf8_lossy()) returns all_runs
+        and result.runs == trim.runs_of(options.user, all_runs)
+    }
+  }
+
+  claim if succeeds {
+    any io.read_text(path, _) returned text {
+      path == options.queues.path() and queues.read(text) returns limits and result.center == limits
+    }
+  }
+
+  claim if succeeds {
+    result.policy.min_runs == options.min_runs
+      and result.policy.recent_days == options.recent_days
+      and (options.today is none or options.today == result.policy.today)
+  }
+
   center = queues.read(io.read_text(options.queues.path()))
   runs = history.read(io.read(options.history.path()).utf8_lossy())
   policy = Policy {
@@ -76,6 +96,12 @@ fn preview(trimmer: Trimmer, file: cli.File) {
 fn rewrite_in_place(trimmer: Trimmer, file: cli.File) {
   var outcome: Trimmed? = none
   io.update(file.path(), contents => {
+    claim if succeeds {
+      contents is some(old_script)
+        and trimmer.trim(old_script, file_name(file)) returns made
+        and result == made.script
+    }
+
     source = contents else fail io.error(file.path(), :missing)
     trimmed = trimmer.trim(source, file_name(file))
     outcome = trimmed
@@ -88,6 +114,10 @@ fn rewrite_in_place(trimmer: Trimmer, file: cli.File) {
 fn run(options: Options) -> u8 {
   claim if options.dry_run { io.update never called }
   claim never uses files except [files.read, io.update]
+  claim never uses io.update except [rewrite_in_place]
+  claim before rewrite_in_place(used, _) {
+    any load(given) returned loaded { given == options and identical(loaded, used) }
+  }
 
   trimmer = load(options) catch e {
     return complain(bad_input, match e {
