@@ -6,7 +6,7 @@ import ./script { Span, has_no_command, header_size }
 
 const comment_start = "# jobtrim: "
 
-data Replacement { span: Span, text: Text }
+data Replacement { line: Size, span: Span, text: Text }
 
 fn replacements(job: Job, plan: Plan) -> List<Replacement> {
   var found = List<Replacement>()
@@ -15,28 +15,43 @@ fn replacements(job: Job, plan: Plan) -> List<Replacement> {
     (some(request), some(choice)) =
       (job.request(resource), plan.choice(resource)) else panic("only a request is resized")
     found.push(Replacement {
+      line: request.written.line,
       span: request.written.span,
       text: request.quantity.spell(choice.after),
     })
   }
 
   if plan.moves() and job.queue is some(queue) {
-    found.push(Replacement { span: queue.span, text: plan.queue.name })
+    found.push(Replacement { line: queue.line, span: queue.span, text: plan.queue.name })
   }
 
   found.sorted_by(replacement => replacement.span.start)
 }
 
-fn with_new_values(header: [u8], job: Job, plan: Plan) -> List<u8> {
+// `replacements` are those in this line, from left to right.
+fn replace_values(line: [u8], replacements: [Replacement]) -> List<u8> {
   var text = List<u8>(), copied: Size = 0
-  for replacement in replacements(job, plan) {
-    text.extend(header[copied..replacement.span.start])
+  for replacement in replacements {
+    text.extend(line[copied..replacement.span.start])
     text.extend(replacement.text)
     copied = replacement.span.end
   }
 
-  text.extend(header[copied..])
+  text.extend(line[copied..])
   text
+}
+
+fn with_new_values(header: [u8], replacements: [Replacement]) -> List<List<u8>> {
+  var lines = List<List<u8>>()
+  for number, line in header.split('\n').list() {
+    if script.is_directive(line) {
+      lines.push(replace_values(line, replacements.filter(each => each.line == number)))
+    } else {
+      lines.push(copy line)
+    }
+  }
+
+  lines
 }
 
 // Whether a line is jobtrim's comment on a change. One that only starts like it is the author's.
@@ -47,8 +62,7 @@ fn is_superseded(line: [u8], changes: [Remark]) -> Bool {
 }
 
 // Puts `added` after the last #SBATCH line, and drops the comments that `changes` supersede.
-fn with_new_lines(header: [u8], added: [Text], changes: [Remark]) -> List<u8> {
-  var lines: List<List<u8>> = header.split('\n').map(line => copy line)
+fn with_new_lines(take lines: List<List<u8>>, added: [Text], changes: [Remark]) -> List<u8> {
   lines.retain(line => not is_superseded(line, changes))
   last = lines.find_last_where(line => script.is_directive(line)) else panic("it has a request")
   carriage_return = if lines[last].ends_with("\r") { "\r" } else { "" }
@@ -60,7 +74,7 @@ fn new_header(header: [u8], job: Job, plan: Plan, remarks: [Remark]) -> List<u8>
   changes = remarks.filter(remark => remark.is_change)
   var added = changes.map(change => "{comment_start}{change.text}")
   if plan.moves() and job.queue is none { added.insert(0, "#SBATCH --partition={plan.queue.name}") }
-  with_new_lines(with_new_values(header, job, plan), added, changes)
+  with_new_lines(with_new_values(header, replacements(job, plan)), added, changes)
 }
 
 fn is_as_chosen(request: Request?, choice: Choice?, original: Request?) -> Bool {

@@ -68,11 +68,11 @@ const flags = ascii_set("HOQWksv")
 const free_text_names: List<Text> = ["comment", "wrap", "output", "error", "input", "chdir"]
 const free_text_letters = ascii_set("oeiD")
 
-// The bytes from `start` up to `end` of a script.
+// The bytes from `start` up to `end` of a line.
 pub data Span { start: Size, end: Size } where start <= end
 
-// An option's value, and where it's written.
-pub data Value { text: Text, span: Span }
+// An option's value, and where it's written. The script's first line is 0.
+pub data Value { text: Text, line: Size, span: Span }
 
 // Why a script can't be trimmed, in words for its author.
 pub data BadScript { problem: Text }
@@ -81,19 +81,19 @@ pub fn is_directive(line: [u8]) -> Bool { line.starts_with("#SBATCH") }
 
 fn is_quote(byte: u8) -> Bool { byte is '"' | '\'' }
 
-// Splits part of a line into words, up to any comment.
-fn words(source: [u8], line: Span) -> List<Span> {
-  var found = List<Span>(), at: Size = line.start
+// Splits what follows #SBATCH into words, up to any comment.
+fn words(line: [u8]) -> List<Span> {
+  var found = List<Span>(), at: Size = "#SBATCH".size
   loop {
-    while at < line.end and source[at].is_space() { at += 1 }
-    if at == line.end or source[at] == '#' { return found }
+    while at < line.size and line[at].is_space() { at += 1 }
+    if at == line.size or line[at] == '#' { return found }
 
     start = at
     var open_quote: u8? = none
-    while at < line.end {
-      byte = source[at]
+    while at < line.size {
+      byte = line[at]
       if open_quote is none and (byte.is_space() or byte == '#') { break }
-      if byte == '\\' and at + 1 < line.end {
+      if byte == '\\' and at + 1 < line.size {
         at += 1
       } else if open_quote == byte {
         open_quote = none
@@ -108,12 +108,12 @@ fn words(source: [u8], line: Span) -> List<Span> {
       fail BadScript { problem: "an #SBATCH line has an unclosed quote" }
     }
 
-    found.push(inside_quotes(source, Span { start, end: at }))
+    found.push(inside_quotes(line, Span { start, end: at }))
   }
 }
 
-fn inside_quotes(source: [u8], span: Span) -> Span {
-  text = source[span.start..span.end]
+fn inside_quotes(line: [u8], span: Span) -> Span {
+  text = line[span.start..span.end]
   is_quoted = text.size >= 2 and is_quote(text[0]) and text[1..].find(text[0]) == text.size - 2
   if is_quoted { Span { start: span.start + 1, end: span.end - 1 } } else { span }
 }
@@ -150,12 +150,12 @@ fn is_followed_by_free_text(word: [u8]) -> Bool {
   word[word.skip(1, flags)..] is [letter] and free_text_letters.has(letter)
 }
 
-fn add_options(edit options: Map<Key, Value>, source: [u8], line: Span) {
-  spans = words(source, line)
+fn add_options(edit options: Map<Key, Value>, line: [u8], number: Size) {
+  spans = words(line)
   var taken_as_value: Int? = none
   for index, span in spans {
     if taken_as_value == index { continue }
-    word = source[span.start..span.end]
+    word = line[span.start..span.end]
     if index == 0 and (word == "hetjob".bytes or word == "packjob".bytes) {
       fail BadScript { problem: "heterogeneous jobs aren't supported" }
     }
@@ -166,7 +166,7 @@ fn add_options(edit options: Map<Key, Value>, source: [u8], line: Span) {
     }
 
     value = if offset is some(skipped) {
-      inside_quotes(source, Span { start: span.start + skipped, end: span.end })
+      inside_quotes(line, Span { start: span.start + skipped, end: span.end })
     } else if key is :exclusive {
       Span { start: span.end, end: span.end }
     } else {
@@ -174,23 +174,22 @@ fn add_options(edit options: Map<Key, Value>, source: [u8], line: Span) {
       spans.get(index + 1) else fail BadScript { problem: "--{key.long} has no value" }
     }
 
-    options[key] = Value { text: source[value.start..value.end].utf8_lossy(), span: value }
+    options[key] = Value {
+      text: line[value.start..value.end].utf8_lossy(),
+      line: number,
+      span: value,
+    }
   }
 }
 
 // Returns the options in the header. Of one that's repeated, the last counts.
 pub fn options(source: [u8]) -> Map<Key, Value> {
-  var found = Map<Key, Value>(), start: Size = 0, has_directive = false
-  for line in source[..header_size(source)].split('\n') {
+  var found = Map<Key, Value>(), has_directive = false
+  for number, line in source[..header_size(source)].split('\n').list() {
     if is_directive(line) {
       has_directive = true
-      add_options(edit found, source, Span {
-        start: start + "#SBATCH".size,
-        end: start + line.size,
-      })
+      add_options(edit found, line, number)
     }
-
-    start += line.size + 1
   }
 
   if not has_directive {

@@ -2,7 +2,7 @@
 fn found(source: Str) -> Text {
   options(source)
     .map((key, value) => {
-      expect source[value.span.start..value.span.end] == value.text
+      expect source.split('\n').list()[value.line][value.span.start..value.span.end] == value.text
       "{key.long}={value.text}"
     })
     .join(" ")
