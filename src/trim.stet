@@ -1,11 +1,13 @@
 // Trims one script, from its bytes to its new bytes.
 import ./explain { Remark }
+import ./header_rules { keeps_header }
 import ./history { Run }
 import ./job { Resource }
 import ./plan
 import ./queues { Queue }
 import ./rewrite
 import ./rules
+import ./script { header_size }
 import ./sizing { Policy }
 
 // All that scripts are judged by. `runs` is all of the user's runs.
@@ -68,13 +70,20 @@ pub fn Trimmer.trim(self, source: [u8], file_name: Str) -> Trimmed {
       }
   }
 
+  claim if succeeds {
+    (end, new_end) = (header_size(source), header_size(result.script))
+    result.script[new_end..] == source[end..]
+      and job.read(source, file_name) returns before
+      and (result.script == source or keeps_header(source[..end], result.script[..new_end], before))
+  }
+
   asked = job.read(source, file_name)
   runs: [Run] = if @runs_by_name.get(asked.name) is some(found) { found } else { [] }
   planned = plan.make(asked, runs, @center, @policy)
   remarks = explain.remarks(asked, planned, runs, @policy)
-  script = rewrite.apply(source, file_name, asked, planned, remarks)
+  rewritten = rewrite.apply(source, file_name, asked, planned, remarks)
 
-  spec reread = job.read(script, file_name)
+  spec reread = job.read(rewritten, file_name)
   prove rules.is_same_job(asked, reread)
   prove every resource: Resource {
     rules.amount_of(reread, resource) == planned.choice(resource)?.after
@@ -86,9 +95,11 @@ pub fn Trimmer.trim(self, source: [u8], file_name: Str) -> Trimmed {
     rules.other_jobs_runs_are_ignored(asked, resource, @runs, runs)
   }
 
-  prove every resource: Resource { script == source or rules.fits(@center, reread, resource) } by {
+  prove every resource: Resource {
+    rewritten == source or rules.fits(@center, reread, resource)
+  } by {
     rules.same_job_has_same_room(@center, asked, reread, resource)
   }
 
-  Trimmed { script, remarks }
+  Trimmed { script: rewritten, remarks }
 }
