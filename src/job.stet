@@ -81,6 +81,15 @@ fn request(options: Options, key: Key) -> Request? {
 
 // Reads a script. Slurm names a job after its file, unless the script gives a name.
 pub fn read(source: [u8], file_name: Str) -> Job {
+  // These are the only parts of a script that a rewrite may change.
+  claim if succeeds {
+    every written in [result.time?.written, result.memory?.written, result.queue] {
+      if written is some(value) {
+        script.is_in_header(source[..script.header_size(source)], value)
+      }
+    }
+  }
+
   options = script.options(source)
   if options.has(:cpus_per_gpu) { fail BadScript { problem: "--cpus-per-gpu isn't supported" } }
   if [Key.memory, Key.memory_per_cpu, Key.memory_per_gpu].count(key => options.has(key)) > 1 {

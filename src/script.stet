@@ -74,6 +74,20 @@ pub data Span { start: Size, end: Size } where start <= end
 // An option's value, and where it's written. The script's first line is 0.
 pub data Value { text: Text, line: Size, span: Span }
 
+// Whether a value's text is at its span, after the #SBATCH that starts this line.
+pub spec fn is_written_in(line: [u8], value: Value) -> Bool {
+  line.starts_with("#SBATCH")
+    and "#SBATCH".size <= value.span.start
+    and value.span.end <= line.size
+    and (if is_utf8(line[value.span.start..value.span.end]) {
+      value.text.bytes == line[value.span.start..value.span.end]
+    })
+}
+
+pub spec fn is_in_header(header: [u8], value: Value) -> Bool {
+  header.parts('\n').get(value.line) is some(line) and is_written_in(line, value)
+}
+
 // Why a script can't be trimmed, in words for its author.
 pub data BadScript { problem: Text }
 
@@ -83,6 +97,10 @@ fn is_quote(byte: u8) -> Bool { byte is '"' | '\'' }
 
 // Splits what follows #SBATCH into words, up to any comment.
 fn words(line: [u8]) -> List<Span> {
+  claim if succeeds {
+    every span in result { "#SBATCH".size <= span.start }
+  }
+
   var found = List<Span>(), at: Size = "#SBATCH".size
   loop {
     while at < line.size and line[at].is_space() { at += 1 }
@@ -151,6 +169,11 @@ fn is_followed_by_free_text(word: [u8]) -> Bool {
 }
 
 fn add_options(edit options: Map<Key, Value>, line: [u8], number: Size) {
+  proved require is_directive(line)
+  claim every key, value in options {
+    (old options).get(key) == value or (value.line == number and is_written_in(line, value))
+  }
+
   spans = words(line)
   var taken_as_value: Int? = none
   for index, span in spans {
@@ -184,6 +207,10 @@ fn add_options(edit options: Map<Key, Value>, line: [u8], number: Size) {
 
 // Returns the options in the header. Of one that's repeated, the last counts.
 pub fn options(source: [u8]) -> Map<Key, Value> {
+  claim if succeeds {
+    every _, value in result { is_in_header(source[..header_size(source)], value) }
+  }
+
   var found = Map<Key, Value>(), has_directive = false
   for number, line in source[..header_size(source)].split('\n').list() {
     if is_directive(line) {
