@@ -126,8 +126,6 @@ pub fn make(job: Job, runs: [Run], center: [Queue], policy: Policy) -> Plan {
   home = queues.current(center, job)
   prove every resource: Resource, amount: Amount {
     if allows(home, job, resource, amount) { has_room(center, home.name, job, resource, amount) }
-  } by {
-    rules.current_has_room(center, job, home, resource, amount)
   }
 
   unchanged = Plan {

@@ -107,7 +107,7 @@ fn named(queues: [Queue], name: Str) -> Queue {
     else fail BadScript { problem: "its queue \"{name}\" isn't among the queue limits" }
 }
 
-pub spec fn is_within(tight: Queue, loose: Queue) -> Bool {
+spec fn is_within(tight: Queue, loose: Queue) -> Bool {
   tight.max_time <= loose.max_time
     and tight.memory_per_node <= loose.memory_per_node
     and tight.cpus_per_node <= loose.cpus_per_node
@@ -154,19 +154,6 @@ pub spec fn allows(queue: Queue, job: Job, resource: Resource, amount: Int) -> B
   nodes <= queue.max_nodes and cpus <= queue.cpus_per_node and match resource {
     :time => amount <= queue.max_time
     :memory => amount * (if job.is_memory_per_cpu { cpus } else { 1 }) <= queue.memory_per_node
-  }
-}
-
-// A job that fits the tightest limits in a list of queues fits each of them.
-pub proof fn looser_limits_allow(
-  tight: Queue,
-  loose: Queue,
-  job: Job,
-  resource: Resource,
-  amount: Amount,
-) {
-  claim if is_within(tight, loose) and allows(tight, job, resource, amount) {
-    allows(loose, job, resource, amount)
   }
 }
 

@@ -43,7 +43,6 @@ fn replace_values(line: [u8], replacements: [Replacement]) -> List<u8> {
 
   var text = List<u8>(), copied: Size = 0
   for at, replacement in replacements {
-    invariant line.has('\n') or not text.has('\n')
     invariant every end in copied..=line.size {
       spliced(line[..end], replacements[..at]) == text + line[copied..end]
     }
@@ -138,10 +137,8 @@ fn with_evidence(take lines: List<List<u8>>, changes: [Remark]) -> List<u8> {
   claim if (old lines)[0].starts_with("#!") { result.parts('\n')[0] == (old lines)[0] }
 
   drop_superseded(edit lines, changes)
-  for at, change in reverse changes {
-    invariant are_lines(lines) and (lines.size > 0 or at == changes.size > 0)
+  for change in reverse changes {
     invariant without_evidence(lines) == without_evidence(old lines)
-    invariant if (old lines)[0].starts_with("#!") { lines.first() == (old lines)[0] }
 
     add_evidence(edit lines, "{comment_start}{change.text}")
   }
@@ -219,8 +216,5 @@ proof fn joined_lines_split(lines: [[u8]]) {
   require lines.size > 0, are_lines(lines)
   claim lines.join("\n").parts('\n') == lines
 
-  if lines.size > 1 {
-    joined_lines_split(lines[..lines.size - 1])
-    parts_join(lines[..lines.size - 1].join("\n"), '\n', lines[lines.size - 1])
-  }
+  if lines.size > 1 { joined_lines_split(lines[..lines.size - 1]) }
 }

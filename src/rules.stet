@@ -127,27 +127,6 @@ pub spec fn has_room(
     or every name in names.parts(',') { queue_allows(center, name, job, resource, amount) }
 }
 
-pub proof fn current_has_room(
-  center: [Queue],
-  job: Job,
-  home: Queue,
-  resource: Resource,
-  amount: Amount,
-) {
-  require queues.current(center, job) returns found and found == home
-  claim if allows(home, job, resource, amount) {
-    has_room(center, home.name, job, resource, amount)
-  }
-
-  prove every queue in center {
-    if queues.is_within(home, queue) and allows(home, job, resource, amount) {
-      allows(queue, job, resource, amount)
-    }
-  } by {
-    queues.looser_limits_allow(home, queue, job, resource, amount)
-  }
-}
-
 // Whether two jobs have the same name and hardware, and ask for memory in the same way.
 pub spec fn is_same_job(a: Job, b: Job) -> Bool {
   Job { ..a, time: b.time, memory: b.memory, queue: b.queue } == b
