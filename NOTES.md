@@ -9,17 +9,18 @@
 - **Should a killed job raise a request when there's too little history?** No: "no change" wins.
 - **May a coarse unit be swapped for a finer one?** No: "the author's own units" wins, so
   `--mem=1T` is never trimmed.
-- **Did a killed run ask by `--mem` or by `--mem-per-cpu`?** sacct's total doesn't say, so it's taken
-  to have asked as the script does now. If the author has switched since, and the run's nodes were
-  filled unevenly or were more than it asked for, its limit may be read too low, and rule 3 only
-  holds for that lower figure.
+- **Did a killed run ask by `--mem` or by `--mem-per-cpu`?** sacct's total doesn't say, so it's
+  taken to have asked as the script does now. If the author has switched since, and the run's nodes
+  were filled unevenly or were more than it asked for, its limit may be read too low, and rule 3
+  only holds for that lower figure.
 
 ## Rules that must always hold
 1. My request is never set below the peak of a comparable run that succeeded.
 2. A resource that I recently ran out of is never reduced.
 3. My request is never set to an amount at which a comparable run was killed, or to less.
 4. With too little history, my script doesn't change.
-5. My commands stay exactly as I wrote them, and my requests stay in my units.
+5. My commands, comments and other options stay exactly as I wrote them, and my requests stay in my
+   units.
 6. A script that was changed fits the queue that it's in.
 7. My script is never left half written.
 

@@ -51,19 +51,38 @@ preferred queue first and a `*` after the default one. Jobs are only moved betwe
 
 ## What's proved, and what isn't
 
-Proved, of the runs and requests as they were read:
+The proofs start from what was read: the runs in the history, the queue limits and the options in a
+script. They end at the bytes that are handed over to be saved. [src/rules.stet](src/rules.stet) and
+[src/header_rules.stet](src/header_rules.stet) have the exact terms.
+
+**Proved:**
+- A script that's saved was judged by all of your runs in the history, and by nobody else's.
 - A new request is never below the peak of a comparable run, and is above any limit at which one
-  was killed.
+  was killed. A `--mem-per-cpu` is enough for that once it's multiplied by a node's CPUs.
 - A resource that recently ran out is never reduced.
-- With too few comparable runs, the script doesn't change by a byte.
-- If a script changes, its queue has room for each request that jobtrim can adjust.
+- A request only changes if 3 comparable runs (or `--min-runs`) succeeded or ran out of that
+  resource, and is only cut if that many succeeded. If neither request has that history, the script
+  doesn't change by a byte.
+- If a script changes, its queue has room for each request that jobtrim can adjust. If it lists
+  several queues, each of them has.
 - Everything from the script's first command onward is kept byte for byte.
+- Above that, the `#!` line stays first, and your comments and other options are kept in order. Only
+  the values of the time, memory and queue change, and only a `--partition` line is added. jobtrim's
+  own comments, which start with `# jobtrim: ` and have ` -> ` in them, come and go.
 - A dry run writes no file.
 
-Checked on every rewrite, before it's saved: no command has been added to the header, and the new
-script reads back with the planned requests and queue.
+**Checked on every rewrite,** before it's saved. The proofs rely on these checks, and if one fails,
+jobtrim stops and leaves the script as it was:
+- The new script reads back as the same job, with the planned requests and queue, in your units.
+- No command has been added to the header, and no new value or comment runs over its line.
 
-Only tested: reading the three kinds of file, picking the comparable runs, working out their memory
-per node or per CPU, the amount of headroom, which queue is chosen, keeping your units, and that a
-crash or a second jobtrim never leaves a script half written. The tests use handmade and generated
-histories, and none from a real cluster.
+**Only tested:**
+- Reading the three kinds of file. That includes which runs succeeded or were killed, and when, the
+  estimate of a node's memory from its steps, and which words in a script are its options.
+- That a script is trimmed at all, the amount of headroom, and which queue is chosen.
+- What the comments and the report say.
+- That a crash or a second jobtrim never leaves a script half written.
+
+Generated scripts and histories are taken from text to text, and compared with a model. They have
+`--mem` or `--mem-per-cpu`, several tasks, nodes and steps, GPUs, and each form of time and memory.
+None of the test data comes from a real cluster.

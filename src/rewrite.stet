@@ -153,6 +153,7 @@ fn new_header(header: [u8], job: Job, plan: Plan, remarks: [Remark]) -> List<u8>
   values = replacements(job, plan)
   var lines = with_new_values(header, values)
   if plan.moves() and job.queue is none {
+    // allow(slow-guard): it looks at one short line, once for each script.
     _ = add_line(edit lines, "#SBATCH --partition={plan.queue.name}")
   }
 
