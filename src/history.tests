@@ -159,6 +159,13 @@ test "damage is refused, with its line" {
   }
 }
 
+test "a history that stops in the middle of its last figure is refused" {
+  expect read("{header}\n{job("COMPLETED")}\n{step("41943")}") fails BadHistory {
+    line: 3,
+    problem: "the row may be cut short, since no newline ends it",
+  }
+}
+
 test "no damage causes a panic" (position: u16, new_text: Text) {
   text = "{header}\n{job("TIMEOUT")}\n{step("1.5M", state: "OUT_OF_MEMORY")}\n"
   at = Int(position) % text.size
