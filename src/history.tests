@@ -166,6 +166,17 @@ test "a history that stops in the middle of its last figure is refused" {
   }
 }
 
+test "wherever a history stops, nothing is learned from a part of a row" {
+  rows = [header, job("TIMEOUT"), step("41943040K"), step("1.50G"), job("COMPLETED"), step("9K")]
+  ending = each("\n", "\r\n")
+  whole = rows.join(ending) + ending
+  for size in 0..=whole.size {
+    runs = read(whole[..size]) catch _ { continue }
+    complete_rows = rows[..max(whole[..size].count("\n"), 1)]
+    expect runs == read(complete_rows.join(ending) + ending)
+  }
+}
+
 test "no damage causes a panic" (position: u16, new_text: Text) {
   text = "{header}\n{job("TIMEOUT")}\n{step("1.5M", state: "OUT_OF_MEMORY")}\n"
   at = Int(position) % text.size
