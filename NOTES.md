@@ -27,7 +27,8 @@
 ## Other rules
 **Runs**
 - A history with several people's runs is refused unless `--user` picks one. A damaged row anywhere
-  refuses the whole history, since it could be the one with the peak.
+  refuses the whole history, since it could be the one with the peak. So does a last row with no
+  newline. A history that stops between two rows can't be told from a complete one.
 - A job with no `--job-name` has its file's name. If a script leaves the number of nodes to Slurm,
   runs on any number are comparable.
 - A run succeeded if it's COMPLETED and none of its steps failed, timed out or ran out of memory.

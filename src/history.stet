@@ -304,6 +304,14 @@ pub fn read(text: Str) -> List<Run> {
     job_rows.push(row)
   }
 
+  // A figure that lost its last digits would still be read, as a much smaller one.
+  if not text.ends_with("\n") {
+    fail BadHistory {
+      line: lines.size,
+      problem: "the row may be cut short, since no newline ends it",
+    }
+  }
+
   add_job(edit runs, job_rows)
   runs.values()
 }
