@@ -87,8 +87,8 @@ test "an estimate doesn't stop at the average limit of nodes that may have had d
 }
 
 test "a step that's still running adds to every other" {
-  running = step("100K", state: "RUNNING").replace("2027-01-05T12:00:00", "Unknown")
-  expect only_run([job("RUNNING"), step("200K", "01:00", "00:30"), running]).memory.peak
+  unfinished = step("100K", state: "RUNNING").replace("2027-01-05T12:00:00", "Unknown")
+  expect only_run([job("RUNNING"), step("200K", "01:00", "00:30"), unfinished]).memory.peak
     == between(200, 300)
 }
 
@@ -103,8 +103,8 @@ test "memory that wasn't measured isn't taken for none used" {
 }
 
 test "a running job shows its time so far, and a waiting one shows nothing" {
-  running = only_run([job("RUNNING").replace("2027-01-05T12:00:00", "Unknown")])
-  expect not running.succeeded and running.time.peak == between(7210, 7210)
+  so_far = only_run([job("RUNNING").replace("2027-01-05T12:00:00", "Unknown")])
+  expect not so_far.succeeded and so_far.time.peak == between(7210, 7210)
   withdrawn = job("CANCELLED by 5").replace("7|fit", "7_[1-9]|fit").replace("02:00:10", "00:00:00")
   expect runs_of([job("PENDING"), withdrawn]).is_empty()
 }
@@ -113,6 +113,16 @@ test "a run that's exported twice counts once" {
   done = job("COMPLETED")
   expect only_run([done, header, done, step("300K"), done, step("200K")]).memory.peak
     == between(300, 300)
+}
+
+// The job's row in an export that was made while it ran.
+fn running(minutes: Int) -> Text {
+  job("RUNNING").replace("2027-01-05T12:00:00|02:00:10", "Unknown|{minutes}:00")
+}
+
+test "a run that's exported again as it goes on counts once" {
+  died = step("900K", state: "OUT_OF_MEMORY")
+  expect runs_of([running(10), died, running(20), died, job("COMPLETED"), died]).size == 1
 }
 
 test "a run that ran out of memory more than once is dated by the last time" {
