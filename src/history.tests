@@ -125,6 +125,32 @@ test "a run that's exported again as it goes on counts once" {
   expect runs_of([running(10), died, running(20), died, job("COMPLETED"), died]).size == 1
 }
 
+type Minutes = Int where 0 <= it <= 120
+
+// What an export shows of a job that's been running for so long, and takes a step an hour.
+fn listing(job_row: Text, minutes: Int, has_dead_step: Bool) -> List<Text> {
+  first =
+    step("300K", "11:00", "01:00", state: if has_dead_step { "OUT_OF_MEMORY" } else { "COMPLETED" })
+  [job_row] + [first, step("400K", "12:00", "01:00")].first_items(minutes / 60)
+}
+
+test "earlier exports of a run add nothing to the latest, in any order" (
+  before: List<Minutes>,
+  after: List<Minutes>,
+  has_dead_step: Bool,
+) {
+  latest = listing(each(running(121), job("COMPLETED"), job("TIMEOUT")), 120, has_dead_step)
+  var rows = before.flat_map(minutes => listing(running(minutes), minutes, has_dead_step)) + latest
+  rows += after.flat_map(minutes => listing(running(minutes), minutes, has_dead_step))
+  expect runs_of(rows) == runs_of(latest)
+}
+
+test "runs that only share an id are counted apart" {
+  requeued = job("REQUEUED").replace("2027-01-05", "2027-01-04")
+  others = [running(9).replace("fit", "other"), running(9).replace("ann", "bo")]
+  expect runs_of([requeued, job("COMPLETED")] + others).size == 4
+}
+
 test "a run that ran out of memory more than once is dated by the last time" {
   late = step("900K", state: "OUT_OF_MEMORY")
   early = late.replace("2027-01-05", "2026-12-01")
