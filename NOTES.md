@@ -37,8 +37,8 @@
 - A recent kill forbids a cut even if that run had other CPUs, nodes or GPUs. The 30th day still
   counts as recent, and so does a date in the future.
 - A run that ran out of memory in several steps is dated by the last of them to end.
-- A run that's listed twice counts once, with any kill that either listing shows. Each task of an
-  array is a run.
+- A run that's listed twice counts once, with any kill that either listing shows, even if one was
+  made while it was running. Each task of an array is a run.
 
 **Memory**
 - sacct only gives a step's largest task. So a node's peak is estimated as that times the tasks on

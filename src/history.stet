@@ -108,9 +108,11 @@ fn Row.elapsed(self) -> Amount {
   units.read_time(@cell(:elapsed))?.amount else fail @invalid(:elapsed)
 }
 
+fn Row.has_ended(self) -> Bool { @cell(:end) is not "Unknown" | "None" }
+
 // Returns none if it's still running. The time is the cluster's own, which is read as if in UTC.
 fn Row.end(self) -> Moment? {
-  if @cell(:end) is "Unknown" | "None" { return none }
+  if not @has_ended() { return none }
   some(time.parse("{@cell(:end)}Z") else fail @invalid(:end))
 }
 
@@ -262,40 +264,70 @@ fn Run.add_memory(edit self, job: Row, step_rows: [Row]) {
   @memory.peak = Peak { at_least: largest_task, at_most }
 }
 
-// Exports that overlap list a run twice. It counts once, with the most that either shows.
-fn Run.merge(edit self, other: Run) {
-  @succeeded = @succeeded and other.succeeded
-  if other.time.shortage is some(shortage) { add_shortage(edit @time, shortage) }
-  if other.memory.shortage is some(shortage) { add_shortage(edit @memory, shortage) }
-  theirs = other.memory.peak else return
-  ours = @memory.peak else theirs
-  @memory.peak = Peak {
+fn merge_usage(edit usage: Usage, other: Usage) {
+  if other.shortage is some(shortage) { add_shortage(edit usage, shortage) }
+  theirs = other.peak else return
+  ours = usage.peak else theirs
+  usage.peak = Peak {
     at_least: max(ours.at_least, theirs.at_least),
     at_most: max(ours.at_most, theirs.at_most),
   }
 }
 
-// Adds the job whose row is first in `rows`. A job that was requeued has a run for each end.
-fn add_job(edit runs: Map<Text, Run>, rows: [Row]) {
+// Exports that overlap list a run twice. It counts once, with the most that either shows.
+fn Run.merge_usage(edit self, other: Run) {
+  merge_usage(edit @time, other.time)
+  merge_usage(edit @memory, other.memory)
+}
+
+// The runs so far. A job that was requeued has a run for each end. One that's still running has no
+// end to be known by, so it's kept apart until every export has been read.
+type Listings { ended: Map<Text, Run> = Map(), running: Map<Text, Run> = Map() }
+
+fn Run.job_key(self) -> Text { "{@id} {@user} {@name}" }
+
+// Adds the job whose row is first in `rows`.
+fn Listings.add(edit self, rows: [Row]) {
   job = rows.first() else return
   if job.never_started() { return }
 
   var run = job.run()
   run.add_memory(job, rows[1..])
-  key = "{run.id} {job.cell(:end)} {job.cell(:elapsed)}"
-  if edit runs.get(key) is some(earlier) { earlier.merge(run) } else { runs[key] = run }
+  key = if job.has_ended() {
+    "{run.id} {job.cell(:end)} {job.cell(:elapsed)}"
+  } else {
+    run.job_key()
+  }
+
+  edit runs = if job.has_ended() { @ended } else { @running }
+  if edit runs.get(key) is some(earlier) {
+    earlier.succeeded = earlier.succeeded and run.succeeded
+    earlier.merge_usage(run)
+  } else {
+    runs[key] = run
+  }
+}
+
+fn Listings.into_runs(take self) -> List<Run> {
+  Listings { ended, running } = take self
+  var runs = ended.values(), unmatched = running
+  for edit run in runs {
+    if unmatched.swap_remove(run.job_key()) is some(earlier) { run.merge_usage(earlier) }
+  }
+
+  runs + unmatched.values()
 }
 
 pub fn read(text: Str) -> List<Run> {
   lines = text.lines()
   header = read_header(lines.first() else "")
-  var runs = Map<Text, Run>(), job_rows = List<Row>()
+  var listings = Listings {}, job_rows = List<Row>()
   for index, line in lines {
     if line.is_blank() or index == 0 or line == lines[0] { continue }
     row = header.row(line, index + 1)
     (job_id, step) = row.cell(:id).cut('.')
     if step is none {
-      add_job(edit runs, job_rows)
+      listings.add(job_rows)
       job_rows.clear()
     } else if job_rows.first()?.cell(:id) != job_id {
       fail BadHistory { line: row.line, problem: "the step doesn't follow its job" }
@@ -312,6 +344,6 @@ pub fn read(text: Str) -> List<Run> {
     }
   }
 
-  add_job(edit runs, job_rows)
-  runs.values()
+  listings.add(job_rows)
+  listings.into_runs()
 }
