@@ -77,6 +77,19 @@ test "the options set the policy" with scenarios {
   })
 }
 
+// The machine's clock shows 09:00 UTC on 2027-03-01, which is still 28 February in Hawaii.
+test "days are counted from the local date, as the history's are" with scenarios {
+  with_tool(() => {
+    write_file(
+      "runs",
+      past_runs + "4|fit.sh|ann|TIMEOUT|2027-01-29T23:30:00|00:10:00|00:10:00|cpu=1||1|\n",
+    )
+    arguments = "--history runs --queues queues -n jobs/fit.sh"
+    expect run_command("TZ=HST10 {arguments}").stdout.contains("not cut, since job 4 ran out")
+    expect run_command("TZ=UTC {arguments}").stdout.contains("time 48:00:00 -> 01:15:00")
+  })
+}
+
 test "only one person's runs are used" with scenarios {
   with_tool(() => {
     write_file(
