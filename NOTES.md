@@ -35,7 +35,8 @@
   Failed, canceled and running jobs raise the peak, but don't count as enough history.
 - A run whose memory wasn't measured says nothing about memory.
 - A recent kill forbids a cut even if that run had other CPUs, nodes or GPUs. The 30th day still
-  counts as recent, and so does a date in the future.
+  counts as recent, and so does a date in the future. Without `--today`, the date is the local one,
+  and an unknown time zone is refused.
 - A run that ran out of memory in several steps is dated by the last of them to end.
 - A run that's listed twice counts once, with any kill that either listing shows, even if one was
   made while it was running. Each task of an array is a run.

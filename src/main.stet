@@ -5,6 +5,7 @@ import io
 import printf
 import system
 import time { Date }
+import zone
 import ./history { BadHistory }
 import ./queues { BadQueues }
 import ./script { BadScript }
@@ -43,6 +44,9 @@ fn complain(exit_code: u8, message: Str) -> u8 {
   io.report(exit_code, "jobtrim: {system.unquoted_line(message)}")
 }
 
+// sacct prints local times, so today has to be a local date too.
+fn local_date() -> Date { zone.local(system.time_zone()).to_local(Clock.now()).date }
+
 fn load(options: Options) -> Trimmer {
   claim if succeeds {
     any io.read(path, _) returned contents {
@@ -67,7 +71,7 @@ fn load(options: Options) -> Trimmer {
   center = queues.read(io.read_text(options.queues.path()))
   runs = history.read(io.read(options.history.path()).utf8_lossy())
   policy = Policy {
-    today: options.today else time.date(Clock.now()),
+    today: options.today else local_date(),
     headroom: options.headroom,
     min_runs: options.min_runs,
     recent_days: options.recent_days,
@@ -124,6 +128,7 @@ fn run(options: Options) -> u8 {
       io.Error(error) => error.unquoted()
       BadQueues(bad) => "{options.queues.text()}: {bad.problem}"
       BadHistory(bad) => "{options.history.text()}: line {bad.line}: {bad.problem}"
+      zone.UnknownZone(unknown) => "{unknown}"
       SeveralUsers(_) => "the history has several people's runs, so choose one with --user"
     })
   }

@@ -86,7 +86,9 @@ test "days are counted from the local date, as the history's are" with scenarios
     )
     arguments = "--history runs --queues queues -n jobs/fit.sh"
     expect run_command("TZ=HST10 {arguments}").stdout.contains("not cut, since job 4 ran out")
-    expect run_command("TZ=UTC {arguments}").stdout.contains("time 48:00:00 -> 01:15:00")
+    expect run_command("TZ=Europe/Paris {arguments}").stdout.contains("time 48:00:00 -> 01:15:00")
+    expect run_command("TZ=Nowhere/Else {arguments}").exit_code == 2
+    expect run_command("TZ=Nowhere/Else {arguments} --today 2027-03-01").exit_code == 0
   })
 }
 
