@@ -29,6 +29,12 @@ test "a job stays if its queue is closed, is a list, or supplies something that 
   expect planned("-p long --mem=100G", runs) == "12G long"
 }
 
+// The run had all 32 of the node's CPUs, and so 128G, though it asked for one.
+test "an exclusive job's memory per CPU isn't sized for the CPUs that it names" {
+  expect planned("--exclusive -t 600 --mem-per-cpu=4G", three_runs(1, 50)) == "01:15:00 normal"
+  expect planned("--exclusive -t 600 --mem=99G", three_runs(1, 50)) == "01:15:00 60G normal"
+}
+
 test "with too little history, even a job that would suit another queue stays" {
   expect planned("-p long -t 60 --mem=1G", three_runs(1, 1)[..2]) == "01:00:00 1G long"
 }
