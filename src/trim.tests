@@ -67,6 +67,28 @@ test "no history leads to a harmful script" (
   expect trimmer.trim(script, "fit").script == script
 }
 
+// Slurm gives such a job every CPU of its nodes, whatever it asked for.
+test "a job that has its nodes to itself never gets more memory than they have" (
+  asked: Asked,
+  successes: Successes,
+  others: List<Past>,
+) {
+  trimmer = trimmer_for(asked, history_of(successes, others), center())
+  source = asked.script().replace("--comment", "--exclusive --comment")
+  script = trimmer.trim(source, "fit").script catch e {
+    expect e.problem.contains("room for")
+    return
+  }
+
+  text = script.utf8_lossy().replace("--exclusive ", "")
+  after = asked.read_back(text) else panic("only the requests change")
+  expect after.home == asked.requests().home
+  if after.memory != asked.requests().memory {
+    expect after.memory * (if asked.is_per_cpu { after.home.cpus } else { 1 })
+      <= after.home.gigabytes << 20
+  }
+}
+
 // What a comparable run shows about one resource, measured as the request is.
 data Evidence { certain: Int, possible: Int, killed_at: Int?, is_success: Bool }
 
