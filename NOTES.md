@@ -56,8 +56,8 @@
 - The value of `--comment`, `--wrap`, `--output`, `--error`, `--input` or `--chdir` is never taken
   for an option, even if it looks like one.
 - Time and memory are judged separately, so one may change while the other lacks history.
-- A missing request isn't added. An unlimited time, a time with `--time-min`, `--mem=0` and
-  `--mem-per-gpu` are left alone.
+- A missing request isn't added. An unlimited time, a time with `--time-min`, `--mem=0`,
+  `--mem-per-gpu` and a `--mem-per-cpu` with `--exclusive` are left alone.
 - Heterogeneous jobs, ranges of nodes, `--cpus-per-gpu` and unlisted queues are refused.
 - A new comment replaces jobtrim's earlier one on the same subject. A line is taken for jobtrim's if
   it starts with `# jobtrim: ` and has ` -> ` in it.

@@ -108,6 +108,10 @@ pub fn read(source: [u8], file_name: Str) -> Job {
   }
 
   is_memory_per_cpu = options.has(:memory_per_cpu)
+
+  // With --exclusive, it's multiplied by all of a node's CPUs, which the history doesn't give.
+  has_unknown_multiplier = is_memory_per_cpu and options.has(:exclusive)
+  memory = request(options, if is_memory_per_cpu { :memory_per_cpu } else { :memory })
   Job {
     name: options.get(:job_name)?.text else file_name,
     nodes: given_nodes else implied_nodes,
@@ -117,7 +121,7 @@ pub fn read(source: [u8], file_name: Str) -> Job {
     // With --time-min, the author has chosen a range, and the job is meant to run until it's
     // stopped.
     time: if options.has(:time_min) { none } else { request(options, :time) },
-    memory: request(options, if is_memory_per_cpu { :memory_per_cpu } else { :memory }),
+    memory: if has_unknown_multiplier { none } else { memory },
     is_memory_per_cpu,
     queue: options.get(:partition),
     is_tied_to_queue: options.any((key, _) => key.ties_to_queue),
