@@ -47,6 +47,11 @@ test "a comparable run has the same name, CPUs, nodes and GPUs" {
     .is_comparable(run)
 }
 
+test "--tasks-per-node is another name for --ntasks-per-node" {
+  expect layout("-N 2 --tasks-per-node=4") == (2, 8, 1)
+  expect layout("--ntasks-per-node=2 --tasks-per-node=4") == (1, 4, 1)
+}
+
 test "samples are measured as the request is" {
   runs = [Run { ..finished(60, 800), nodes: 2, cpus: 8 }, Run { ..finished(1, 1), name: "other" }]
   sample = Sample { job_id: "7", is_comparable: true, succeeded: true, usage: used(800) }
