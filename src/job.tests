@@ -52,6 +52,44 @@ test "--tasks-per-node is another name for --ntasks-per-node" {
   expect layout("--ntasks-per-node=2 --tasks-per-node=4") == (1, 4, 1)
 }
 
+// Ways to ask sbatch for hardware, and what a run then has.
+table Hardware     | options: Str                                    | nodes: Count | cpus: Count | gpus: Size | is_refused: Bool = false {
+  tasks            | "-N 2 -n 6 -c 2"                                | 2            | 12          | 0
+  per_node         | "-N 2 --ntasks-per-node=4"                      | 2            | 8           | 0
+  per_node_alias   | "-N 2 --tasks-per-node=4"                       | 2            | 8           | 0
+  told_per_socket  | "-N 1 -n 8 --ntasks-per-socket=4"               | 1            | 8           | 0
+  one_thread       | "-c 4 --threads-per-core=1"                     | 1            | 4           | 0
+  one_named_node   | "-w n1"                                         | 1            | 1           | 0
+  told_named_nodes | "-n 4 -w n1,n2"                                 | 2            | 4           | 0
+  gres_models      | "--gres=gpu:a100:1,tmp:9,gpu:v100:2"            | 1            | 1           | 3
+  gpu_models       | "--gpus=a100:1,v100:2"                          | 1            | 1           | 3
+  per_node_models  | "-N 2 --gpus-per-node=a100:1,v100:2"            | 2            | 2           | 6
+  per_task_models  | "-n 2 --gpus-per-task=a100:1,v100:2"            | 1            | 2           | 6
+  cpus_per_gpu     | "-G 2 --cpus-per-gpu=4"                         | 1            | 8           | 2          | true
+  tasks_per_gpu    | "-G 2 --ntasks-per-gpu=4"                       | 1            | 8           | 2          | true
+  gpus_among_tasks | "-G 4 --gpus-per-task=1"                        | 1            | 4           | 4          | true
+  gpus_per_socket  | "-n 1 --sockets-per-node=1 --gpus-per-socket=2" | 1            | 1           | 2          | true
+  tres_per_task    | "--tres-per-task=cpu=4,gres/gpu=1"              | 1            | 4           | 1          | true
+  min_cpus         | "--mincpus=4"                                   | 1            | 4           | 0          | true
+  tasks_per_socket | "--ntasks-per-socket=4"                         | 1            | 4           | 0          | true
+  sockets          | "--sockets-per-node=2"                          | 1            | 2           | 0          | true
+  cores            | "--cores-per-socket=4"                          | 1            | 4           | 0          | true
+  topology         | "-B 2:4"                                        | 1            | 8           | 0          | true
+  node_file        | "-F two_nodes"                                  | 2            | 2           | 0          | true
+  named_nodes      | "-w n1,n2"                                      | 2            | 2           | 0          | true
+  node_range       | "-w n[1-2]"                                     | 2            | 2           | 0          | true
+}
+
+test "however a script asks for hardware, its own runs are comparable, or else it's refused" {
+  hardware = each(Hardware.all)
+  if hardware.is_refused {
+    expect job_with(hardware.options) fails BadScript { .. }
+  } else {
+    run = Run { ..finished(1, 1), nodes: hardware.nodes, cpus: hardware.cpus, gpus: hardware.gpus }
+    expect job_with(hardware.options).is_comparable(run)
+  }
+}
+
 test "samples are measured as the request is" {
   runs = [Run { ..finished(60, 800), nodes: 2, cpus: 8 }, Run { ..finished(1, 1), name: "other" }]
   sample = Sample { job_id: "7", is_comparable: true, succeeded: true, usage: used(800) }
