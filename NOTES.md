@@ -58,7 +58,10 @@
 - Time and memory are judged separately, so one may change while the other lacks history.
 - A missing request isn't added. An unlimited time, a time with `--time-min`, `--mem=0`,
   `--mem-per-gpu` and a `--mem-per-cpu` with `--exclusive` are left alone.
-- Heterogeneous jobs, ranges of nodes, `--cpus-per-gpu` and unlisted queues are refused.
+- Heterogeneous jobs, ranges of nodes and unlisted queues are refused. So are `--cpus-per-gpu`,
+  `--ntasks-per-gpu`, `--gpus-per-socket`, `--tres-per-task`, `--mincpus` and `--nodefile`.
+- A script needs `--ntasks` or `--ntasks-per-node` if Slurm would otherwise count its tasks from
+  sockets, cores, GPUs or a list of nodes.
 - A new comment replaces jobtrim's earlier one on the same subject. A line is taken for jobtrim's if
   it starts with `# jobtrim: ` and has ` -> ` in it.
 - If `--headroom` is over 50, killed runs get that much too.

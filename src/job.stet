@@ -52,16 +52,18 @@ fn gpu_count(text: Str) -> Count? {
   if last.bytes.all(byte => byte.is_digit()) { read_count(last) } else { 1 }
 }
 
+// Adds up a list such as a100:2,v100:1. Returns none if it asks for no GPUs.
 fn gpu_option(options: Options, key: Key) -> Count? {
   value = try options.get(key)
-  text = if key is :gres {
-    try value.text.split(',').first_where(entry => entry.cut(':').0 == "gpu")
-  } else {
-    value.text[..]
+  var total = 0
+  for entry in value.text.split(',') {
+    is_gpu = key is not :gres or entry.cut(':').0 == "gpu"
+    if not is_gpu or entry == "0" or entry.ends_with(":0") { continue }
+    total = Count.of(total + (gpu_count(entry) else fail unreadable(key, value)))
+      else fail unreadable(key, value)
   }
 
-  if text == "0" or text.ends_with(":0") { return none }
-  some(gpu_count(text) else fail unreadable(key, value))
+  Count.of(total)
 }
 
 fn gpus(options: Options, tasks: Count) -> Gpus {
@@ -79,6 +81,37 @@ fn request(options: Options, key: Key) -> Request? {
   if quantity.amount == 0 { none } else { Request { quantity, written: value } }
 }
 
+// Options that set a job's CPUs, nodes or GPUs in a way that isn't worked out here.
+const unsupported: List<Key> = [
+  :cpus_per_gpu,
+  :tasks_per_gpu,
+  :gpus_per_socket,
+  :tres_per_task,
+  :min_cpus,
+  :node_file,
+]
+
+// Whether Slurm would work out the number of tasks from this option, if none were given.
+fn implies_tasks(options: Options, key: Key, value: Value) -> Bool {
+  match key {
+    :tasks_per_socket | :sockets | :cores | :topology => true
+    :gpus_per_task => options.has(:gpus)
+    :node_list => not options.has(:nodes) and (value.text.has(',') or value.text.has('['))
+    else => false
+  }
+}
+
+// A job whose hardware is misread would be judged by other runs than its own.
+fn require_known_hardware(options: Options) {
+  has_tasks = options.has(:tasks) or options.has(:tasks_per_node)
+  for key, value in options {
+    if unsupported.has(key) { fail BadScript { problem: "--{key.long} isn't supported" } }
+    if not has_tasks and implies_tasks(options, key, value) {
+      fail BadScript { problem: "--{key.long} is only supported with --ntasks" }
+    }
+  }
+}
+
 // Reads a script. Slurm names a job after its file, unless the script gives a name.
 pub fn read(source: [u8], file_name: Str) -> Job {
   // These are the only parts of a script that a rewrite may change.
@@ -91,7 +124,7 @@ pub fn read(source: [u8], file_name: Str) -> Job {
   }
 
   options = script.options(source)
-  if options.has(:cpus_per_gpu) { fail BadScript { problem: "--cpus-per-gpu isn't supported" } }
+  require_known_hardware(options)
   if [Key.memory, Key.memory_per_cpu, Key.memory_per_gpu].count(key => options.has(key)) > 1 {
     fail BadScript { problem: "it asks for memory in more than one way" }
   }

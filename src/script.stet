@@ -35,30 +35,39 @@ pub fn header_size(source: [u8]) -> Size {
 }
 
 // The options that matter here. `ties_to_queue` marks those whose meaning depends on the queue.
-pub table Key    | long: Str       | short: u8? = none | ties_to_queue: Bool = false {
-  time           | "time"          | 't'
-  time_min       | "time-min"
-  memory         | "mem"
-  memory_per_cpu | "mem-per-cpu"
-  memory_per_gpu | "mem-per-gpu"
-  partition      | "partition"     | 'p'
-  job_name       | "job-name"      | 'J'
-  nodes          | "nodes"         | 'N'
-  tasks          | "ntasks"        | 'n'
-  tasks_per_node | "ntasks-per-node"
-  cpus_per_task  | "cpus-per-task" | 'c'
-  gres           | "gres"          | none              | true
-  gpus           | "gpus"          | 'G'               | true
-  gpus_per_node  | "gpus-per-node" | none              | true
-  gpus_per_task  | "gpus-per-task" | none              | true
-  cpus_per_gpu   | "cpus-per-gpu"  | none              | true
-  constraint     | "constraint"    | 'C'               | true
-  qos            | "qos"           | 'q'               | true
-  reservation    | "reservation"   | none              | true
-  node_list      | "nodelist"      | 'w'               | true
-  clusters       | "clusters"      | 'M'               | true
-  local_disk     | "tmp"           | none              | true
-  exclusive      | "exclusive"     | none              | true
+pub table Key      | long: Str         | short: u8? = none | ties_to_queue: Bool = false {
+  time             | "time"            | 't'
+  time_min         | "time-min"
+  memory           | "mem"
+  memory_per_cpu   | "mem-per-cpu"
+  memory_per_gpu   | "mem-per-gpu"
+  partition        | "partition"       | 'p'
+  job_name         | "job-name"        | 'J'
+  nodes            | "nodes"           | 'N'
+  tasks            | "ntasks"          | 'n'
+  tasks_per_node   | "ntasks-per-node"
+  cpus_per_task    | "cpus-per-task"   | 'c'
+  min_cpus         | "mincpus"
+  tasks_per_socket | "ntasks-per-socket"
+  sockets          | "sockets-per-node"
+  cores            | "cores-per-socket"
+  topology         | "extra-node-info" | 'B'
+  gres             | "gres"            | none              | true
+  gpus             | "gpus"            | 'G'               | true
+  gpus_per_node    | "gpus-per-node"   | none              | true
+  gpus_per_task    | "gpus-per-task"   | none              | true
+  cpus_per_gpu     | "cpus-per-gpu"    | none              | true
+  tasks_per_gpu    | "ntasks-per-gpu"  | none              | true
+  gpus_per_socket  | "gpus-per-socket" | none              | true
+  tres_per_task    | "tres-per-task"   | none              | true
+  constraint       | "constraint"      | 'C'               | true
+  qos              | "qos"             | 'q'               | true
+  reservation      | "reservation"     | none              | true
+  node_list        | "nodelist"        | 'w'               | true
+  node_file        | "nodefile"        | 'F'               | true
+  clusters         | "clusters"        | 'M'               | true
+  local_disk       | "tmp"             | none              | true
+  exclusive        | "exclusive"       | none              | true
 }
 
 // sbatch's one-letter options that take no value, and so may be followed by another letter.
@@ -136,9 +145,11 @@ fn inside_quotes(line: [u8], span: Span) -> Span {
   if is_quoted { Span { start: span.start + 1, end: span.end - 1 } } else { span }
 }
 
-// sbatch accepts the start of a long name, if only one option starts that way.
+// sbatch accepts the start of a long name, if only one option starts that way. It also accepts
+// --tasks-per-node for --ntasks-per-node.
 fn long_key(name: [u8]) -> Key? {
   if Key.all.first_where(key => key.long.bytes == name) is some(key) { return key }
+  if name.starts_with("ta") and "tasks-per-node".starts_with(name) { return :tasks_per_node }
   [only] = Key.all.filter(key => key.long.starts_with(name)) else return none
   only
 }
