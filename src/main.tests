@@ -92,6 +92,21 @@ test "days are counted from the local date, as the history's are" with scenarios
   })
 }
 
+test "memory isn't cut to what a job's shell used, when its work wasn't measured" with scenarios {
+  with_tool(() => {
+    var runs = past_runs.lines()[0] + "\n"
+    times = "COMPLETED|2027-01-02T12:00:00|01:00:00"
+    for id in 1..=3 {
+      runs.add("{id}|fit.sh|ann|{times}|2-00:00:00|cpu=1,mem=64G,node=1||1|\n")
+      runs.add("{id}.batch|batch||{times}|||1|1|5120K\n{id}.0|python||{times}|||1|1|\n")
+    }
+
+    write_file("runs", runs)
+    expect run_command("{inputs} jobs/fit.sh").exit_code == 0
+    expect read_file("jobs/fit.sh")?.lines()[1] == "#SBATCH -p short -t 01:15:00 --mem=64G"
+  })
+}
+
 test "only one person's runs are used" with scenarios {
   with_tool(() => {
     write_file(
