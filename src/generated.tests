@@ -244,6 +244,14 @@ pub type Difference = cpus | nodes | gpus | name | user
 pub data Step { per_task: Bulk, has_all_tasks: Bool, is_alongside: Bool }
 type Steps = List<Step> where it.size <= 3
 
+// A step that has no MaxRSS. If it did some of the job's work, nobody knows what that used.
+pub table Unmeasured | step: Str | seconds: Int | max_rss: Str | did_work: Bool {
+  blank | "9" | 1 | "" | true
+  zero | "9" | 60 | "0" | true
+  instant | "9" | 0 | "0" | false
+  outer | "extern" | 60 | "0" | false
+}
+
 // A killed run used all that it had of the resource that it was killed for. `spread` is how many
 // nodes it got, if the script leaves that to Slurm.
 pub data Past {
@@ -252,6 +260,7 @@ pub data Past {
   seconds: Seconds,
   batch: Bulk,
   steps: Steps,
+  unmeasured: Unmeasured?,
   days_ago: DaysAgo,
   spread: Few,
   asked_the_other_way: Bool,
@@ -264,6 +273,8 @@ pub fn Past.elapsed(self) -> Int {
 }
 
 pub fn Past.ran_out_of_memory(self) -> Bool { @ending is :no_memory | :step_no_memory }
+
+pub fn Past.is_fully_measured(self) -> Bool { @unmeasured?.did_work != true }
 
 pub fn Past.is_of_this_job(self) -> Bool { @difference != :name and @difference != :user }
 
@@ -335,6 +346,10 @@ fn Past.rows(self, id: Int, asked: Asked) -> Text {
     spread = if step.has_all_tasks { "{asked.tasks}|{nodes}" } else { "1|1" }
     largest = "{step.per_task.units}{if step.per_task.is_in_gigabytes { "G" } else { "M" }}"
     text.add("{id}.{at}|run||{state}|{@times(start, start + 10)}|||{spread}|{largest}\n")
+  }
+
+  if @unmeasured is some(lost) {
+    text.add("{id}.{lost.step}|run||COMPLETED|{@times(0, lost.seconds)}|||1|1|{lost.max_rss}\n")
   }
 
   text

@@ -7,7 +7,8 @@ import ./generated { Asked, Home, Past, Requests, sacct_output }
 type Successes = List<Past> where it.size <= 4
 
 fn history_of(successes: Successes, others: [Past]) -> List<Past> {
-  successes.map(past => Past { ..past, ending: :completed, difference: none }) + others
+  successes.map(past => Past { ..past, ending: :completed, difference: none, unmeasured: none })
+    + others
 }
 
 fn trimmer_for(asked: Asked, pasts: [Past], center: [Queue]) -> Trimmer {
@@ -60,6 +61,11 @@ test "no history leads to a harmful script" (
   for past in pasts { expect_safe(asked, after, past) }
   if pasts.count(past => past.is_comparable(asked)) < 3 { expect script == source.bytes }
   if script != source.bytes { expect fits(asked, after) }
+  if after.memory < asked.requests().memory {
+    expect pasts.count(
+      past => past.is_comparable(asked) and past.ending is :completed and past.is_fully_measured()
+    ) >= 3
+  }
 
   home = asked.requests().home
   if home is :gpu or asked.gpus is not none { expect after.home == home }
@@ -116,7 +122,7 @@ fn memory_evidence(asked: Asked, past: Past) -> Evidence {
     certain: past.largest_task().ceil_div(sharers),
     possible: past.peak(asked).ceil_div(sharers),
     killed_at: if past.ran_out_of_memory() { limit } else { none },
-    is_success: past.ending is :completed and not may_share_a_node,
+    is_success: past.ending is :completed and past.is_fully_measured() and not may_share_a_node,
   }
 }
 
