@@ -33,7 +33,9 @@
   runs on any number are comparable.
 - A run succeeded if it's COMPLETED and none of its steps failed, timed out or ran out of memory.
   Failed, canceled and running jobs raise the peak, but don't count as enough history.
-- A run whose memory wasn't measured says nothing about memory.
+- A run whose memory wasn't measured says nothing about memory. If only some of its steps were, they
+  raise the peak, but it doesn't count as a success for memory. That ignores the `extern` step, and
+  any that took less than a second.
 - A recent kill forbids a cut even if that run had other CPUs, nodes or GPUs. The 30th day still
   counts as recent, and so does a date in the future. Without `--today`, the date is the local one,
   and an unknown time zone is refused.

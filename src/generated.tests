@@ -246,10 +246,10 @@ type Steps = List<Step> where it.size <= 3
 
 // A step that has no MaxRSS. If it did some of the job's work, nobody knows what that used.
 pub table Unmeasured | step: Str | seconds: Int | max_rss: Str | did_work: Bool {
-  blank | "9" | 1 | "" | true
-  zero | "9" | 60 | "0" | true
-  instant | "9" | 0 | "0" | false
-  outer | "extern" | 60 | "0" | false
+  blank              | "9"       | 1            | ""           | true
+  zero               | "9"       | 60           | "0"          | true
+  instant            | "9"       | 0            | "0"          | false
+  outer              | "extern"  | 60           | "0"          | false
 }
 
 // A killed run used all that it had of the resource that it was killed for. `spread` is how many

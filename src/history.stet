@@ -17,7 +17,8 @@ pub data Run {
   gpus: Size,
   succeeded: Bool,
   time: Usage,
-  memory: Usage,  // on one node
+  memory: Usage,                      // on one node
+  has_unmeasured_step: Bool = false,  // If so, it may have used any amount above its peak.
 }
 
 // Shares a node's memory among its CPUs. Where they're spread unevenly, this errs on the high side.
@@ -192,6 +193,9 @@ fn Row.seconds_held(self) -> (Int, Int) {
   (from, max(end, from + 1))
 }
 
+// The extern step is Slurm's own, and usually holds nothing.
+fn Row.did_work(self) -> Bool { not @cell(:id).ends_with(".extern") and @elapsed() > 0 }
+
 // Returns none if the step wasn't measured, which sacct shows as a blank or a 0.
 fn Row.step(self) -> Step? {
   if @cell(:max_rss).is_empty() { return none }
@@ -240,7 +244,11 @@ fn Run.add_memory(edit self, job: Row, step_rows: [Row]) {
 
   var steps = List<Step>()
   for row in step_rows {
-    if row.step() is some(step) { steps.push(step) }
+    if row.step() is some(step) {
+      steps.push(step)
+    } else if row.did_work() {
+      @has_unmeasured_step = true
+    }
 
     // A script can outlive a step that died, and end as COMPLETED without having done its work.
     if row.ran_out_of_memory() {
@@ -302,6 +310,7 @@ fn Listings.add(edit self, rows: [Row]) {
   edit runs = if job.has_ended() { @ended } else { @running }
   if edit runs.get(key) is some(earlier) {
     earlier.succeeded = earlier.succeeded and run.succeeded
+    earlier.has_unmeasured_step = earlier.has_unmeasured_step or run.has_unmeasured_step
     earlier.merge_usage(run)
   } else {
     runs[key] = run

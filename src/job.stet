@@ -214,7 +214,9 @@ pub fn Job.sample(self, run: Run, resource: Resource) -> Sample {
   Sample {
     job_id: run.id,
     is_comparable: @is_comparable(run),
-    succeeded: run.succeeded and justifies_cut,
+    succeeded: run.succeeded
+      and justifies_cut
+      and not (resource is :memory and run.has_unmeasured_step),
     usage,
   }
 }

@@ -69,6 +69,7 @@ pub spec fn is_success(job: Job, resource: Resource, run: Run) -> Bool {
   is_comparable(job, run)
     and run.succeeded
     and usage(run, resource).peak is not none
+    and not (resource is :memory and run.has_unmeasured_step)
     and not (is_per_node and job.nodes is none and run.nodes > 1)
 }
 
