@@ -95,6 +95,32 @@ test "a job that has its nodes to itself never gets more memory than they have" 
   }
 }
 
+// The new memory request of a job that ran three times on two nodes, each time with one step.
+fn memory_after(options: Str, requested: Str, step: Str) -> Text {
+  var text = "JobID|JobName|User|State|End|Elapsed|Timelimit|ReqTRES|NTasks|NNodes|MaxRSS\n"
+  times = "COMPLETED|2027-01-02T12:00:00|01:00:00"
+  for id in 1..=3 {
+    text.add("{id}|fit|ann|{times}|02:00:00|{requested}||2|\n{id}.0|run||{times}|||{step}\n")
+  }
+
+  trimmer = Trimmer.new(history.read(text), none, center(), policy)
+  job.read(trimmer.trim("#SBATCH {options}\n", "fit").script, "fit").memory?.written.text else ""
+}
+
+test "unless a script says how many tasks share a node, one node may have had nearly all" {
+  (requested, step) = ("cpu=16,mem=120G,node=2", "16|2|2G")
+  expect memory_after("-N 2 -n 16 --mem=60G", requested, step) == "36G"
+  expect memory_after("-N 2 --ntasks-per-node=8 --mem=60G", requested, step) == "20G"
+  expect memory_after("-N 2 -n 16 --mem-per-cpu=7G", requested, step) == "3G"
+}
+
+test "unless a script says how many tasks share a node, one node may have had just one" {
+  (requested, step) = ("cpu=8,mem=160G,node=2", "1|1|8G")
+  expect memory_after("-n 8 --mem-per-cpu=20G", requested, step) == "10G"
+  expect memory_after("-n 4 -c 2 --mem-per-cpu=20G", requested, step) == "5G"
+  expect memory_after("-N 2 --ntasks-per-node=4 --mem-per-cpu=20G", requested, step) == "3G"
+}
+
 // What a comparable run shows about one resource, measured as the request is.
 data Evidence { certain: Int, possible: Int, killed_at: Int?, is_success: Bool }
 
