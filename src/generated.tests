@@ -252,6 +252,9 @@ pub table Unmeasured | step: Str | seconds: Int | max_rss: Str | did_work: Bool 
   outer              | "extern"  | 60           | "0"          | false
 }
 
+// How many tasks Slurm put on the first node, where the script left it a choice.
+pub type Share = even | most | fewest
+
 // A killed run used all that it had of the resource that it was killed for. `spread` is how many
 // nodes it got, if the script leaves that to Slurm.
 pub data Past {
@@ -263,6 +266,7 @@ pub data Past {
   unmeasured: Unmeasured?,
   days_ago: DaysAgo,
   spread: Few,
+  share: Share,
   asked_the_other_way: Bool,
   has_tight_limit: Bool,
   difference: Difference?,
@@ -291,11 +295,24 @@ pub fn Past.largest_task(self) -> Int {
   max(@batch.kibibytes(), @steps.map(step => step.per_task.kibibytes()).max() else 0)
 }
 
-// The most that the fullest node held. The batch step runs throughout.
-pub fn Past.peak(self, asked: Asked) -> Int {
+pub fn Past.tasks_on_first_node(self, asked: Asked) -> Int {
+  (tasks, others) = (asked.tasks, @nodes(asked) - 1)
+  allowed = if asked.placement is :per_node(each) { each } else { tasks }
+  match @share {
+    :even => tasks.ceil_div(others + 1)
+    :most => (tasks - others).clamp(1, allowed)
+    :fewest => max(tasks - others * allowed, 1)
+  }
+}
+
+// The most that the fullest node would hold, if the tasks were spread evenly.
+pub fn Past.peak(self, asked: Asked) -> Int { @peak_with(asked.tasks.ceil_div(@nodes(asked))) }
+
+// The most that the first node would hold, with this many tasks. The batch step runs throughout.
+pub fn Past.peak_with(self, tasks_here: Int) -> Int {
   var held = 0, most = 0
   for step in @steps {
-    tasks = if step.has_all_tasks { asked.tasks.ceil_div(@nodes(asked)) } else { 1 }
+    tasks = if step.has_all_tasks { tasks_here } else { 1 }
     held = (if step.is_alongside { held } else { 0 }) + tasks * step.per_task.kibibytes()
     most = max(most, held)
   }
@@ -310,8 +327,12 @@ fn Past.is_per_cpu(self, asked: Asked) -> Bool {
 
 // The run's own --mem or --mem-per-cpu.
 pub fn Past.memory_request(self, asked: Asked) -> Int {
-  needed =
-    @peak(asked).ceil_div(if @is_per_cpu(asked) { asked.cpus_on_a_node(@nodes(asked)) } else { 1 })
+  var needed = 0
+  for tasks in [asked.tasks.ceil_div(@nodes(asked)), @tasks_on_first_node(asked)] {
+    sharers = if @is_per_cpu(asked) { tasks * asked.cpus_per_task } else { 1 }
+    needed = max(needed, @peak_with(tasks).ceil_div(sharers))
+  }
+
   if @has_tight_limit or @ran_out_of_memory() { needed } else { needed * 3 }
 }
 

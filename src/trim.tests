@@ -40,6 +40,9 @@ fn expect_safe(asked: Asked, after: Requests, past: Past) {
 
   if after.memory != before.memory {
     expect asked.memory_on_a_node(after.memory, past.nodes(asked)) >= past.peak(asked)
+    tasks = past.tasks_on_first_node(asked)
+    cpus = if asked.is_per_cpu { tasks * asked.cpus_per_task } else { 1 }
+    expect after.memory * cpus >= past.peak_with(tasks)
     if past.ran_out_of_memory() { expect after.memory > past.memory_request(asked) }
   }
 }
