@@ -49,6 +49,9 @@
   If the job asked for several nodes, that limit is only used if a step ran a task on each CPU and
   those divide evenly among the nodes. Comments show the estimate as "up to". It limits a cut, but
   only the largest task causes a raise.
+- Tasks are only taken to be spread evenly if the script has one for each node, or fills each node
+  to its `--ntasks-per-node`. Otherwise `--mem` has to cover a node that had all but one task for
+  each other node, up to the whole job's limit, and `--mem-per-cpu` a node that had just one task.
 - If `--mem` is used and the number of nodes is left to Slurm, successes that were spread over
   several nodes don't count as enough history, since next time the tasks may share one.
 

@@ -336,11 +336,21 @@ pub fn Past.memory_request(self, asked: Asked) -> Int {
   if @has_tight_limit or @ran_out_of_memory() { needed } else { needed * 3 }
 }
 
+fn Past.cpus(self, asked: Asked) -> Int {
+  asked.tasks * asked.cpus_per_task + Int(@difference == :cpus)
+}
+
+fn Past.requested_nodes(self, asked: Asked) -> Int {
+  if asked.nodes() is none { 1 } else { @nodes(asked) }
+}
+
+pub fn Past.total_memory(self, asked: Asked) -> Int {
+  @memory_request(asked) * if @is_per_cpu(asked) { @cpus(asked) } else { @requested_nodes(asked) }
+}
+
 fn Past.requested(self, asked: Asked) -> Text {
-  cpus = asked.tasks * asked.cpus_per_task + Int(@difference == :cpus)
+  (cpus, nodes, memory) = (@cpus(asked), @requested_nodes(asked), @total_memory(asked))
   gpus = asked.gpus_on(@nodes(asked)) + Int(@difference == :gpus)
-  nodes = if asked.nodes() is none { 1 } else { @nodes(asked) }
-  memory = @memory_request(asked) * if @is_per_cpu(asked) { cpus } else { nodes }
   "cpu={cpus},{if gpus > 0 { "gres/gpu={gpus}," } else { "" }}mem={memory}K,node={nodes}"
 }
 

@@ -7,6 +7,13 @@ import ./units { Amount }
 // Slurm keeps its counts in 32 bits.
 pub type Count = Int where 1 <= it < 1 << 32
 
+// sacct doesn't say how many of a run's tasks each node had. These are the worst that it could be.
+pub data Uneven {
+  fullest_node: Amount,  // if all of the other nodes had one task each
+  one_task_each: Amount,  // on a node with one task of each step
+  per_cpu: Amount,  // the same for one CPU, if the step with the most tasks shared all of them
+}
+
 pub data Run {
   id: Text,
   name: Text,
@@ -17,7 +24,8 @@ pub data Run {
   gpus: Size,
   succeeded: Bool,
   time: Usage,
-  memory: Usage,                      // on one node
+  memory: Usage,                      // on one node, if the tasks were spread evenly
+  uneven: Uneven? = none,             // for a run on several nodes
   has_unmeasured_step: Bool = false,  // If so, it may have used any amount above its peak.
 }
 
@@ -101,6 +109,10 @@ fn Row.invalid(self, column: Column) -> BadHistory {
   BadHistory { line: @line, problem: "can't read {column.heading} \"{@cell(column)}\"" }
 }
 
+fn Row.too_much_memory(self) -> BadHistory {
+  BadHistory { line: @line, problem: "the steps' memory adds up to too much" }
+}
+
 pub fn read_count(digits: Str) -> Count? { Count.of(try digits.parse_digits(10)) }
 
 fn Row.count(self, column: Column) -> Count { read_count(@cell(column)) else fail @invalid(column) }
@@ -139,11 +151,10 @@ fn Row.requested_nodes(self) -> Count {
   read_count(@requested("node") else @cell(:nodes)) else fail @invalid(:requested)
 }
 
-// The job's memory limit on each node, or 0 if it had none.
-fn Row.memory_limit(self) -> Amount {
+// The job's memory limit on all of the nodes that it asked for, or 0 if it had none.
+fn Row.total_memory(self) -> Amount {
   total = @requested("mem") else return 0
-  kibibytes = units.read_measured_memory(total) else fail @invalid(:requested)
-  kibibytes.ceil_div(@requested_nodes())
+  units.read_measured_memory(total) else fail @invalid(:requested)
 }
 
 fn Row.time_usage(self) -> Usage {
@@ -184,7 +195,14 @@ fn Row.run(self) -> Run {
 }
 
 // A step's memory, and the seconds from which and until which it was held.
-data Step { largest_task: Amount, on_a_node: Amount, tasks: Count, from: Int, until: Int }
+data Step {
+  largest_task: Amount,
+  on_a_node: Amount,
+  on_fullest_node: Amount,
+  tasks: Count,
+  from: Int,
+  until: Int,
+}
 
 // A step that hasn't ended may overlap any other.
 fn Row.seconds_held(self) -> (Int, Int) {
@@ -203,20 +221,19 @@ fn Row.step(self) -> Step? {
   if largest_task == 0 { return none }
 
   // MaxRSS is of one task, and the others on its node may have used as much.
-  tasks = @count(:tasks)
-  tasks_on_a_node = tasks.ceil_div(@count(:nodes))
-  on_a_node = Amount.of(largest_task.checked_mul(tasks_on_a_node) else fail @invalid(:max_rss))
-    else fail @invalid(:max_rss)
+  (tasks, nodes) = (@count(:tasks), @count(:nodes))
+  on_a_node = Amount.of(i128(largest_task) * tasks.ceil_div(nodes)) else fail @invalid(:max_rss)
+  on_fullest_node =
+    Amount.of(i128(largest_task) * max(tasks - nodes + 1, 1)) else fail @invalid(:max_rss)
 
   (from, until) = @seconds_held()
-  Step { largest_task, on_a_node, tasks, from, until }
+  Step { largest_task, on_a_node, on_fullest_node, tasks, from, until }
 }
 
 // The most that steps running at the same time may have held, or none if that's out of range.
-fn most_at_once(steps: [Step]) -> Amount? {
+fn most_at_once(steps: [Step], size: fn(Step) -> Amount) -> Amount? {
   // At the same second, the ends sort before the starts.
-  changes =
-    steps.flat_map(step => [(step.from, Int(step.on_a_node)), (step.until, -step.on_a_node)])
+  changes = steps.flat_map(step => [(step.from, Int(size(step))), (step.until, -size(step))])
   var held: Amount = 0, most: Amount = 0
   for (_, change) in changes.sorted() {
     held = try Amount.of(held + change)
@@ -224,6 +241,22 @@ fn most_at_once(steps: [Step]) -> Amount? {
   }
 
   most
+}
+
+// A job stayed within its limit, unless one task alone shows that the limit isn't enforced.
+fn capped(estimate: Amount, limit: Amount, largest_task: Amount) -> Amount {
+  if largest_task <= limit { min(estimate, limit) } else { estimate }
+}
+
+// Returns none if a figure is out of range.
+fn if_uneven(steps: [Step], cpus: Count) -> Uneven? {
+  one_task_each = try most_at_once(steps, step => step.largest_task)
+  most_tasks = steps.map(step => step.tasks).max() else panic("a step was measured")
+  Uneven {
+    fullest_node: try most_at_once(steps, step => step.on_fullest_node),
+    one_task_each,
+    per_cpu: try Amount.of(try one_task_each.mul_div(most_tasks, cpus, :up)),
+  }
 }
 
 // A run may report running out more than once. The highest limit and the latest date are kept.
@@ -237,7 +270,8 @@ fn add_shortage(edit usage: Usage, shortage: Shortage) {
 
 // Works out a job's memory from its own row and its steps' rows.
 fn Run.add_memory(edit self, job: Row, step_rows: [Row]) {
-  limit = job.memory_limit()
+  total = job.total_memory()
+  limit: Amount = total.ceil_div(@requested_nodes)
   if job.ran_out_of_memory() {
     add_shortage(edit @memory, Shortage { limit, date: job.end_date() })
   }
@@ -259,17 +293,18 @@ fn Run.add_memory(edit self, job: Row, step_rows: [Row]) {
   }
 
   largest_task = steps.map(step => step.largest_task).max() else return
-  estimate = most_at_once(steps)
-    else fail BadHistory { line: job.line, problem: "the steps' memory adds up to too much" }
+  estimate = most_at_once(steps, step => step.on_a_node) else fail job.too_much_memory()
 
   // `limit` is the nodes' average. With --mem-per-cpu, a node that has more tasks gets more.
-  // Only a step with a task on each CPU shows that the nodes had the same number.
+  // Evenly spread tasks only give each node the same if they use every CPU.
   is_limit_known = @requested_nodes == 1
     or (@cpus % @requested_nodes == 0 and steps.any(step => step.tasks == @cpus))
-
-  // The job stayed within its limit, unless one task alone shows that the limit isn't enforced.
-  at_most = if is_limit_known and largest_task <= limit { min(estimate, limit) } else { estimate }
+  at_most = if is_limit_known { capped(estimate, limit, largest_task) } else { estimate }
   @memory.peak = Peak { at_least: largest_task, at_most }
+
+  if @nodes == 1 { return }
+  uneven = if_uneven(steps, @cpus) else fail job.too_much_memory()
+  @uneven = Uneven { ..uneven, fullest_node: capped(uneven.fullest_node, total, largest_task) }
 }
 
 fn merge_usage(edit usage: Usage, other: Usage) {
@@ -286,6 +321,13 @@ fn merge_usage(edit usage: Usage, other: Usage) {
 fn Run.merge_usage(edit self, other: Run) {
   merge_usage(edit @time, other.time)
   merge_usage(edit @memory, other.memory)
+  theirs = other.uneven else return
+  ours = @uneven else theirs
+  @uneven = Uneven {
+    fullest_node: max(ours.fullest_node, theirs.fullest_node),
+    one_task_each: max(ours.one_task_each, theirs.one_task_each),
+    per_cpu: max(ours.per_cpu, theirs.per_cpu),
+  }
 }
 
 // The runs so far. A job that was requeued has a run for each end. One that's still running has no

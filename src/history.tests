@@ -86,6 +86,16 @@ test "an estimate doesn't stop at the average limit of nodes that may have had d
     == between(990, 1500)
 }
 
+test "a run on several nodes also records the worst ways that its tasks may have been spread" {
+  done = job("COMPLETED", "cpu=16,mem=1000K,node=2", 2)
+  steps = [step("10K"), step("50K", tasks: 8, nodes: 2)]
+  uneven = Uneven { fullest_node: 360, one_task_each: 60, per_cpu: 30 }
+  expect only_run([done] + steps).uneven == uneven
+  expect only_run([done, steps[0], done] + steps + [done]).uneven == uneven
+  expect only_run([done, step("400K", tasks: 8, nodes: 2)]).uneven?.fullest_node == 1000
+  expect only_run([job("COMPLETED"), step("50K", tasks: 4)]).uneven is none
+}
+
 test "a step that's still running adds to every other" {
   unfinished = step("100K", state: "RUNNING").replace("2027-01-05T12:00:00", "Unknown")
   expect only_run([job("RUNNING"), step("200K", "01:00", "00:30"), unfinished]).memory.peak

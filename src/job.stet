@@ -2,7 +2,7 @@
 import ./history { Count, Run, read_count }
 import ./rules
 import ./script { BadScript, Key, Value }
-import ./sizing { Sample }
+import ./sizing { Peak, Sample, Usage }
 import ./units { Amount, Quantity }
 
 pub type Resource = time | memory
@@ -19,6 +19,7 @@ pub data Job {
   nodes: Count?,
   tasks: Count,
   cpus_per_task: Count,
+  fills_nodes_evenly: Bool,  // Otherwise Slurm chooses how many tasks each node gets.
   gpus: Gpus,
   time: Request?,
   memory: Request?,
@@ -140,6 +141,7 @@ pub fn read(source: [u8], file_name: Str) -> Job {
     none
   }
 
+  nodes = given_nodes else implied_nodes
   is_memory_per_cpu = options.has(:memory_per_cpu)
 
   // With --exclusive, it's multiplied by all of a node's CPUs, which the history doesn't give.
@@ -147,9 +149,11 @@ pub fn read(source: [u8], file_name: Str) -> Job {
   memory = request(options, if is_memory_per_cpu { :memory_per_cpu } else { :memory })
   Job {
     name: options.get(:job_name)?.text else file_name,
-    nodes: given_nodes else implied_nodes,
+    nodes,
     tasks,
     cpus_per_task: count(options, :cpus_per_task) else 1,
+    fills_nodes_evenly: nodes is some(all)
+      and (tasks == all or tasks == i128(all) * (per_node else 0)),
     gpus: gpus(options, tasks),
     // With --time-min, the author has chosen a range, and the job is meant to run until it's
     // stopped.
@@ -191,10 +195,31 @@ pub fn Job.is_comparable(self, run: Run) -> Bool {
     and i128(run.cpus) == i128(@tasks) * i128(@cpus_per_task)
 }
 
+// A run's memory, measured as the request is, however the script lets its tasks be spread.
+fn Job.memory_usage(self, run: Run) -> Usage {
+  var usage = if @is_memory_per_cpu { run.memory_per_cpu() } else { run.memory }
+  if not @fills_nodes_evenly and run.uneven is some(uneven) and usage.peak is some(peak) {
+    worst = if @is_memory_per_cpu {
+      max(uneven.one_task_each.ceil_div(@cpus_per_task), uneven.per_cpu)
+    } else {
+      uneven.fullest_node
+    }
+
+    usage.peak = Peak { ..peak, at_most: max(peak.at_most, worst) }
+  }
+
+  usage
+}
+
 pub fn Job.sample(self, run: Run, resource: Resource) -> Sample {
   claim result.is_comparable == @is_comparable(run) and (run.succeeded or not result.succeeded)
   claim if resource is :time { result.usage == run.time }
-  claim if resource is :memory and not @is_memory_per_cpu { result.usage == run.memory }
+  claim if resource is :memory
+      and not @is_memory_per_cpu
+      and (@fills_nodes_evenly or run.uneven is none) {
+    result.usage == run.memory
+  }
+
   claim result.is_measured_success() == rules.is_success(self, resource, run)
   claim result.is_kill() == rules.is_kill(self, resource, run)
   claim result.usage.shortage?.date == rules.usage(run, resource).shortage?.date
@@ -206,9 +231,9 @@ pub fn Job.sample(self, run: Run, resource: Resource) -> Sample {
 
   (usage, justifies_cut) = match resource {
     :time => (run.time, true)
-    :memory if @is_memory_per_cpu => (run.memory_per_cpu(), true)
+    :memory if @is_memory_per_cpu => (@memory_usage(run), true)
     // Tasks that Slurm chose to spread may all land on one node next time.
-    :memory => (run.memory, @nodes is not none or run.nodes == 1)
+    :memory => (@memory_usage(run), @nodes is not none or run.nodes == 1)
   }
 
   Sample {

@@ -1,4 +1,5 @@
 import ./fixtures { finished, job_with, used }
+import ./history { Uneven }
 
 fn layout(options: Str) -> (Count?, Count, Count) {
   job = job_with(options)
@@ -88,6 +89,12 @@ test "however a script asks for hardware, its own runs are comparable, or else i
     run = Run { ..finished(1, 1), nodes: hardware.nodes, cpus: hardware.cpus, gpus: hardware.gpus }
     expect job_with(hardware.options).is_comparable(run)
   }
+}
+
+test "a step with more tasks than the script has can put one on each CPU" {
+  uneven = Uneven { fullest_node: 900, one_task_each: 300, per_cpu: 300 }
+  run = Run { ..finished(60, 500), nodes: 2, cpus: 8, uneven }
+  expect job_with("-n 4 -c 2 --mem-per-cpu=1G").sample(run, :memory).usage.peak?.at_most == 300
 }
 
 test "samples are measured as the request is" {

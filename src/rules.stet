@@ -29,11 +29,20 @@ pub spec fn on_a_node(job: Job, resource: Resource, amount: Int, run: Run, nodes
   amount * max(run.cpus / max(nodes, 1), 1)
 }
 
+// Whether a memory request is enough for a node with as many or as few tasks as it may have had.
+pub spec fn covers_any_spread(job: Job, amount: Int, run: Run) -> Bool {
+  uneven = run.uneven else return true
+  if job.fills_nodes_evenly { return true }
+  if not job.is_memory_per_cpu { return amount >= uneven.fullest_node }
+  amount * job.cpus_per_task >= uneven.one_task_each and amount >= uneven.per_cpu
+}
+
 // Rules 1 and 3: a request is enough for a run's peak, and is above a limit that killed it.
 pub spec fn covers(job: Job, resource: Resource, amount: Int, run: Run) -> Bool {
   used = usage(run, resource)
   (if used.peak is some(peak) {
     on_a_node(job, resource, amount, run, run.nodes) >= peak.at_most
+      and (resource is :time or covers_any_spread(job, amount, run))
   })
     and (if used.shortage is some(shortage) {
       on_a_node(job, resource, amount, run, run.requested_nodes) > shortage.limit

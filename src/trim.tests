@@ -146,10 +146,21 @@ fn memory_evidence(asked: Asked, past: Past) -> Evidence {
     limit = (limit * cpus).ceil_div(requested_nodes).ceil_div(cpus / requested_nodes)
   }
 
+  is_even = asked.nodes() is not none
+    and (nodes == asked.tasks
+      or (asked.placement is :per_node(each) and each * nodes == asked.tasks))
+  worst = if nodes == 1 or is_even {
+    0
+  } else if asked.is_per_cpu {
+    past.peak_with(1).ceil_div(asked.cpus_per_task)
+  } else {
+    min(past.peak_with(asked.tasks - nodes + 1), past.total_memory(asked))
+  }
+
   may_share_a_node = not asked.is_per_cpu and asked.nodes() is none and nodes > 1
   Evidence {
     certain: past.largest_task().ceil_div(sharers),
-    possible: past.peak(asked).ceil_div(sharers),
+    possible: max(past.peak(asked).ceil_div(sharers), worst),
     killed_at: if past.ran_out_of_memory() { limit } else { none },
     is_success: past.ending is :completed and past.is_fully_measured() and not may_share_a_node,
   }
