@@ -272,6 +272,12 @@ pub data Past {
   difference: Difference?,
 }
 
+pub fn Past.in_megabytes(self) -> Past {
+  steps =
+    @steps.map(step => Step { ..step, per_task: Bulk { ..step.per_task, is_in_gigabytes: false } })
+  Past { ..self, batch: Bulk { ..@batch, is_in_gigabytes: false }, steps }
+}
+
 pub fn Past.elapsed(self) -> Int {
   @minutes * 60 + if @ending is :timed_out { 0 } else { @seconds }
 }

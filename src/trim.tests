@@ -1,7 +1,7 @@
 // Takes generated histories and scripts from text to text, and checks the rules in NOTES.md on what
 // comes out. The expectations use only the generated numbers, and none of the program's logic.
 import ./fixtures { center, policy }
-import ./generated { Asked, Home, Past, Requests, sacct_output }
+import ./generated { Asked, Bulk, Home, Past, Requests, sacct_output }
 
 // Few generated runs are comparable successes, so most histories would be too short without these.
 type Successes = List<Past> where it.size <= 4
@@ -47,12 +47,7 @@ fn expect_safe(asked: Asked, after: Requests, past: Past) {
   }
 }
 
-test "no history leads to a harmful script" (
-  asked: Asked,
-  successes: Successes,
-  others: List<Past>,
-) {
-  pasts = history_of(successes, others)
+fn expect_no_harm(asked: Asked, pasts: [Past]) {
   trimmer = trimmer_for(asked, pasts, center())
   source = asked.script()
   script = trimmer.trim(source, "fit").script catch e {
@@ -74,6 +69,20 @@ test "no history leads to a harmful script" (
   if home is :gpu or asked.gpus is not none { expect after.home == home }
   expect (after.home is :gpu) == (home is :gpu)
   expect trimmer.trim(script, "fit").script == script
+}
+
+test "no history leads to a harmful script" (
+  asked: Asked,
+  successes: Successes,
+  others: List<Past>,
+) {
+  expect_no_harm(asked, history_of(successes, others))
+}
+
+// Runs of any size seldom fit a queue and leave room for a cut, so these are kept to megabytes.
+test "no history leads to a harmful cut" (asked: Asked, successes: Successes, others: List<Past>) {
+  pasts = history_of(successes, others).map(past => past.in_megabytes())
+  expect_no_harm(Asked { ..asked, bulk: Bulk { units: 60, is_in_gigabytes: true } }, pasts)
 }
 
 // Slurm gives such a job every CPU of its nodes, whatever it asked for.
