@@ -57,6 +57,12 @@ test "a script that can't be understood is refused" {
   }
 }
 
+test "an option with quotes around its name isn't passed over" {
+  expect options(`#SBATCH "--ntasks"=16`) fails BadScript {
+    problem: "--ntasks has a quote or a backslash in its name",
+  }
+}
+
 table Piece | text: Str {
   directive | "\n#SBATCH"
   space     | " "
