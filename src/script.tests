@@ -63,6 +63,16 @@ test "an option with quotes around its name isn't passed over" {
   }
 }
 
+test "wherever an option is quoted or escaped, it's found or the script is refused" {
+  word = each("--ntasks=16", "-n16")
+  (start, end) = (each(0..word.size), each(0..=word.size))
+  if end < start { return }
+  (opening, closing) = each((`"`, `"`), ("'", "'"), ("\\", ""))
+  line = "#SBATCH {word[..start]}{opening}{word[start..end]}{closing}{word[end..]}"
+  read = options(line) catch _ { return }
+  expect read.has(:tasks)
+}
+
 table Piece | text: Str {
   directive | "\n#SBATCH"
   space     | " "
