@@ -65,6 +65,7 @@
   `--mem-per-gpu` and a `--mem-per-cpu` with `--exclusive` are left alone.
 - Heterogeneous jobs, ranges of nodes and unlisted queues are refused. So are `--cpus-per-gpu`,
   `--ntasks-per-gpu`, `--gpus-per-socket`, `--tres-per-task`, `--mincpus` and `--nodefile`.
+- A script is refused if quotes or a backslash hide the name of an option that matters here.
 - A script needs `--ntasks` or `--ntasks-per-node` if Slurm would otherwise count its tasks from
   sockets, cores, GPUs or a list of nodes.
 - A new comment replaces jobtrim's earlier one on the same subject. A line is taken for jobtrim's if

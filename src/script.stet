@@ -195,6 +195,10 @@ fn add_options(edit options: Map<Key, Value>, line: [u8], number: Size) {
     }
 
     (key, offset) = option_in(word) else {
+      if option_in(word.filter(byte => not is_quote(byte) and byte != '\\')) is some((hidden, _)) {
+        fail BadScript { problem: "--{hidden.long} has a quote or a backslash in its name" }
+      }
+
       if is_followed_by_free_text(word) { taken_as_value = index + 1 }
       continue
     }
