@@ -12,7 +12,18 @@
 - **Did a killed run ask by `--mem` or by `--mem-per-cpu`?** sacct's total doesn't say, so it's
   taken to have asked as the script does now. If the author has switched since, and the run's nodes
   were filled unevenly or were more than it asked for, its limit may be read too low, and rule 3
-  only holds for that lower figure.
+  only holds for that lower figure. A run with `-n 8` that was killed on two nodes at `--mem=16G`
+  had 4G a CPU, but is read as 2G, so `--mem-per-cpu` can be cut to 3G unless its measured peak is
+  higher. Taking the worse reading would be safe, but would multiply the limit by up to the number
+  of nodes for everyone who hasn't switched.
+- **Are two scripts with the same job name the same job?** Yes, if their CPUs, nodes and GPUs match.
+  So a copied script that runs other commands is trimmed by the old one's runs, before it has any of
+  its own. Comparing sacct's WorkDir too would catch some, but lose the runs of a job that's moved.
+- **Should the time allow for `--signal`?** It doesn't. With `--signal=USR1@1800`, a job that takes
+  60 minutes is cut to 75, and so is signaled after 45. Its time could be left alone instead.
+- **May the history have more columns?** None says how tasks were spread, so the worst is assumed,
+  and a `--mem` job on many nodes with no `--ntasks-per-node` is seldom cut. sacct's TRESUsageInTot
+  would give a closer bound.
 
 ## Rules that must always hold
 1. My request is never set below the peak of a comparable run that succeeded.

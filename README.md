@@ -58,13 +58,14 @@ script. They end at the bytes that are handed over to be saved. [src/rules.stet]
 **Proved:**
 - A script that's saved was judged by all of your runs in the history, and by nobody else's.
 - A new request is never below the peak of a comparable run, and is above any limit at which one
-  was killed. A `--mem-per-cpu` is enough for that once it's multiplied by a node's CPUs.
+  was killed. A `--mem-per-cpu` is enough for that once it's multiplied by a node's CPUs. If Slurm
+  chooses how to spread the tasks, that includes the estimates for the fullest and emptiest node.
 - A resource that recently ran out is never reduced.
 - A request only changes if 3 comparable runs (or `--min-runs`) succeeded or ran out of that
-  resource, and is only cut if that many succeeded. If neither request has that history, the script
-  doesn't change by a byte.
+  resource, and is only cut if that many succeeded. For memory, a success has to have been measured
+  in full. If neither request has that history, the script doesn't change by a byte.
 - If a script changes, its queue has room for each request that jobtrim can adjust. If it lists
-  several queues, each of them has.
+  several queues, each of them has. That's with its tasks spread as thinly as the script allows.
 - Everything from the script's first command onward is kept byte for byte.
 - Above that, the `#!` line stays first, and your comments and other options are kept in order. Only
   the values of the time, memory and queue change, and only a `--partition` line is added. jobtrim's
@@ -78,11 +79,14 @@ jobtrim stops and leaves the script as it was:
 
 **Only tested:**
 - Reading the three kinds of file. That includes which runs succeeded or were killed, and when, the
-  estimate of a node's memory from its steps, and which words in a script are its options.
+  estimate of a node's memory from its steps, that a run listed twice counts once, which words in a
+  script are its options, and what hardware those ask for.
+- Today's date, if `--today` isn't given.
 - That a script is trimmed at all, the amount of headroom, and which queue is chosen.
 - What the comments and the report say.
 - That a crash or a second jobtrim never leaves a script half written.
 
 Generated scripts and histories are taken from text to text, and compared with a model. They have
-`--mem` or `--mem-per-cpu`, several tasks, nodes and steps, GPUs, and each form of time and memory.
-None of the test data comes from a real cluster.
+`--mem` or `--mem-per-cpu`, several tasks, nodes and steps, unevenly filled nodes, steps that
+weren't measured, GPUs, and each form of time and memory. None of the test data comes from a
+real cluster.
