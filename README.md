@@ -21,8 +21,8 @@ were five days and 120G in the queue `long`, become:
     # jobtrim: queue long -> short: the best fit for these requests
 
 `--help` lists the options. It exits with 1 if a script couldn't be read, saved or fitted to a
-queue, after doing the others. It exits with 2, and changes nothing, if an option, the history,
-the queue limits or the time zone are wrong.
+queue, after doing the others. It exits with 2, and changes nothing, if an option, the history, the
+queue limits or the time zone are wrong.
 
 ## What it reads
 
