@@ -160,3 +160,108 @@ test "two commands at once act as if one ran after the other" with scenarios {
   second = each("", "--headroom 100", "--dry-run")
   with_tool(() => check_concurrent("{inputs} jobs/fit.sh", "{inputs} {second} jobs/fit.sh"))
 }
+
+// Three runs of "align", as in example/history.txt.
+const align_runs = """
+  JobID|JobName|User|State|End|Elapsed|Timelimit|ReqTRES|NTasks|NNodes|MaxRSS
+  4101|align|ann|COMPLETED|2026-12-14T16:20:41|02:10:05|5-00:00:00|cpu=8,mem=120G,node=1||1|
+  4101.batch|batch||COMPLETED|2026-12-14T16:20:41|02:10:05|||1|1|9122304K
+  4138|align|ann|COMPLETED|2026-12-18T11:02:13|02:41:37|5-00:00:00|cpu=8,mem=120G,node=1||1|
+  4138.batch|batch||COMPLETED|2026-12-18T11:02:13|02:41:37|||1|1|11744051K
+  4175|align|ann|COMPLETED|2027-01-04T13:45:09|01:58:52|5-00:00:00|cpu=8,mem=120G,node=1||1|
+  4175.batch|batch||COMPLETED|2027-01-04T13:45:09|01:58:52|||1|1|8808038K
+
+  """
+
+const align_time = "3 successful runs, peak 02:41:37 (job 4138)"
+const align_memory = "3 successful runs, peak 11.2G (job 4138)"
+
+fn align_script(options: Str, cuts: [Text] = []) -> Text {
+  comments = cuts.map(cut => "# jobtrim: {cut}\n").join("")
+  "#!/bin/bash\n#SBATCH -J align -c 8 {options}\n{comments}bwa mem\n"
+}
+
+fn report_on(heading: Str, remarks: [Text]) -> Text {
+  "{heading}\n" + remarks.map(remark => "  {remark}\n").join("")
+}
+
+test "a cut leaves time for the job to end before its warning signal" with scenarios {
+  with_tool(() => {
+    write_file("runs", align_runs)
+    write_file("a.sh", align_script("--signal=B:USR1@3600 -p long -t 5-00:00:00 --mem=120G"))
+    cuts: List<Text> = [
+      "time 5-00:00:00 -> 0-04:15:00: {align_time}; allows for --signal",
+      "memory 120G -> 14G: {align_memory}",
+      "queue long -> normal: the best fit for these requests",
+    ]
+
+    trimmed = align_script("--signal=B:USR1@3600 -p normal -t 0-04:15:00 --mem=14G", cuts)
+    expect run_command("{inputs} a.sh")
+      == CommandResult { stdout: report_on("a.sh: changed", cuts) }
+    expect read_file("a.sh") == trimmed
+
+    expect run_command("{inputs} a.sh") == CommandResult {
+      stdout: report_on("a.sh: no change", [
+        "time stays 0-04:15:00: {align_time}; allows for --signal",
+        "memory stays 14G: {align_memory}",
+        "queue stays normal",
+      ]),
+    }
+
+    expect read_file("a.sh") == trimmed
+  })
+}
+
+test "to fit a queue, a cut gives up headroom, but none of a signal's lead" with scenarios {
+  with_tool(() => {
+    write_file("runs", align_runs)
+    write_file("queues", "{queue_limits.lines()[0]}\nshort*,4:00:00,128G,32,4,yes\n")
+    too_early = align_script("--signal=B:USR1@7200 -t 5-00:00:00 --mem=120G")
+    write_file("a.sh", too_early.replace("@7200", "@3600"))
+    write_file("b.sh", too_early)
+    cuts: List<Text> = [
+      "time 5-00:00:00 -> 0-04:00:00: {align_time}; held to the queue's limit; allows for --signal",
+      "memory 120G -> 14G: {align_memory}",
+    ]
+
+    expect run_command("{inputs} a.sh b.sh") == CommandResult {
+      exit_code: 1,
+      stdout: report_on("a.sh: changed", cuts + ["queue stays short"]),
+      stderr: "jobtrim: b.sh: left alone: "
+        + "no open queue has room for its CPUs and 04:42:37 of time and 11.2G of memory\n",
+    }
+
+    expect read_file("a.sh") == align_script("--signal=B:USR1@3600 -t 0-04:00:00 --mem=14G", cuts)
+    expect read_file("b.sh") == too_early
+  })
+}
+
+// A script's signal and minutes, and what becomes of them after a peak of 58:30, with no headroom.
+table Warned | signal: Str            | before: Int | after: Int | note: Str {
+  no_seconds | "--signal=TERM"        | 240         | 65         | "; allows for --signal"
+  at_the_end | "--signal 10@0"        | 240         | 60         | "; allows for --signal"
+  too_tight  | "--signal=R:USR1@1800" | 80          | 80         | "; allows for --signal"
+  under_peak | "--signal=USR1@1800"   | 45          | 60         | ""
+}
+
+test "any signal limits a cut, and none adds to a raise" with scenarios {
+  warned = each(Warned.all)
+  with_tool(() => {
+    write_file("runs", past_runs.replace("|01:00:00|", "|00:58:30|"))
+    options = "#SBATCH {warned.signal} -p short --mem=10G"
+    write_file("jobs/fit.sh", "{options} -t {warned.before}\n")
+    stays = warned.after == warned.before
+    outcome = if stays { "stays {warned.before}" } else { "{warned.before} -> {warned.after}" }
+    remark = "time {outcome}: 3 successful runs, peak 00:58:30 (job 1){warned.note}"
+    expect run_command("{inputs} --headroom 0 jobs/fit.sh") == CommandResult {
+      stdout: report_on("jobs/fit.sh: {if stays { "no change" } else { "changed" }}", [
+        remark,
+        "memory stays 10G: 3 successful runs, peak 10G (job 1)",
+        "queue stays short",
+      ]),
+    }
+
+    expect read_file("jobs/fit.sh")
+      == "{options} -t {warned.after}\n{if stays { "" } else { "# jobtrim: {remark}\n" }}"
+  })
+}
