@@ -22,6 +22,7 @@ pub data Job {
   fills_nodes_evenly: Bool,  // Otherwise Slurm chooses how many tasks each node gets.
   gpus: Gpus,
   time: Request?,
+  signal_lead: Amount?,  // how long before its time limit the job may be told to stop
   memory: Request?,
   is_memory_per_cpu: Bool,
   queue: Value?,
@@ -80,6 +81,17 @@ fn request(options: Options, key: Key) -> Request? {
   parsed = if key is :time { units.read_time(value.text) } else { units.read_memory(value.text) }
   quantity = parsed else fail unreadable(key, value)
   if quantity.amount == 0 { none } else { Request { quantity, written: value } }
+}
+
+const default_signal_seconds = 60
+const signal_slack = 60  // Slurm may send a signal this much earlier than it was asked to.
+
+// Reads a value such as B:USR1@3600.
+fn signal_lead(options: Options) -> Amount? {
+  value = try options.get(:signal)
+  digits = value.text.cut('@').1 else return default_signal_seconds + signal_slack
+  seconds = digits.parse_digits(10) else fail unreadable(:signal, value)
+  some(Amount.of(i128(seconds) + signal_slack) else fail unreadable(:signal, value))
 }
 
 // Options that set a job's CPUs, nodes or GPUs in a way that isn't worked out here.
@@ -158,6 +170,7 @@ pub fn read(source: [u8], file_name: Str) -> Job {
     // With --time-min, the author has chosen a range, and the job is meant to run until it's
     // stopped.
     time: if options.has(:time_min) { none } else { request(options, :time) },
+    signal_lead: signal_lead(options),
     memory: if has_unknown_multiplier { none } else { memory },
     is_memory_per_cpu,
     queue: options.get(:partition),

@@ -41,6 +41,22 @@ test "a request that can't be understood is refused" {
   expect job_with("-N 4000000000 --ntasks-per-node=4000000000") fails BadScript { .. }
 }
 
+test "a signal's lead is its seconds, or else 60, and 60 more" {
+  signal = "{each("--signal=", "--signal ", "--sig=")}{each("", "B:", "R:")}{each("USR1", "10")}"
+  expect job_with("{signal}@3600").signal_lead == 3660
+  expect job_with("{signal}@0").signal_lead == 60
+  expect job_with("--signal=INT@900 {signal}").signal_lead == 120
+  expect job_with("-t 5 --comment --signal=INT@900").signal_lead is none
+}
+
+test "a signal whose seconds can't be read is refused, even if there's no time to cut" {
+  seconds =
+    each("soon", "", "-5", "+5", "1.5", "10:00", "5@6", "9223372036854775807", "9".repeat(30))
+  expect job_with("--signal=USR1@{seconds} {each("-t 5", "")}") fails BadScript {
+    problem: "can't read --signal=USR1@{seconds}",
+  }
+}
+
 test "a comparable run has the same name, CPUs, nodes and GPUs" {
   run = Run { ..finished(1, 1), nodes: 2, cpus: 8, gpus: 2 }
   expect job_with(each("-N 2 -c 4 --gres=gpu:1", "-n 8 -G 2")).is_comparable(run)

@@ -236,6 +236,20 @@ test "to fit a queue, a cut gives up headroom, but none of a signal's lead" with
   })
 }
 
+test "a script is left alone if its signal can't be read" with scenarios {
+  with_tool(() => {
+    write_file("runs", align_runs)
+    source = align_script("--signal=USR1@soon -p long -t 5-00:00:00 --mem=120G")
+    write_file("a.sh", source)
+    expect run_command("{inputs} a.sh") == CommandResult {
+      exit_code: 1,
+      stderr: "jobtrim: a.sh: left alone: can't read --signal=USR1@soon\n",
+    }
+
+    expect read_file("a.sh") == source
+  })
+}
+
 // A script's signal and minutes, and what becomes of them after a peak of 58:30, with no headroom.
 table Warned | signal: Str            | before: Int | after: Int | note: Str {
   no_seconds | "--signal=TERM"        | 240         | 65         | "; allows for --signal"

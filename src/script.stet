@@ -38,6 +38,7 @@ pub fn header_size(source: [u8]) -> Size {
 pub table Key      | long: Str         | short: u8? = none | ties_to_queue: Bool = false {
   time             | "time"            | 't'
   time_min         | "time-min"
+  signal           | "signal"
   memory           | "mem"
   memory_per_cpu   | "mem-per-cpu"
   memory_per_gpu   | "mem-per-gpu"
