@@ -34,6 +34,7 @@
    units.
 6. A script that was changed fits the queue that it's in.
 7. My script is never left half written.
+8. After a cut in time, my warning signal never comes before the peak of a comparable run.
 
 ## Other rules
 **Runs**

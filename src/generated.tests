@@ -11,6 +11,7 @@ type DaysAgo = Int where -2 <= it <= 60
 type Few = Int where 1 <= it <= 3
 type Tasks = Int where 1 <= it <= 6
 type Cpus = Int where 1 <= it <= 17
+type SignalSeconds = Int where 0 <= it <= 65_535
 
 pub data Bulk { units: Units, is_in_gigabytes: Bool }
 
@@ -87,6 +88,14 @@ fn Spelling.option(self, name: Str, letter: Str, value: Str) -> Text {
 pub type Placement = anywhere | on_nodes(Few) | per_node(Few)
 pub type Gpus = gres(Few) | per_node(Few) | per_task(Few) | in_all(Few)
 
+pub table SignalName | text: Str {
+  named              | "USR1"
+  to_the_shell       | "B:TERM"
+  at_a_reservation   | "R:10"
+}
+
+pub data Signal { name: SignalName, seconds: SignalSeconds? }
+
 // A job with no `home` is in the default queue.
 pub data Asked {
   minutes: Minutes,
@@ -97,6 +106,7 @@ pub data Asked {
   cpus_per_task: Cpus,
   placement: Placement,
   gpus: Gpus?,
+  signal: Signal?,
   time_style: TimeStyle,
   memory_style: MemoryStyle,
   spelling: Spelling,
@@ -113,6 +123,12 @@ pub fn Asked.requests(self) -> Requests {
     memory: @bulk.kibibytes().round_up(@memory_style.unit),
     home: @home else :normal,
   }
+}
+
+// How long before its time limit Slurm may tell the job to stop.
+pub fn Asked.lead(self) -> Int {
+  signal = @signal else return 0
+  (signal.seconds else 60) + 60
 }
 
 pub fn Asked.nodes(self) -> Int? {
@@ -178,6 +194,11 @@ fn Asked.template(self, last_lines: Str) -> Text {
     @spelling.option(if @is_per_cpu { "mem-per-cpu" } else { "mem" }, "", "<memory>"),
     if @home is none { "--requeue" } else { @spelling.option("partition", "p", "<queue>") },
   ]
+
+  if @signal is some(signal) {
+    when = if signal.seconds is some(seconds) { "@{seconds}" } else { "" }
+    options.push(@spelling.option("signal", "", "{signal.name.text}{when}"))
+  }
 
   options.rotate_left(@first_option - 1)
   between = if @is_on_one_line { " " } else { "\n# why\n#SBATCH\t" }

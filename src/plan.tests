@@ -52,3 +52,28 @@ test "if no queue has room for all the headroom, the one that's nearest is chose
   expect planned("-t 1-0:0 --mem=200G", three_runs(23, 127)) == "1-00:00:00 153G bigmem"
   expect planned("-t 1-0:0 --mem=200G", three_runs(23, 110)) == "1-03:40:00 128G normal"
 }
+
+// The minutes that a job gets in a lone queue, or none if that has no room for it.
+fn minutes_granted(options: Str, peak: Amount, limit: Amount) -> Int? {
+  queue = Queue { ..center()[0], max_time: limit * 60, is_default: true }
+  runs = List.filled(3, finished(peak * 60, gibibyte))
+  plan = make(job_with(options), runs, [queue], policy) catch _ { return none }
+  (try plan.time).after / 60
+}
+
+// A queue's limit may fall anywhere among the peak, its headroom, the lead and the request.
+test "whatever a queue's limit, a signal only holds back a cut, and keeps all of its lead" {
+  (peak, lead) = (50, each(1, 4, 10, 25))
+  for before in 45..=95 {
+    for limit in 45..=95 {
+      plain = minutes_granted("-t {before}", peak, limit)
+      warned = minutes_granted("-t {before} --signal=USR1@{(lead - 1) * 60}", peak, limit)
+      if plain is none or plain is some(after) and after >= before {
+        expect warned == plain
+      } else {
+        most = min(min(before, limit), (60 + lead).round_up(5))
+        expect warned == if most == before or most - lead >= peak { some(most) } else { none }
+      }
+    }
+  }
+}

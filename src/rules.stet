@@ -49,6 +49,11 @@ pub spec fn covers(job: Job, resource: Resource, amount: Int, run: Run) -> Bool 
     })
 }
 
+// Rule 8: the time before any warning signal is enough for a run.
+pub spec fn covers_before_signal(job: Job, resource: Resource, amount: Int, run: Run) -> Bool {
+  if resource is :time and job.signal_lead is some(lead) { covers(job, :time, amount - lead, run) }
+}
+
 // For rule 2, a run only needs the job's name.
 pub spec fn ran_out_recently(job: Job, resource: Resource, run: Run, policy: Policy) -> Bool {
   run.name == job.name
@@ -68,6 +73,9 @@ pub spec fn is_safe(
   after == before
     or (after >= 1 and every run in runs {
       (if is_comparable(job, run) { covers(job, resource, after, run) })
+        and (if is_comparable(job, run) and after < before {
+          covers_before_signal(job, resource, after, run)
+        })
         and (if ran_out_recently(job, resource, run, policy) { after > before })
     })
 }
@@ -142,7 +150,7 @@ pub spec fn is_same_job(a: Job, b: Job) -> Bool {
   Job { ..a, time: b.time, memory: b.memory, queue: b.queue } == b
 }
 
-// Rules 1 to 4, for one request of a job as it was `before` and as it is `after`.
+// Rules 1 to 4 and 8, for one request of a job as it was `before` and as it is `after`.
 pub spec fn is_rightly_sized(
   before: Job,
   after: Job,

@@ -38,6 +38,8 @@ fn expect_safe(asked: Asked, after: Requests, past: Past) {
     if past.ending is :timed_out { expect after.time > past.elapsed() }
   }
 
+  if after.time < before.time { expect after.time - asked.lead() >= past.elapsed() }
+
   if after.memory != before.memory {
     expect asked.memory_on_a_node(after.memory, past.nodes(asked)) >= past.peak(asked)
     tasks = past.tasks_on_first_node(asked)
@@ -176,7 +178,7 @@ fn memory_evidence(asked: Asked, past: Past) -> Evidence {
 }
 
 // The rule in README.md and NOTES.md for one request, or none if there's too little history.
-fn modeled(before: Int, step: Int, runs: [Evidence], ran_out_recently: Bool) -> Int? {
+fn modeled(before: Int, step: Int, lead: Int, runs: [Evidence], ran_out_recently: Bool) -> Int? {
   if runs.count(run => run.is_success or run.killed_at is not none) < 3 { return none }
 
   var peak = 0, needed_tenths = 0, ample_tenths = 0
@@ -191,7 +193,7 @@ fn modeled(before: Int, step: Int, runs: [Evidence], ran_out_recently: Bool) -> 
   }
 
   if ran_out_recently or runs.count(run => run.is_success) < 3 { return before }
-  min(before, ample_tenths.ceil_div(step * 10) * step)
+  min(before, (ample_tenths + lead * 10).ceil_div(step * 10) * step)
 }
 
 fn modeled_amounts(asked: Asked, pasts: [Past]) -> (Int?, Int?) {
@@ -200,6 +202,7 @@ fn modeled_amounts(asked: Asked, pasts: [Past]) -> (Int?, Int?) {
   time = modeled(
     asked.requests().time,
     max(asked.time_style.unit(), 300),
+    asked.lead(),
     comparable.map(time_evidence),
     recent.any(past => past.ending is :timed_out),
   )
@@ -207,6 +210,7 @@ fn modeled_amounts(asked: Asked, pasts: [Past]) -> (Int?, Int?) {
   memory = modeled(
     asked.requests().memory,
     max(asked.memory_style.unit, 100 << 10),
+    0,
     comparable.map(past => memory_evidence(asked, past)),
     recent.any(past => past.ran_out_of_memory()),
   )
