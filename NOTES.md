@@ -19,8 +19,6 @@
 - **Are two scripts with the same job name the same job?** Yes, if their CPUs, nodes and GPUs match.
   So a copied script that runs other commands is trimmed by the old one's runs, before it has any of
   its own. Comparing sacct's WorkDir too would catch some, but lose the runs of a job that's moved.
-- **Should the time allow for `--signal`?** It doesn't. With `--signal=USR1@1800`, a job that takes
-  60 minutes is cut to 75, and so is signaled after 45. Its time could be left alone instead.
 - **May the history have more columns?** None says how tasks were spread, so the worst is assumed,
   and a `--mem` job on many nodes with no `--ntasks-per-node` is seldom cut. sacct's TRESUsageInTot
   would give a closer bound.

@@ -41,11 +41,13 @@ preferred queue first and a `*` after the default one. Jobs are only moved betwe
 - A run is **comparable** if it has the script's job name, CPUs, nodes and GPUs.
 - A request becomes the **highest peak plus 20%**, whether that's a cut or a raise. It's rounded up
   to 5 minutes or 100M, or to your own unit if that's larger.
+- A cut in time also leaves the lead of any **`--signal`**, before it's rounded. That's the seconds
+  after the `@`, or else 60, and 60 more since Slurm may signal early. The lead never adds to a raise.
 - A **killed run** is a lower bound: the request is at least half again the limit that it hit.
 - A change needs **3 comparable runs** that succeeded or ran out of that resource. A cut needs 3
   that succeeded, and that the resource hasn't run out in the last **30 days**.
 - The job goes to the **first open queue** with room for the new requests. If none has, some of the
-  headroom is given up, but never any of the peak.
+  headroom is given up, but never any of the peak or the lead.
 
 [NOTES.md](NOTES.md) has the finer points.
 

@@ -75,7 +75,13 @@ fn resource_remark(
   }
 
   var text = "{subject} {outcome}: {evidence(job, resource, samples)}"
-  if caveat(choice, samples, policy) is some(reason) { text.add("; {reason}") }
+  reason = caveat(choice, samples, policy)
+  if reason is some(given) { text.add("; {given}") }
+  if job.lead(resource) > 0
+      and (choice.after < choice.before or (not is_change and reason is none)) {
+    text.add("; allows for --signal")
+  }
+
   Remark { subject, is_change, text }
 }
 

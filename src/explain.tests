@@ -33,6 +33,23 @@ test "a request that a queue holds back says so" {
     == "time 180 -> 240: 0 successful runs, 3 killed at up to 03:00:00 (job 9); held to the queue's limit"
 }
 
+test "a signal is mentioned for a cut in time, or if nothing else says why the time stays" {
+  for (options, runs, is_mentioned) in [
+    ("-t 600", three_runs(), true),
+    ("-t 75", three_runs(), true),
+    ("-t 30", three_runs(), false),
+    ("-t 0", three_runs(), false),
+    ("-t 600 -c 2", three_runs(), false),
+    ("-t 600", three_runs() + [timed_out(2)], false),
+    ("-t 240 -p short", three_runs() + [finished(4 * hour, 1)], false),
+  ] {
+    [time, memory, _] =
+      said("{options} --signal=INT --mem=9G -q any", runs) else panic("there are three remarks")
+    expect time.ends_with("; allows for --signal") == is_mentioned
+    expect not memory.contains("--signal")
+  }
+}
+
 test "an estimated peak is marked" {
   memory = Usage { peak: Peak { at_least: gibibyte, at_most: 4 * gibibyte } }
   expect said("--mem-per-cpu=9G", three_runs() + [Run { ..finished(1, 1), memory }])[1]

@@ -185,6 +185,11 @@ pub fn Job.request(self, resource: Resource) -> Request? {
   }
 }
 
+// How much of a request may be left when the job is told to stop.
+pub fn Job.lead(self, resource: Resource) -> Amount {
+  if resource is :time { @signal_lead else 0 } else { 0 }
+}
+
 // Shows a measured amount, with what it's measured for.
 pub fn Job.show(self, resource: Resource, amount: Amount) -> Text {
   match resource {

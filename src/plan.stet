@@ -43,7 +43,8 @@ fn assess(job: Job, resource: Resource, runs: [Run], policy: Policy) -> Choice? 
   }
 
   quantity = (try job.request(resource)).quantity
-  need = sizing.size(quantity.amount, quantity.step(), job.samples(runs, resource), policy)
+  samples = job.samples(runs, resource)
+  need = sizing.size(quantity.amount, quantity.step(), samples, policy, job.lead(resource))
   Choice { before: quantity.amount, after: quantity.amount, need }
 }
 

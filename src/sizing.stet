@@ -94,13 +94,23 @@ fn levels(samples: [Sample], headroom: Percent) -> Levels {
 }
 
 // Sizes a request that now stands at `current`. A new amount is a multiple of `step`.
-pub fn size(current: Amount, step: Unit, samples: [Sample], policy: Policy) -> Need {
+// The job can't count on the last `lead` of its request, so a cut leaves that much more.
+pub fn size(
+  current: Amount,
+  step: Unit,
+  samples: [Sample],
+  policy: Policy,
+  lead: Amount = 0,
+) -> Need {
   claim result.least <= result.wanted
   claim result.wanted == current or result.wanted % step == 0
 
   // Whatever new amount a queue settles on, it covers every comparable run, and isn't "no limit".
   claim result.least == result.wanted == current
     or (result.least >= 1 and every sample in samples { covers(result.least, sample) })
+  claim if result.least < current {
+    every sample in samples { covers(result.least - lead, sample) }
+  }
 
   claim if samples.any(sample => sample.ran_out_recently(policy)) { result.least >= current }
   claim if samples.count(sample => sample.is_measured_success()) < policy.min_runs {
@@ -117,12 +127,15 @@ pub fn size(current: Amount, step: Unit, samples: [Sample], policy: Policy) -> N
 
   Levels { floor, justified, ample } = levels(samples, policy.headroom)
   objection = objection_to_cut(samples, policy)
-  least = if objection is none { floor } else { max(floor, current) }
+
+  // Even a request that should be raised may be cut instead, to fit a queue.
+  deepest_cut = if objection is none { min(floor + lead, current) } else { current }
+  least = max(floor, deepest_cut)
   if current < justified {
     return Need { least, wanted: max(justified, floor).round_up(step), verdict: :raise }
   }
 
-  trimmed = ample.round_up(step)
+  trimmed = (ample + lead).round_up(step)
   if current <= trimmed {
     return Need { least: min(least, current), wanted: current, verdict: :already_right }
   }

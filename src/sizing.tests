@@ -66,7 +66,12 @@ test "an uncertain peak limits a cut, and doesn't cause a raise" {
   expect sized(110, samples) == (500, :raise)
 }
 
-test "a request that has been sized stays put" (current: Amount, step: Unit, samples: [Sample]) {
-  wanted = Amount.of(size(current, step, samples, policy).wanted) else return
-  expect size(wanted, step, samples, policy).wanted == wanted
+test "a request that has been sized stays put" (
+  current: Amount,
+  step: Unit,
+  samples: [Sample],
+  lead: Amount?,
+) {
+  wanted = Amount.of(size(current, step, samples, policy, lead else 0).wanted) else return
+  expect size(wanted, step, samples, policy, lead else 0).wanted == wanted
 }
