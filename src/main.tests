@@ -176,9 +176,12 @@ const align_runs = """
 const align_time = "3 successful runs, peak 02:41:37 (job 4138)"
 const align_memory = "3 successful runs, peak 11.2G (job 4138)"
 
-fn align_script(options: Str, cuts: [Text] = []) -> Text {
-  comments = cuts.map(cut => "# jobtrim: {cut}\n").join("")
-  "#!/bin/bash\n#SBATCH -J align -c 8 {options}\n{comments}bwa mem\n"
+fn comments_on(remarks: [Text]) -> Text {
+  remarks.filter(remark => remark.contains(" -> ")).map(remark => "# jobtrim: {remark}\n").join("")
+}
+
+fn align_script(options: Str, remarks: [Text] = []) -> Text {
+  "#!/bin/bash\n#SBATCH -J align -c 8 {options}\n{comments_on(remarks)}bwa mem\n"
 }
 
 fn report_on(heading: Str, remarks: [Text]) -> Text {
@@ -277,5 +280,65 @@ test "any signal limits a cut, and none adds to a raise" with scenarios {
 
     expect read_file("jobs/fit.sh")
       == "{options} -t {warned.after}\n{if stays { "" } else { "# jobtrim: {remark}\n" }}"
+  })
+}
+
+fn mpi_script(options: Str, remarks: [Text] = []) -> Text {
+  "#!/bin/bash\n#SBATCH -J mpi -N 4 -n 128 {options}\n{comments_on(remarks)}srun ./x\n"
+}
+
+fn mpi_run(id: Int, state: Str, per_task: Str) -> Text {
+  end = "2026-11-0{id}T10:00:00"
+  "{id}|mpi|ann|{state}|{end}|01:00:00|04:00:00|cpu=128,mem=240G,node=4||4|\n"
+    + "{id}.batch|batch||COMPLETED|{end}|01:00:00|||1|1|5000K\n"
+    + "{id}.0|x||{state}|{end}|00:59:00|||128|4|{per_task}\n"
+}
+
+// Trims a script after three successes at 500M a task and `other_runs`. It ends up with `options`.
+fn expect_mpi(other_runs: Str, options: Str, memory: Str, queue: Str) {
+  successes = [1, 2, 3].map(id => mpi_run(id, "COMPLETED", "500M")).join("")
+  write_file("runs", "{past_runs.lines()[0]}\n{successes}{other_runs}")
+  write_file("mpi.sh", mpi_script("-p normal -t 4:00:00 --mem=60G"))
+  remarks: List<Text> = [
+    "time 4:00:00 -> 1:15:00: 3 successful runs, peak 01:00:00 (job 1)",
+    memory,
+    queue,
+  ]
+  expect run_command("{inputs} mpi.sh")
+    == CommandResult { stdout: report_on("mpi.sh: changed", remarks) }
+  expect read_file("mpi.sh") == mpi_script(options, remarks)
+}
+
+test "a job that fills its nodes is cut to what a full node held" with scenarios {
+  with_tool(
+    () => expect_mpi(
+      "",
+      "-p short -t 1:15:00 --mem=19G",
+      "memory 60G -> 19G: 3 successful runs, peak up to 15.7G (job 1)",
+      "queue normal -> short: the best fit for these requests",
+    )
+  )
+}
+
+test "a job that fills its nodes is raised from what a full node was killed at" with scenarios {
+  with_tool(
+    () => expect_mpi(
+      mpi_run(4, "OUT_OF_MEMORY", "1900M"),
+      "-p normal -t 1:15:00 --mem=90G",
+      "memory 60G -> 90G: 3 successful runs, peak up to 15.7G (job 1), 1 killed at 60G (job 4)",
+      "queue stays normal",
+    )
+  )
+}
+
+test "a job doesn't fill its nodes if even a closed queue has larger ones" with scenarios {
+  with_tool(() => {
+    write_file("queues", "{queue_limits}\nwide, 1-00:00:00, 256G, 64, 4, no\n")
+    expect_mpi(
+      "",
+      "-p short -t 1:15:00 --mem=60G",
+      "memory stays 60G: 3 successful runs, peak up to 61.1G (job 1)",
+      "queue normal -> short: the best fit for these requests",
+    )
   })
 }
