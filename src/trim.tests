@@ -109,15 +109,16 @@ test "a job that has its nodes to itself never gets more memory than they have" 
   }
 }
 
-// The new memory request of a job that ran three times on two nodes, each time with one step.
-fn memory_after(options: Str, requested: Str, step: Str) -> Text {
+// The new memory request of a job that ran three times, each time with one step.
+fn memory_after(options: Str, requested: Str, step: Str, listed: [Queue] = center()) -> Text {
+  nodes = requested.cut_text("node=").1 else panic("the test gives its nodes")
   var text = "JobID|JobName|User|State|End|Elapsed|Timelimit|ReqTRES|NTasks|NNodes|MaxRSS\n"
   times = "COMPLETED|2027-01-02T12:00:00|01:00:00"
   for id in 1..=3 {
-    text.add("{id}|fit|ann|{times}|02:00:00|{requested}||2|\n{id}.0|run||{times}|||{step}\n")
+    text.add("{id}|fit|ann|{times}|02:00:00|{requested}||{nodes}|\n{id}.0|run||{times}|||{step}\n")
   }
 
-  trimmer = Trimmer.new(history.read(text), none, center(), policy)
+  trimmer = Trimmer.new(history.read(text), none, listed, policy)
   job.read(trimmer.trim("#SBATCH {options}\n", "fit").script, "fit").memory?.written.text else ""
 }
 
@@ -135,6 +136,62 @@ test "unless a script says how many tasks share a node, one node may have had ju
   expect memory_after("-N 2 --ntasks-per-node=4 --mem-per-cpu=20G", requested, step) == "3G"
 }
 
+// Every way to give each node from 1 to `most` of the tasks.
+fn spreads(tasks: Int, nodes: Int, most: Int) -> List<List<Int>> {
+  if nodes == 0 {
+    return if tasks == 0 { [[]] } else { [] }
+  }
+
+  var found = List<List<Int>>()
+  for here in 1..=min(tasks, most) {
+    for rest in spreads(tasks - here, nodes - 1, most) { found.push(rest + [here]) }
+  }
+
+  found
+}
+
+fn queue_of(name: Str, cpus: Int, nodes: Int) -> Queue {
+  Queue { ..center()[0], name, memory_per_node: 1 << 40, cpus_per_node: cpus, max_nodes: nodes }
+}
+
+test "a job is taken to be spread evenly if no queue's nodes allow another way, and only then" {
+  (nodes, cpus, is_per_cpu) = (each(2, 3), each(1, 2), each(false, true))
+  tasks = each(nodes..=3 * nodes)
+  needed = tasks.ceil_div(nodes) * cpus
+  listed: List<Queue> = [
+    queue_of("home", needed + each(0..=cpus), 3),
+    Queue { ..queue_of("other", needed + each(0..=cpus), each(2, 3)), is_open: each(false, true) },
+  ]
+
+  possible = listed
+    .filter(queue => queue.max_nodes >= nodes)
+    .flat_map(queue => spreads(tasks, nodes, queue.cpus_per_node / cpus))
+
+  // Each task used 10G. With --mem-per-cpu, it's worst if just one did, on a node with few CPUs.
+  step = if is_per_cpu { "1|1|10G" } else { "{tasks}|{nodes}|10G" }
+  requested = "cpu={tasks * cpus},mem=9T,node={nodes}"
+  options =
+    "-p home -N {nodes} -n {tasks} -c {cpus} --mem{if is_per_cpu { "-per-cpu" } else { "" }}=999G"
+  after = memory_after(options, requested, step, listed)
+  gigabytes = after.trim_suffix("G").to_int() else panic("it keeps its unit")
+  for here in possible.flat_map(spread => spread) {
+    expect if is_per_cpu { gigabytes * here * cpus >= 10 } else { gigabytes >= here * 10 }
+  }
+
+  is_even = possible.all(spread => spread.min() == spread.max())
+  told = if is_even { "--ntasks-per-node={tasks / nodes}" } else { "" }
+  expect after == memory_after("{options} {told}", requested, step, [queue_of("home", 999, 9)])
+}
+
+// Whether the script gives its nodes, and they'd be too full for one more task in any queue.
+fn fills_its_nodes(asked: Asked, listed: [Queue]) -> Bool {
+  (:on_nodes(_), some(nodes)) = (asked.placement, asked.nodes()) else return false
+  asked.tasks % nodes == 0
+    and listed
+      .filter(queue => queue.max_nodes >= nodes)
+      .all(queue => asked.cpus_on_a_node(nodes) + asked.cpus_per_task > queue.cpus_per_node)
+}
+
 // What a comparable run shows about one resource, measured as the request is.
 data Evidence { certain: Int, possible: Int, killed_at: Int?, is_success: Bool }
 
@@ -147,7 +204,7 @@ fn time_evidence(past: Past) -> Evidence {
   }
 }
 
-fn memory_evidence(asked: Asked, past: Past) -> Evidence {
+fn memory_evidence(asked: Asked, past: Past, listed: [Queue]) -> Evidence {
   (cpus, nodes) = (asked.tasks * asked.cpus_per_task, past.nodes(asked))
   var sharers = 1, limit = past.memory_request(asked)
   if asked.is_per_cpu {
@@ -159,6 +216,7 @@ fn memory_evidence(asked: Asked, past: Past) -> Evidence {
 
   is_even = asked.nodes() is not none
     and (nodes == asked.tasks
+      or fills_its_nodes(asked, listed)
       or (asked.placement is :per_node(each) and each * nodes == asked.tasks))
   worst = if nodes == 1 or is_even {
     0
@@ -196,7 +254,7 @@ fn modeled(before: Int, step: Int, lead: Int, runs: [Evidence], ran_out_recently
   min(before, (ample_tenths + lead * 10).ceil_div(step * 10) * step)
 }
 
-fn modeled_amounts(asked: Asked, pasts: [Past]) -> (Int?, Int?) {
+fn modeled_amounts(asked: Asked, pasts: [Past], listed: [Queue]) -> (Int?, Int?) {
   comparable = pasts.filter(past => past.is_comparable(asked))
   recent = pasts.filter(past => past.is_of_this_job() and past.days_ago <= 30)
   time = modeled(
@@ -211,7 +269,7 @@ fn modeled_amounts(asked: Asked, pasts: [Past]) -> (Int?, Int?) {
     asked.requests().memory,
     max(asked.memory_style.unit, 100 << 10),
     0,
-    comparable.map(past => memory_evidence(asked, past)),
+    comparable.map(past => memory_evidence(asked, past, listed)),
     recent.any(past => past.ran_out_of_memory()),
   )
 
@@ -228,7 +286,7 @@ test "in a queue with no limits, the requests match a model" (
     "name,max_time,memory_per_node,cpus_per_node,max_nodes,open\n{before.home.name}*,unlimited,90000T,999,9,no"
   )
   script = trimmer_for(asked, pasts, roomy).trim(asked.script(), "fit").script
-  (time, memory) = modeled_amounts(asked, pasts)
+  (time, memory) = modeled_amounts(asked, pasts, roomy)
   expect asked.read_back(script) == Requests {
     time: time else before.time,
     memory: memory else before.memory,
@@ -242,7 +300,7 @@ test "a job gets all of its headroom in the first queue that has room for it" (
   others: List<Past>,
 ) {
   (pasts, before) = (history_of(successes, others), asked.requests())
-  (time, memory) = modeled_amounts(asked, pasts)
+  (time, memory) = modeled_amounts(asked, pasts, center())
   may_move = before.home is not :gpu and asked.gpus is none
   homes = Home.all.filter(home => if may_move { home is not :gpu } else { home == before.home })
   wanted = homes.map(home => Requests {
