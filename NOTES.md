@@ -33,6 +33,8 @@
 6. A script that was changed fits the queue that it's in.
 7. My script is never left half written.
 8. After a cut in time, my warning signal never comes before the peak of a comparable run.
+9. My memory request is never set below what a node of a comparable run may have held, given the
+   queues' nodes.
 
 ## Other rules
 **Runs**
@@ -60,8 +62,11 @@
   those divide evenly among the nodes. Comments show the estimate as "up to". It limits a cut, but
   only the largest task causes a raise.
 - Tasks are only taken to be spread evenly if the script has one for each node, or fills each node
-  to its `--ntasks-per-node`. Otherwise `--mem` has to cover a node that had all but one task for
-  each other node, up to the whole job's limit, and `--mem-per-cpu` a node that had just one task.
+  to its `--ntasks-per-node`, or has full nodes. Otherwise `--mem` has to cover a node that had all
+  but one task for each other node, up to the whole job's limit, and `--mem-per-cpu` a node that had
+  just one task.
+- A script has full nodes if it gives `--nodes`, its tasks divide evenly among them, and no listed
+  queue that allows that many nodes, open or not, has the CPUs for one more task on a node.
 - If `--mem` is used and the number of nodes is left to Slurm, successes that were spread over
   several nodes don't count as enough history, since next time the tasks may share one.
 

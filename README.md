@@ -34,7 +34,8 @@ the last big change to your program or its data.
 
 **The queue limits** are a CSV file like [example/queues.csv](example/queues.csv), with the most
 preferred queue first and a `*` after the default one. Jobs are only moved between queues that are
-`open`, so say `no` for those with special hardware or owners.
+`open`, so say `no` for those with special hardware or owners. List every queue, with the CPUs of
+its largest node, since those decide how many tasks a node may have held.
 
 ## How it decides
 
@@ -44,6 +45,9 @@ preferred queue first and a `*` after the default one. Jobs are only moved betwe
 - A cut in time also leaves the lead of any **`--signal`**, before it's rounded. That's the seconds
   after the `@`, or else 60, and 60 more since Slurm may signal early. The lead never adds to a raise.
 - A **killed run** is a lower bound: the request is at least half again the limit that it hit.
+- On **several nodes**, memory has to cover the worst way that Slurm may have spread the tasks. They
+  count as evenly spread if no queue's nodes have room for another way. Otherwise, giving
+  `--ntasks-per-node` allows closer cuts.
 - A change needs **3 comparable runs** that succeeded or ran out of that resource. A cut needs 3
   that succeeded, and that the resource hasn't run out in the last **30 days**.
 - The job goes to the **first open queue** with room for the new requests. If none has, some of the

@@ -17,6 +17,7 @@ pub type Gpus = in_all(Size) | per_node(Count)
 pub data Job {
   name: Text,
   nodes: Count?,
+  gives_nodes: Bool,  // Otherwise any `nodes` was worked out from its tasks.
   tasks: Count,
   cpus_per_task: Count,
   fills_nodes_evenly: Bool,  // Otherwise Slurm chooses how many tasks each node gets.
@@ -162,6 +163,7 @@ pub fn read(source: [u8], file_name: Str) -> Job {
   Job {
     name: options.get(:job_name)?.text else file_name,
     nodes,
+    gives_nodes: given_nodes is not none,
     tasks,
     cpus_per_task: count(options, :cpus_per_task) else 1,
     fills_nodes_evenly: nodes is some(all)

@@ -2,6 +2,7 @@
 import csv
 import ./history { Count }
 import ./job { Job, Resource }
+import ./rules
 import ./script { BadScript }
 import ./units { Amount }
 
@@ -172,4 +173,18 @@ pub fn Queue.room(self, job: Job, resource: Resource) -> Amount? {
     :time => @max_time
     :memory => if job.is_memory_per_cpu { @memory_per_node / cpus } else { @memory_per_node }
   }
+}
+
+// The job as it's judged at this center, whose nodes may only leave room for an even spread.
+pub fn judged(queues: [Queue], job: Job) -> Job {
+  claim result == rules.judged(queues, job)
+
+  nodes = job.nodes else return job
+  if not job.gives_nodes or job.tasks % nodes != 0 { return job }
+  has_spare_cpus = queues.any(
+    queue => queue.max_nodes >= nodes
+      and queue.cpus_per_node / job.cpus_per_task > job.tasks / nodes
+  )
+
+  if has_spare_cpus { job } else { Job { ..job, fills_nodes_evenly: true } }
 }

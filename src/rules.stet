@@ -29,7 +29,24 @@ pub spec fn on_a_node(job: Job, resource: Resource, amount: Int, run: Run, nodes
   amount * max(run.cpus / max(nodes, 1), 1)
 }
 
-// Whether a memory request is enough for a node with as many or as few tasks as it may have had.
+// Whether some queue could run the job on this many nodes, with this many tasks on one of them.
+pub spec fn can_hold(center: [Queue], job: Job, nodes: Int, tasks: Int) -> Bool {
+  any queue in center {
+    nodes <= queue.max_nodes and tasks * job.cpus_per_task <= queue.cpus_per_node
+  }
+}
+
+// A job whose nodes can't take more than an even share of its tasks counts as having asked for
+// that.
+pub spec fn judged(center: [Queue], job: Job) -> Job {
+  is_full = job.gives_nodes
+    and job.nodes is some(nodes)
+    and job.tasks % nodes == 0
+    and not can_hold(center, job, nodes, job.tasks / nodes + 1)
+  Job { ..job, fills_nodes_evenly: job.fills_nodes_evenly or is_full }
+}
+
+// Rule 9: a memory request is enough for a node with as many or as few tasks as it may have had.
 pub spec fn covers_any_spread(job: Job, amount: Int, run: Run) -> Bool {
   uneven = run.uneven else return true
   if job.fills_nodes_evenly { return true }
@@ -150,7 +167,7 @@ pub spec fn is_same_job(a: Job, b: Job) -> Bool {
   Job { ..a, time: b.time, memory: b.memory, queue: b.queue } == b
 }
 
-// Rules 1 to 4 and 8, for one request of a job as it was `before` and as it is `after`.
+// Rules 1 to 4, 8 and 9, for one request of a job as it was `before` and as it is `after`.
 pub spec fn is_rightly_sized(
   before: Job,
   after: Job,
@@ -199,7 +216,7 @@ pub proof fn other_jobs_runs_are_ignored(
 }
 
 pub proof fn same_job_has_same_room(center: [Queue], a: Job, b: Job, resource: Resource) {
-  require is_same_job(a, b)
+  require is_same_job(Job { ..a, fills_nodes_evenly: b.fills_nodes_evenly }, b)
   claim every names: Text, amount: Amount {
     if has_room(center, names, a, resource, amount) { has_room(center, names, b, resource, amount) }
   }

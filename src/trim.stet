@@ -65,7 +65,7 @@ pub fn Trimmer.trim(self, source: [u8], file_name: Str) -> Trimmed {
       and rules.is_same_job(before, after)
       and (if rules.lacks_history(before, @runs, @policy) { result.script == source })
       and every resource: Resource {
-        rules.is_rightly_sized(before, after, resource, @runs, @policy)
+        rules.is_rightly_sized(rules.judged(@center, before), after, resource, @runs, @policy)
           and (result.script == source or rules.fits(@center, after, resource))
       }
   }
@@ -79,8 +79,9 @@ pub fn Trimmer.trim(self, source: [u8], file_name: Str) -> Trimmed {
 
   asked = job.read(source, file_name)
   runs: [Run] = if @runs_by_name.get(asked.name) is some(found) { found } else { [] }
-  planned = plan.make(asked, runs, @center, @policy)
-  remarks = explain.remarks(asked, planned, runs, @policy)
+  judged = queues.judged(@center, asked)
+  planned = plan.make(judged, runs, @center, @policy)
+  remarks = explain.remarks(judged, planned, runs, @policy)
   rewritten = rewrite.apply(source, file_name, asked, planned, remarks)
 
   spec reread = job.read(rewritten, file_name)
@@ -90,15 +91,15 @@ pub fn Trimmer.trim(self, source: [u8], file_name: Str) -> Trimmed {
   }
 
   prove every resource: Resource {
-    rules.is_rightly_sized(asked, reread, resource, @runs, @policy)
+    rules.is_rightly_sized(judged, reread, resource, @runs, @policy)
   } by {
-    rules.other_jobs_runs_are_ignored(asked, resource, @runs, runs)
+    rules.other_jobs_runs_are_ignored(judged, resource, @runs, runs)
   }
 
   prove every resource: Resource {
     rewritten == source or rules.fits(@center, reread, resource)
   } by {
-    rules.same_job_has_same_room(@center, asked, reread, resource)
+    rules.same_job_has_same_room(@center, judged, reread, resource)
   }
 
   Trimmed { script: rewritten, remarks }

@@ -49,7 +49,10 @@ fn expect_safe(asked: Asked, after: Requests, past: Past) {
   }
 }
 
-fn expect_no_harm(asked: Asked, pasts: [Past]) {
+fn expect_no_harm(asked: Asked, drawn: [Past]) {
+  // No run can have had more tasks on a node than there are CPUs for.
+  is_full = fills_its_nodes(asked, center())
+  pasts = drawn.map(past => if is_full { Past { ..past, share: :even } } else { past })
   trimmer = trimmer_for(asked, pasts, center())
   source = asked.script()
   script = trimmer.trim(source, "fit").script catch e {
