@@ -175,6 +175,7 @@ pub spec fn is_rightly_sized(
   runs: [Run],
   policy: Policy,
 ) -> Bool {
+  opaque
   old_amount = amount_of(before, resource) else return amount_of(after, resource) is none
   new_amount = amount_of(after, resource) else return false
   is_safe(before, resource, runs, policy, old_amount, new_amount)
@@ -187,6 +188,7 @@ pub spec fn amount_of(job: Job, resource: Resource) -> Amount? {
 
 // Rule 6, for one request of a job in the queue that it names, or else in the default one.
 pub spec fn fits(center: [Queue], job: Job, resource: Resource) -> Bool {
+  opaque
   amount = amount_of(job, resource) else return true
   if job.queue is some(named) { return has_room(center, named.text, job, resource, amount) }
   any queue in center {
@@ -215,9 +217,25 @@ pub proof fn other_jobs_runs_are_ignored(
   }
 }
 
-pub proof fn same_job_has_same_room(center: [Queue], a: Job, b: Job, resource: Resource) {
-  require is_same_job(Job { ..a, fills_nodes_evenly: b.fills_nodes_evenly }, b)
-  claim every names: Text, amount: Amount {
-    if has_room(center, names, a, resource, amount) { has_room(center, names, b, resource, amount) }
+// A job that was planned as `planned` fits once it's been written as `written`, in the queue
+// `name`.
+pub proof fn written_job_fits(
+  center: [Queue],
+  planned: Job,
+  written: Job,
+  name: Text,
+  resource: Resource,
+) {
+  require is_same_job(Job { ..planned, fills_nodes_evenly: written.fills_nodes_evenly }, written)
+  require if written.queue is some(named) {
+    named.text == name
+  } else {
+    any queue in center { queue.is_default and queue.name == name }
   }
+
+  require if amount_of(written, resource) is some(amount) {
+    has_room(center, name, planned, resource, amount)
+  }
+
+  claim fits(center, written, resource)
 }

@@ -84,6 +84,13 @@ pub fn Trimmer.trim(self, source: [u8], file_name: Str) -> Trimmed {
   remarks = explain.remarks(judged, planned, runs, @policy)
   rewritten = rewrite.apply(source, file_name, asked, planned, remarks)
 
+  prove if rules.lacks_history(asked, @runs, @policy) {
+    rules.lacks_history(judged, runs, @policy)
+  } by {
+    rules.other_jobs_runs_are_ignored(judged, :time, @runs, runs)
+    rules.other_jobs_runs_are_ignored(judged, :memory, @runs, runs)
+  }
+
   spec reread = job.read(rewritten, file_name)
   prove rules.is_same_job(asked, reread)
   prove every resource: Resource {
@@ -91,16 +98,21 @@ pub fn Trimmer.trim(self, source: [u8], file_name: Str) -> Trimmed {
   }
 
   prove every resource: Resource {
-    rules.is_rightly_sized(judged, reread, resource, @runs, @policy)
+    rules.is_rightly_sized(rules.judged(@center, asked), reread, resource, @runs, @policy)
   } by {
     rules.other_jobs_runs_are_ignored(judged, resource, @runs, runs)
   }
 
   prove every resource: Resource {
-    rewritten == source or rules.fits(@center, reread, resource)
+    if planned.changes_anything() { rules.fits(@center, reread, resource) }
   } by {
-    rules.same_job_has_same_room(@center, judged, reread, resource)
+    if planned.changes_anything() {
+      rules.written_job_fits(@center, judged, reread, planned.queue.name, resource)
+    }
   }
+
+  prove rewritten == source or planned.changes_anything()
+  prove if rules.lacks_history(asked, @runs, @policy) { rewritten == source }
 
   Trimmed { script: rewritten, remarks }
 }
