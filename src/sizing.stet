@@ -149,3 +149,17 @@ fn objection_to_cut(samples: [Sample], policy: Policy) -> Verdict? {
   successes = samples.count(sample => sample.is_measured_success())
   if successes < policy.min_runs { :too_few_successes } else { none }
 }
+
+// A lead only holds back a cut. Above the current request, it changes neither end of the need.
+pub proof fn lead_never_adds_to_a_raise(
+  current: Amount,
+  step: Unit,
+  samples: [Sample],
+  policy: Policy,
+  lead: Amount,
+) {
+  spec warned = size(current, step, samples, policy, lead)
+  spec plain = size(current, step, samples, policy, 0)
+  claim max(warned.wanted, current) == max(plain.wanted, current)
+  claim max(warned.least, current) == max(plain.least, current)
+}
