@@ -1,27 +1,14 @@
 # Notes
 
 ## Open questions
-- **Which scheduler?** The spec names none. This reads Slurm's `#SBATCH` lines and `sacct` output.
-- **How much is too little history, and how recent is recent?** Fewer than 3 runs, and 30 days.
-  Both are options.
-- **Does a run ever get too old to count?** No. Every run in the history sets a floor, so an old
-  outlier holds a request up until it's left out of the export.
-- **Should a killed job raise a request when there's too little history?** No: "no change" wins.
-- **May a coarse unit be swapped for a finer one?** No: "the author's own units" wins, so
-  `--mem=1T` is never trimmed.
-- **Did a killed run ask by `--mem` or by `--mem-per-cpu`?** sacct's total doesn't say, so it's
-  taken to have asked as the script does now. If the author has switched since, and the run's nodes
-  were filled unevenly or were more than it asked for, its limit may be read too low, and rule 3
-  only holds for that lower figure. A run with `-n 8` that was killed on two nodes at `--mem=16G`
-  had 4G a CPU, but is read as 2G, so `--mem-per-cpu` can be cut to 3G unless its measured peak is
-  higher. Taking the worse reading would be safe, but would multiply the limit by up to the number
-  of nodes for everyone who hasn't switched.
-- **Are two scripts with the same job name the same job?** Yes, if their CPUs, nodes and GPUs match.
-  So a copied script that runs other commands is trimmed by the old one's runs, before it has any of
-  its own. Comparing sacct's WorkDir too would catch some, but lose the runs of a job that's moved.
-- **May the history have more columns?** None says how tasks were spread, so the worst is assumed,
-  and a `--mem` job on many nodes with no `--ntasks-per-node` is seldom cut. sacct's TRESUsageInTot
-  would give a closer bound.
+- **Should the report warn of a request that's already too short for its signal?** It doesn't. The
+  lead never causes a raise, so 80 minutes with `--signal=USR1@1800` and a peak of 58 stays, and is
+  said to allow for `--signal`, though that comes at 50. A script that was cut before jobtrim knew
+  of signals may be like this.
+- **Is a run with another number of tasks evenly spread too?** It's taken to be, with full nodes
+  just as with `--ntasks-per-node`, and rule 9 only holds on that reading. `-N 4 -n 8 -c 12` has
+  full nodes at 32 CPUs, but a run that asked for `-N 4 -n 96` is comparable, and may have had 32
+  tasks on a node where 24 are counted. The same goes for a step that runs only some of the tasks.
 
 ## Rules that must always hold
 1. My request is never set below the peak of a comparable run that succeeded.
@@ -43,6 +30,7 @@
   newline. A history that stops between two rows can't be told from a complete one.
 - A job with no `--job-name` has its file's name. If a script leaves the number of nodes to Slurm,
   runs on any number are comparable.
+- Scripts with the same job name and hardware are the same job, whatever their commands.
 - A run succeeded if it's COMPLETED and none of its steps failed, timed out or ran out of memory.
   Failed, canceled and running jobs raise the peak, but don't count as enough history.
 - A run whose memory wasn't measured says nothing about memory. If only some of its steps were, they
@@ -76,6 +64,8 @@
 - The value of `--comment`, `--wrap`, `--output`, `--error`, `--input` or `--chdir` is never taken
   for an option, even if it looks like one.
 - Time and memory are judged separately, so one may change while the other lacks history.
+- With too little history, not even a kill raises a request.
+- The author's unit is kept however coarse it is, so `--mem=1T` is never trimmed.
 - A missing request isn't added. An unlimited time, a time with `--time-min`, `--mem=0`,
   `--mem-per-gpu` and a `--mem-per-cpu` with `--exclusive` are left alone.
 - Heterogeneous jobs, ranges of nodes and unlisted queues are refused. So are `--cpus-per-gpu`,
@@ -85,6 +75,10 @@
   sockets, cores, GPUs or a list of nodes.
 - A new comment replaces jobtrim's earlier one on the same subject. A line is taken for jobtrim's if
   it starts with `# jobtrim: ` and has ` -> ` in it.
+- A script is refused if the seconds of its `--signal` aren't plain digits, even if its time would
+  be left alone.
+- If a script has a `--signal`, the remark on its time ends with `; allows for --signal` when that's
+  cut, or stays with no other reason given.
 - If `--headroom` is over 50, killed runs get that much too.
 
 **Queues**
@@ -93,4 +87,7 @@
   particular nodes, local disk or exclusive use. In a list, it has to fit every queue.
 - A job with enough history moves to an earlier queue that fits even if its requests don't change.
 - If no queue has room for all the headroom, the one that falls least short is chosen. If none has
-  room for the peak, the whole script is left alone and reported.
+  room for the peak, and in a cut for the signal's lead too, the whole script is left alone and
+  reported.
+- A signal's lead can rule out a queue that the job would have been cut to fit. It's then sized for
+  another, where it gets any raise that its runs call for.

@@ -22,7 +22,10 @@ were five days and 120G in the queue `long`, become:
 
 `--help` lists the options. It exits with 1 if a script couldn't be read, saved or fitted to a
 queue, after doing the others. It exits with 2, and changes nothing, if an option, the history, the
-queue limits or the time zone are wrong.
+queue limits or the time zone are wrong. If the report can't be written, scripts may already have
+been saved.
+
+A rewrite replaces the file, so other hard links to it keep the old text.
 
 ## What it reads
 
@@ -43,7 +46,7 @@ its largest node, since those decide how many tasks a node may have held.
 - A request becomes the **highest peak plus 20%**, whether that's a cut or a raise. It's rounded up
   to 5 minutes or 100M, or to your own unit if that's larger.
 - A cut in time also leaves the lead of any **`--signal`**, before it's rounded. That's the seconds
-  after the `@`, or else 60, and 60 more since Slurm may signal early. The lead never adds to a raise.
+  after the `@`, or else 60, and 60 more since Slurm may signal early. It never adds to a raise.
 - A **killed run** is a lower bound: the request is at least half again the limit that it hit.
 - On **several nodes**, memory has to cover the worst way that Slurm may have spread the tasks. They
   count as evenly spread if no queue's nodes have room for another way. Otherwise, giving
@@ -66,6 +69,14 @@ script. They end at the bytes that are handed over to be saved. [src/rules.stet]
 - A new request is never below the peak of a comparable run, and is above any limit at which one
   was killed. A `--mem-per-cpu` is enough for that once it's multiplied by a node's CPUs. If Slurm
   chooses how to spread the tasks, that includes the estimates for the fullest and emptiest node.
+- That has a limit for kills. The history doesn't say whether a run asked by `--mem` or by
+  `--mem-per-cpu`, so it's taken to have asked as the script does now. If you've switched since, its
+  limit may be read too low: a run with `-n 8` that was killed on two nodes at `--mem=16G` had 4G a
+  CPU, but is read as 2G.
+- An uneven spread of a script's tasks is only ruled out by the script itself, or if no listed
+  queue's nodes could hold it.
+- After a cut in time, the request less the lead of its `--signal` is still enough for the peak of
+  every comparable run, and is above any limit at which one was killed.
 - A resource that recently ran out is never reduced.
 - A request only changes if 3 comparable runs (or `--min-runs`) succeeded or ran out of that
   resource, and is only cut if that many succeeded. For memory, a success has to have been measured
@@ -86,7 +97,7 @@ jobtrim stops and leaves the script as it was:
 **Only tested:**
 - Reading the three kinds of file. That includes which runs succeeded or were killed, and when, the
   estimate of a node's memory from its steps, that a run listed twice counts once, which words in a
-  script are its options, and what hardware those ask for.
+  script are its options, and what hardware and lead those ask for.
 - Today's date, if `--today` isn't given.
 - That a script is trimmed at all, the amount of headroom, and which queue is chosen.
 - What the comments and the report say.
@@ -94,5 +105,5 @@ jobtrim stops and leaves the script as it was:
 
 Generated scripts and histories are taken from text to text, and compared with a model. They have
 `--mem` or `--mem-per-cpu`, several tasks, nodes and steps, unevenly filled nodes, steps that
-weren't measured, GPUs, and each form of time and memory. None of the test data comes from a
-real cluster.
+weren't measured, GPUs, signals, and each form of time and memory. None of the test data comes from
+a real cluster.
