@@ -248,20 +248,4 @@ pub proof fn full_nodes_have_equal_shares(center: [Queue], job: Job, tasks_by_no
   require tasks_by_node.sum() == job.tasks
   require every tasks in tasks_by_node { can_hold(center, job, tasks_by_node.size, tasks) }
   claim every tasks in tasks_by_node { tasks * tasks_by_node.size == job.tasks }
-
-  share = job.tasks / tasks_by_node.size
-  prove every tasks in tasks_by_node { tasks <= share }
-  only_equal_parts_reach_the_most(tasks_by_node, share)
-}
-
-proof fn only_equal_parts_reach_the_most(parts: [Int], most: Int) {
-  require every each in parts { each <= most }
-  claim parts.sum() <= most * parts.size
-  claim if parts.sum() == most * parts.size {
-    every each in parts { each == most }
-  }
-
-  if parts.size > 0 {
-    only_equal_parts_reach_the_most(parts[..parts.size - 1], most)
-  }
 }

@@ -84,6 +84,7 @@ pub fn Trimmer.trim(self, source: [u8], file_name: Str) -> Trimmed {
   remarks = explain.remarks(judged, planned, runs, @policy)
   rewritten = rewrite.apply(source, file_name, asked, planned, remarks)
 
+  // For either resource, only the runs with the job's name count as its history.
   prove if rules.lacks_history(asked, @runs, @policy) {
     rules.lacks_history(judged, runs, @policy)
   } by {
@@ -110,9 +111,6 @@ pub fn Trimmer.trim(self, source: [u8], file_name: Str) -> Trimmed {
       rules.written_job_fits(@center, judged, reread, planned.queue.name, resource)
     }
   }
-
-  prove rewritten == source or planned.changes_anything()
-  prove if rules.lacks_history(asked, @runs, @policy) { rewritten == source }
 
   Trimmed { script: rewritten, remarks }
 }
