@@ -49,12 +49,12 @@ its largest node, since those decide how many tasks a node may have held.
   after the `@`, or else 60, and 60 more since Slurm may signal early. It never adds to a raise.
 - A **killed run** is a lower bound: the request is at least half again the limit that it hit.
 - On **several nodes**, memory has to cover the worst way that Slurm may have spread the tasks. They
-  count as evenly spread if no queue's nodes have room for another way. Otherwise, giving
-  `--ntasks-per-node` allows closer cuts.
+  count as evenly spread if the script gives `--nodes`, and no queue's nodes have room for another
+  way. Otherwise, giving `--ntasks-per-node` allows closer cuts.
 - A change needs **3 comparable runs** that succeeded or ran out of that resource. A cut needs 3
   that succeeded, and that the resource hasn't run out in the last **30 days**.
 - The job goes to the **first open queue** with room for the new requests. If none has, some of the
-  headroom is given up, but never any of the peak or the lead.
+  headroom is given up, but never any of the peak, nor any of the lead in a cut.
 
 [NOTES.md](NOTES.md) has the finer points.
 
