@@ -1,18 +1,12 @@
 # Notes
 
 ## Open questions
-- **Should the report warn of a request that's already too short for its signal?** It doesn't. The
-  lead never causes a raise, so 80 minutes with `--signal=USR1@1800` and a peak of 58 stays, and is
-  said to allow for `--signal`, though that comes at 50. A script that was cut before jobtrim knew
-  of signals may be like this.
-- **Is a run with another number of tasks evenly spread too?** It's taken to be, with full nodes
-  just as with `--ntasks-per-node`, and rule 9 only holds on that reading. `-N 4 -n 8 -c 12` has
-  full nodes at 32 CPUs, but a run that asked for `-N 4 -n 96` is comparable, and may have had 32
-  tasks on a node where 24 are counted. The same goes for a step that runs only some of the tasks.
+None.
 
 ## Rules that must always hold
-1. My request is never set below the peak of a comparable run that succeeded.
-2. A resource that I recently ran out of is never reduced.
+1. My request is never set below the peak of a comparable run that succeeded, under any of my names.
+   Only `since` can set a success aside.
+2. A resource that I recently ran out of, under any of my names, is never reduced.
 3. My request is never set to an amount at which a comparable run was killed, or to less.
 4. With too little history, my script doesn't change.
 5. My commands, comments and other options stay exactly as I wrote them, and my requests stay in my
@@ -21,7 +15,9 @@
 7. My script is never left half written.
 8. After a cut in time, my warning signal never comes before the peak of a comparable run.
 9. My memory request is never set below what a node of a comparable run may have held, given the
-   queues' nodes.
+   queues' nodes. If my tasks are evenly spread, so are those of a run that had another number.
+10. A run that I set aside has no effect on my requests, except that a resource that it recently ran
+    out of is never reduced.
 
 ## Other rules
 **Runs**
@@ -42,6 +38,23 @@
 - A run that ran out of memory in several steps is dated by the last of them to end.
 - A run that's listed twice counts once, with any kill that either listing shows, even if one was
   made while it was running. Each task of an array is a run.
+
+**`#JOBTRIM` lines**
+- They count where `#SBATCH` lines do. `#JOBTRIM` has to be a word of its own, so `#JOBTRIMMED` is
+  just a comment. Blanks separate words, quotes mean nothing, and a word that starts with `#` begins
+  a comment.
+- Repeated `like` and `skip` lines add up, and the last `since` counts.
+- A missing or unknown keyword, a missing value, a bad job number, or anything but one real date
+  after any `since` refuses the script. Patterns and numbers that match no run are fine.
+- A job number is digits, or two lots of them with `_` between. It's compared as sacct writes it.
+- A run that's set aside isn't comparable, and isn't among those that "had other CPUs". If it ran
+  out recently, it's still named as the reason for no cut.
+- The report's `runs:` line counts runs in any state, and those set aside on any hardware. Neither
+  it nor a hint is written into the script.
+- A run with another job name is cited as `job 4138 of align_s2`.
+- A script with none of these lines gets a hint if it has fewer than `--min-runs` comparable
+  successes, and would have that many with `like` and its name, with `*` for each stretch of digits.
+  The name has to start with an ASCII letter, and have no blank.
 
 **Memory**
 - sacct only gives a step's largest task. So a node's peak is estimated as that times the tasks on
@@ -77,8 +90,9 @@
   it starts with `# jobtrim: ` and has ` -> ` in it.
 - A script is refused if the seconds of its `--signal` aren't plain digits, even if its time would
   be left alone.
-- If a script has a `--signal`, the remark on its time ends with `; allows for --signal` when that's
-  cut, or stays with no other reason given.
+- If a time, new or kept, less its signal's lead, is below the peak that's shown, its remark ends
+  with `; --signal comes before the peak`. Otherwise, with a `--signal`, it ends with
+  `; allows for --signal` when the time is cut, or stays with no other reason given.
 - If `--headroom` is over 50, killed runs get that much too.
 
 **Queues**
