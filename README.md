@@ -47,10 +47,14 @@ its largest node, since those decide how many tasks a node may have held.
   to 5 minutes or 100M, or to your own unit if that's larger.
 - A cut in time also leaves the lead of any **`--signal`**, before it's rounded. That's the seconds
   after the `@`, or else 60, and 60 more since Slurm may signal early. It never adds to a raise.
+  If a time that's raised or kept has the signal come before the peak, the report says so.
 - A **killed run** is a lower bound: the request is at least half again the limit that it hit.
 - On **several nodes**, memory has to cover the worst way that Slurm may have spread the tasks. They
   count as evenly spread if the script gives `--nodes`, and no queue's nodes have room for another
   way. Otherwise, giving `--ntasks-per-node` allows closer cuts.
+- That has a limit. If the script's tasks count as evenly spread, so do those of a comparable run
+  with **another number of tasks**, and of a step that ran only some. For `-N 4 -n 8 -c 12`, a run
+  with `-N 4 -n 96` is comparable, and may have had 32 tasks on a node where 24 are counted.
 - A change needs **3 comparable runs** that succeeded or ran out of that resource. A cut needs 3
   that succeeded, and that the resource hasn't run out in the last **30 days**.
 - The job goes to the **first open queue** with room for the new requests. If none has, some of the

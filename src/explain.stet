@@ -2,14 +2,23 @@
 import ./history { Run }
 import ./job { Job, Resource }
 import ./plan { Choice, Plan }
-import ./sizing { Policy, Sample }
+import ./sizing { Peak, Policy, Sample }
 
 // One line about the time, the memory or the queue, which is its `subject`.
 pub data Remark { subject: Text, is_change: Bool, text: Text }
 
+// The highest peak of a comparable run, and whose it is. Runs that were killed are shown apart.
+fn shown_peak(samples: [Sample]) -> (Peak, Str)? {
+  peaks = samples.filter_map(sample => {
+    if not sample.is_comparable or sample.is_kill() { return none }
+    (try sample.usage.peak, sample.job_id[..])
+  })
+
+  peaks.max_by(((peak, _)) => peak.at_most)
+}
+
 fn describe_peak(job: Job, resource: Resource, samples: [Sample]) -> Text? {
-  peaks = samples.filter_map(sample => (try sample.usage.peak, sample.job_id[..]))
-  (peak, job_id) = try peaks.max_by(((peak, _)) => peak.at_most)
+  (peak, job_id) = try shown_peak(samples)
   (at_least, at_most) = (job.show(resource, peak.at_least), job.show(resource, peak.at_most))
   "peak {if at_least == at_most { "" } else { "up to " }}{at_most} (job {job_id})"
 }
@@ -24,8 +33,7 @@ fn evidence(job: Job, resource: Resource, samples: [Sample]) -> Text {
   comparable = samples.filter(sample => sample.is_comparable)
   successes = comparable.count(sample => sample.is_measured_success())
   var parts: List<Text> = [successes.with_noun("successful run", "successful runs")]
-  not_killed = comparable.filter(sample => not sample.is_kill())
-  if describe_peak(job, resource, not_killed) is some(peak) { parts.push(peak) }
+  if describe_peak(job, resource, comparable) is some(peak) { parts.push(peak) }
   if describe_kills(job, resource, comparable) is some(kills) { parts.push(kills) }
   parts.join(", ")
 }
@@ -77,9 +85,13 @@ fn resource_remark(
   var text = "{subject} {outcome}: {evidence(job, resource, samples)}"
   reason = caveat(choice, samples, policy)
   if reason is some(given) { text.add("; {given}") }
-  if job.lead(resource) > 0
-      and (choice.after < choice.before or (not is_change and reason is none)) {
-    text.add("; allows for --signal")
+  lead = job.lead(resource)
+  if lead > 0 {
+    if shown_peak(samples) is some((peak, _)) and choice.after - lead < peak.at_most {
+      text.add("; --signal comes before the peak")
+    } else if choice.after < choice.before or (not is_change and reason is none) {
+      text.add("; allows for --signal")
+    }
   }
 
   Remark { subject, is_change, text }

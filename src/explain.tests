@@ -50,6 +50,22 @@ test "a signal is mentioned for a cut in time, or if nothing else says why the t
   }
 }
 
+test "a signal that comes before the peak that's shown is always pointed out" {
+  one_run: List<Run> = [finished(hour, 1)]
+  for (options, runs, ending) in [
+    ("-t 80 --signal=INT@1140", three_runs(), "(job 8); allows for --signal"),
+    ("-t 80 --signal=INT@1141", three_runs(), "(job 8); --signal comes before the peak"),
+    ("-t 30 --signal=INT@840", three_runs(), "(job 8)"),
+    ("-t 30 --signal=INT@841", three_runs(), "(job 8); --signal comes before the peak"),
+    ("-t 30 --signal=INT", one_run, "needed; --signal comes before the peak"),
+    ("-t 30", one_run, "3 runs are needed"),
+    ("-t 30 --signal=INT@3600 -c 2", three_runs(), "had other CPUs, nodes or GPUs)"),
+    ("-t 180 --signal=INT@5400", three_runs() + [timed_out(2)], "(job 9); allows for --signal"),
+  ] {
+    expect said(options, runs)[0].ends_with(ending)
+  }
+}
+
 test "an estimated peak is marked" {
   memory = Usage { peak: Peak { at_least: gibibyte, at_most: 4 * gibibyte } }
   expect said("--mem-per-cpu=9G", three_runs() + [Run { ..finished(1, 1), memory }])[1]

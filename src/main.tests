@@ -257,8 +257,8 @@ test "a script is left alone if its signal can't be read" with scenarios {
 table Warned | signal: Str            | before: Int | after: Int | note: Str {
   no_seconds | "--signal=TERM"        | 240         | 65         | "; allows for --signal"
   at_the_end | "--signal 10@0"        | 240         | 60         | "; allows for --signal"
-  too_tight  | "--signal=R:USR1@1800" | 80          | 80         | "; allows for --signal"
-  under_peak | "--signal=USR1@1800"   | 45          | 60         | ""
+  too_tight  | "--signal=R:USR1@1800" | 80          | 80         | "; --signal comes before the peak"
+  under_peak | "--signal=USR1@1800"   | 45          | 60         | "; --signal comes before the peak"
 }
 
 test "any signal limits a cut, and none adds to a raise" with scenarios {
