@@ -1,4 +1,5 @@
 // Puts a plan and its evidence into words, for the report and for the comment in the script.
+import printf
 import ./history { Run }
 import ./job { Job, Resource }
 import ./plan { Choice, Plan }
@@ -7,26 +8,41 @@ import ./sizing { Peak, Policy, Sample }
 // One line about the time, the memory or the queue, which is its `subject`.
 pub data Remark { subject: Text, is_change: Bool, text: Text }
 
+// A run as it's named in a remark.
+data Citation { job_id: Str, other_name: Str? }
+
+fn cite(sample: Sample) -> Citation {
+  Citation { job_id: sample.job_id, other_name: sample.other_name }
+}
+
+// A name comes from the history and may be written into the script, so it's made safe to show.
+Citation is Shown {
+  fn text(self) -> Text {
+    name = @other_name else return "job {@job_id}"
+    "job {@job_id} of {printf.replace_control_chars(name)}"
+  }
+}
+
 // The highest peak of a comparable run, and whose it is. Runs that were killed are shown apart.
-fn shown_peak(samples: [Sample]) -> (Peak, Str)? {
+fn shown_peak(samples: [Sample]) -> (Peak, Citation)? {
   peaks = samples.filter_map(sample => {
     if not sample.is_comparable or sample.is_kill() { return none }
-    (try sample.usage.peak, sample.job_id[..])
+    (try sample.usage.peak, cite(sample))
   })
 
   peaks.max_by(((peak, _)) => peak.at_most)
 }
 
 fn describe_peak(job: Job, resource: Resource, samples: [Sample]) -> Text? {
-  (peak, job_id) = try shown_peak(samples)
+  (peak, run) = try shown_peak(samples)
   (at_least, at_most) = (job.show(resource, peak.at_least), job.show(resource, peak.at_most))
-  "peak {if at_least == at_most { "" } else { "up to " }}{at_most} (job {job_id})"
+  "peak {if at_least == at_most { "" } else { "up to " }}{at_most} ({run})"
 }
 
 fn describe_kills(job: Job, resource: Resource, samples: [Sample]) -> Text? {
-  kills = samples.filter_map(sample => ((try sample.usage.shortage).limit, sample.job_id[..]))
-  (limit, job_id) = try kills.max_by(((limit, _)) => limit)
-  "{kills.size} killed at {if kills.size > 1 { "up to " } else { "" }}{job.show(resource, limit)} (job {job_id})"
+  kills = samples.filter_map(sample => ((try sample.usage.shortage).limit, cite(sample)))
+  (limit, run) = try kills.max_by(((limit, _)) => limit)
+  "{kills.size} killed at {if kills.size > 1 { "up to " } else { "" }}{job.show(resource, limit)} ({run})"
 }
 
 fn evidence(job: Job, resource: Resource, samples: [Sample]) -> Text {
@@ -50,10 +66,9 @@ fn caveat(choice: Choice, samples: [Sample], policy: Policy) -> Text? {
       "too little history, {policy.min_runs} runs are needed{hint}"
     }
     :recently_ran_out => {
-      shortages =
-        samples.filter_map(sample => ((try sample.usage.shortage).date, sample.job_id[..]))
-      (date, job_id) = shortages.max_by(((date, _)) => date) else panic("a run ran out")
-      "not cut, since job {job_id} ran out on {date}"
+      shortages = samples.filter_map(sample => ((try sample.usage.shortage).date, cite(sample)))
+      (date, run) = shortages.max_by(((date, _)) => date) else panic("a run ran out")
+      "not cut, since {run} ran out on {date}"
     }
   }
 }

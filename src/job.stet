@@ -2,6 +2,7 @@
 import ./history { Count, Run, read_count }
 import ./rules
 import ./script { BadScript, Key, Value }
+import ./selection { Selection }
 import ./sizing { Peak, Sample, Usage }
 import ./units { Amount, Quantity }
 
@@ -16,6 +17,7 @@ pub type Gpus = in_all(Size) | per_node(Count)
 // `nodes` is none if the script leaves that to Slurm.
 pub data Job {
   name: Text,
+  selection: Selection,
   nodes: Count?,
   gives_nodes: Bool,  // Otherwise any `nodes` was worked out from its tasks.
   tasks: Count,
@@ -162,6 +164,7 @@ pub fn read(source: [u8], file_name: Str) -> Job {
   memory = request(options, if is_memory_per_cpu { :memory_per_cpu } else { :memory })
   Job {
     name: options.get(:job_name)?.text else file_name,
+    selection: selection.read(source),
     nodes,
     gives_nodes: given_nodes is not none,
     tasks,
@@ -200,6 +203,13 @@ pub fn Job.show(self, resource: Resource, amount: Amount) -> Text {
   }
 }
 
+// Whether runs of this name are the job's own.
+pub fn Job.goes_by(self, name: Str) -> Bool {
+  claim result == rules.goes_by(self, name)
+
+  name == @name or @selection.takes_in(name)
+}
+
 // The same job on other hardware takes another time, and another amount of memory.
 pub fn Job.is_comparable(self, run: Run) -> Bool {
   claim result == rules.is_comparable(self, run)
@@ -209,7 +219,7 @@ pub fn Job.is_comparable(self, run: Run) -> Bool {
     :per_node(each) => i128(run.gpus) == i128(each) * i128(run.nodes)
   }
 
-  run.name == @name
+  @goes_by(run.name)
     and has_same_gpus
     and (@nodes is none or @nodes == run.nodes)
     and i128(run.cpus) == i128(@tasks) * i128(@cpus_per_task)
@@ -258,6 +268,7 @@ pub fn Job.sample(self, run: Run, resource: Resource) -> Sample {
 
   Sample {
     job_id: run.id,
+    other_name: if run.name == @name { none } else { run.name },
     is_comparable: @is_comparable(run),
     succeeded: run.succeeded
       and justifies_cut
@@ -266,7 +277,7 @@ pub fn Job.sample(self, run: Run, resource: Resource) -> Sample {
   }
 }
 
-// What the runs with this job's name show about a resource, measured as its request is.
+// What this job's runs show about a resource, measured as its request is.
 pub fn Job.samples(self, runs: [Run], resource: Resource) -> List<Sample> {
   claim result.count(sample => sample.is_comparable) == runs.count(run => @is_comparable(run))
   claim result.count(sample => sample.is_measured_success())
@@ -275,5 +286,5 @@ pub fn Job.samples(self, runs: [Run], resource: Resource) -> List<Sample> {
     run => rules.is_success(self, resource, run) or rules.is_kill(self, resource, run)
   )
 
-  runs.filter(run => run.name == @name).map(run => @sample(run, resource))
+  runs.filter(run => @goes_by(run.name)).map(run => @sample(run, resource))
 }

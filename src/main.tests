@@ -342,3 +342,105 @@ test "a job doesn't fill its nodes if even a closed queue has larger ones" with 
     )
   })
 }
+
+// A job's row and its batch step's. It asked for 8 CPUs, 64G and 2 days.
+fn run_rows(id: Str, name: Str, state: Str, end: Str, elapsed: Str, max_rss: Str) -> Text {
+  ending = "{state}|{end}{if end.size == 10 { "T12:00:00" } else { "" }}|{elapsed}"
+  "{id}|{name}|ann|{ending}|2-00:00:00|cpu=8,mem=64G,node=1||1|\n"
+    + "{id}.batch|batch||{ending}|||1|1|{max_rss}\n"
+}
+
+fn write_runs(rows: [Text]) {
+  write_file("runs", "{past_runs.lines()[0]}\n{rows.join("")}")
+}
+
+// A script that runs on 8 CPUs, with some #JOBTRIM lines among its #SBATCH lines.
+fn marked_script(name: Str, marks: [Str], options: Str, remarks: [Text] = []) -> Text {
+  marked = marks.map(mark => "#JOBTRIM {mark}\n").join("")
+  "#!/bin/bash\n#SBATCH -J {name} -c 8\n{marked}#SBATCH {options}\n{comments_on(remarks)}\n./x\n"
+}
+
+// Trims a script that asks for `before`. It gets this report, and then asks for `after`.
+fn expect_trimmed(name: Str, marks: [Str], before: Str, after: Str, remarks: [Text]) {
+  write_file("a.sh", marked_script(name, marks, before))
+  heading = if after == before { "a.sh: no change" } else { "a.sh: changed" }
+  expect run_command("{inputs} --user ann a.sh")
+    == CommandResult { stdout: report_on(heading, remarks) }
+  expect read_file("a.sh") == marked_script(name, marks, after, remarks)
+}
+
+const copied = "-p long -t 5-00:00:00 --mem=120G"
+
+// Copies of one script that each ran once, and some runs that only look like them.
+fn runs_of_copies() -> List<Text> {
+  [
+    run_rows("4101", "align_s1", "COMPLETED", "2026-12-14", "02:10:05", "9122304K"),
+    run_rows("4138", "align_s2", "COMPLETED", "2026-12-18", "02:41:37", "11744051K"),
+    run_rows("4175", "align_s3", "COMPLETED", "2027-01-04", "01:58:52", "8808038K"),
+    run_rows("4180", "realign_s1", "COMPLETED", "2026-12-20", "1-06:00:00", "100G"),
+    run_rows("4181", "align_s9", "COMPLETED", "2026-12-21", "20:00:00", "90G")
+      .replace("cpu=8", "cpu=16"),
+    run_rows("4182", "Align_s7", "COMPLETED", "2026-12-22", "22:00:00", "95G"),
+    run_rows("4183", "align_s1", "COMPLETED", "2026-12-23", "3-00:00:00", "110G")
+      .replace("ann", "bob"),
+  ]
+}
+
+test "runs that match a like line count as the job's own, each once" with scenarios {
+  with_tool(() => {
+    pilot = run_rows("4190", "pilot", "COMPLETED", "2026-12-01", "01:00:00", "20G")
+    write_runs(runs_of_copies() + [pilot])
+    marks = [
+      "like align_s*  # realign_s1 is another program",
+      "like align_s2* al*_s3 realign_s? nothing",
+    ]
+
+    time = "4 successful runs, peak 02:41:37 (job 4138 of align_s2)"
+    memory = "4 successful runs, peak 20G (job 4190)"
+    trimmed = "-p short -t 0-03:15:00 --mem=24G"
+    expect_trimmed("pilot", marks, copied, trimmed, [
+      "time 5-00:00:00 -> 0-03:15:00: {time}",
+      "memory 120G -> 24G: {memory}",
+      "queue long -> short: the best fit for these requests",
+    ])
+
+    expect_trimmed("pilot", marks, trimmed, trimmed, [
+      "time stays 0-03:15:00: {time}",
+      "memory stays 24G: {memory}",
+      "queue stays short",
+    ])
+  })
+}
+
+test "a kill under another of the job's names counts, and is cited by that name" with scenarios {
+  with_tool(() => {
+    write_runs(
+      runs_of_copies() + [
+        run_rows("4090", "align_s6", "TIMEOUT", "2026-11-02", "04:00:10", "9G")
+          .replace("2-00:00:00", "04:00:00"),
+        run_rows("4186", "align_s7", "OUT_OF_MEMORY", "2027-01-02", "00:20:00", "8G")
+          .replace("cpu=8,mem=64G", "cpu=4,mem=8G"),
+      ]
+    )
+
+    expect_trimmed("align_s40", ["like align_s*"], copied, "-p normal -t 0-06:00:00 --mem=120G", [
+      "time 5-00:00:00 -> 0-06:00:00: 3 successful runs, peak 02:41:37 (job 4138 of align_s2), "
+        + "1 killed at 04:00:00 (job 4090 of align_s6)",
+      "memory stays 120G: 3 successful runs, peak 11.2G (job 4138 of align_s2); "
+        + "not cut, since job 4186 of align_s7 ran out on 2027-01-02",
+      "queue long -> normal: the best fit for these requests",
+    ])
+  })
+}
+
+test "a run's name can't put a control character in a script" with scenarios {
+  with_tool(() => {
+    name = "a\r\u{0}\u{1b}"
+    write_runs(["1", "2", "3"].map(id => run_rows(id, name, "COMPLETED", "2027-01-02", "60", "1G")))
+    write_file("a.sh", marked_script("fit", ["like a*"], "-t 600"))
+    expect run_command("{inputs} a.sh").exit_code == 0
+    expect read_file("a.sh") == marked_script("fit", ["like a*"], "-t 75", [
+      "time 600 -> 75: 3 successful runs, peak 01:00:00 (job 1 of a{"\u{fffd}".repeat(3)})",
+    ])
+  })
+}

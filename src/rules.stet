@@ -2,9 +2,15 @@
 // call none of the code that decides, so that one slip can't change both.
 import ./history { Run }
 import ./job { Job, Resource }
+import ./pattern { matches_from }
 import ./queues { Queue, allows }
 import ./sizing { Policy, Usage }
 import ./units { Amount }
+
+// A job's names are its own, and those that match one of its `like` patterns.
+pub spec fn goes_by(job: Job, name: Str) -> Bool {
+  name == job.name or job.selection.patterns.any(each => matches_from(each, name, 0, 0))
+}
 
 pub spec fn is_comparable(job: Job, run: Run) -> Bool {
   gpus = match job.gpus {
@@ -12,7 +18,7 @@ pub spec fn is_comparable(job: Job, run: Run) -> Bool {
     :per_node(each) => each * run.nodes
   }
 
-  run.name == job.name
+  goes_by(job, run.name)
     and run.cpus == job.tasks * job.cpus_per_task
     and run.nodes == (job.nodes else run.nodes)
     and run.gpus == gpus
@@ -71,9 +77,9 @@ pub spec fn covers_before_signal(job: Job, resource: Resource, amount: Int, run:
   if resource is :time and job.signal_lead is some(lead) { covers(job, :time, amount - lead, run) }
 }
 
-// For rule 2, a run only needs the job's name.
+// For rule 2, a run only needs one of the job's names.
 pub spec fn ran_out_recently(job: Job, resource: Resource, run: Run, policy: Policy) -> Bool {
-  run.name == job.name
+  goes_by(job, run.name)
     and usage(run, resource).shortage is some(shortage)
     and policy.today.day_number() - shortage.date.day_number() <= policy.recent_days
 }
@@ -162,7 +168,8 @@ pub spec fn has_room(
     or every name in names.parts(',') { queue_allows(center, name, job, resource, amount) }
 }
 
-// Whether two jobs have the same name and hardware, and ask for memory in the same way.
+// Whether two jobs have the same name, #JOBTRIM lines and hardware, and ask for memory in the same
+// way.
 pub spec fn is_same_job(a: Job, b: Job) -> Bool {
   Job { ..a, time: b.time, memory: b.memory, queue: b.queue } == b
 }
@@ -202,7 +209,7 @@ pub proof fn other_jobs_runs_are_ignored(
   all_runs: [Run],
   runs: [Run],
 ) {
-  require runs == all_runs.filter(run => run.name == job.name)
+  require runs == all_runs.filter(run => goes_by(job, run.name))
   claim runs.count(run => is_success(job, resource, run))
     == all_runs.count(run => is_success(job, resource, run))
   claim every policy: Policy {

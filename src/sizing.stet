@@ -13,7 +13,13 @@ pub data Usage { peak: Peak?, shortage: Shortage? = none }
 
 // A past run of the same job. One that isn't comparable, because it had other CPUs, nodes or GPUs,
 // says nothing about amounts, but its recent shortage still forbids a cut.
-pub data Sample { job_id: Text, is_comparable: Bool, succeeded: Bool, usage: Usage }
+pub data Sample {
+  job_id: Text,
+  other_name: Text? = none,  // its job name, if that isn't the script's
+  is_comparable: Bool,
+  succeeded: Bool,
+  usage: Usage,
+}
 
 pub type Percent = Int where 0 <= it <= 1000
 pub type RunCount = Int where it >= 1

@@ -2,7 +2,7 @@
 import ./explain { Remark }
 import ./header_rules { keeps_header }
 import ./history { Run }
-import ./job { Resource }
+import ./job { Job, Resource }
 import ./plan
 import ./queues { Queue }
 import ./rewrite
@@ -12,16 +12,18 @@ import ./sizing { Policy }
 
 // All that scripts are judged by. `runs` is all of the user's runs.
 pub type Trimmer {
-  pub readonly runs: ProofOnly<List<Run>>,
-  runs_by_name: Map<Text, List<Run>>,
+  pub readonly runs: List<Run>,
+  positions_by_name: Map<Text, List<Size>>,
   pub readonly center: List<Queue>,
   pub readonly policy: Policy,
 }
-  claim is_index_of(@runs_by_name, @runs)
+  claim is_index_of(@positions_by_name, @runs)
 
-spec fn is_index_of(runs_by_name: Map<Text, List<Run>>, runs: [Run]) -> Bool {
+spec fn is_index_of(positions_by_name: Map<Text, List<Size>>, runs: [Run]) -> Bool {
   every name: Text {
-    (runs_by_name.get(name) else []) == runs.filter(run => run.name == name)
+    positions = positions_by_name.get(name) else []
+    positions.all(at => at < runs.size)
+      and positions.map(at => runs[at]) == runs.filter(run => run.name == name)
   }
 }
 
@@ -46,15 +48,25 @@ pub fn Trimmer.new(take runs: List<Run>, user: Text?, center: [Queue], policy: P
 
   if user is none and runs.any(run => run.user != runs[0].user) { fail SeveralUsers {} }
 
-  spec own_runs = runs_of(user, runs)
-  var runs_by_name = Map<Text, List<Run>>()
-  for at, run in take runs {
-    invariant is_index_of(runs_by_name, runs_of(user, (old runs)[..at]))
+  runs.retain(run => user is none or user == run.user)
+  var positions_by_name = Map<Text, List<Size>>()
+  for at, run in runs {
+    invariant is_index_of(positions_by_name, runs[..at])
 
-    if user is none or user == run.user { runs_by_name.get_or_insert(run.name, []).push(run) }
+    positions_by_name.get_or_insert(run.name, []).push(at)
   }
 
-  Trimmer { runs: proof_only(own_runs), runs_by_name, center, policy }
+  Trimmer { runs, positions_by_name, center, policy }
+}
+
+// The runs under any of a job's names, in the history's order.
+fn Trimmer.own_runs(self, asked: Job) -> List<Run> {
+  claim result == @runs.filter(run => rules.goes_by(asked, run.name))
+
+  if not asked.selection.patterns.is_empty() { return @runs.filter(run => asked.goes_by(run.name)) }
+
+  positions = @positions_by_name.get(asked.name) else return []
+  positions.map(at => @runs[at])
 }
 
 // These claims compare the job in the old script with the one that's read from the new script.
@@ -78,13 +90,13 @@ pub fn Trimmer.trim(self, source: [u8], file_name: Str) -> Trimmed {
   }
 
   asked = job.read(source, file_name)
-  runs: [Run] = if @runs_by_name.get(asked.name) is some(found) { found } else { [] }
+  runs = @own_runs(asked)
   judged = queues.judged(@center, asked)
   planned = plan.make(judged, runs, @center, @policy)
   remarks = explain.remarks(judged, planned, runs, @policy)
   rewritten = rewrite.apply(source, file_name, asked, planned, remarks)
 
-  // For either resource, only the runs with the job's name count as its history.
+  // For either resource, only the runs with the job's names count as its history.
   prove if rules.lacks_history(asked, @runs, @policy) {
     rules.lacks_history(judged, runs, @policy)
   } by {

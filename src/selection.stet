@@ -1,0 +1,41 @@
+// What a script's #JOBTRIM lines say about which runs are its history. They're taken on trust.
+import ./pattern
+import ./script { BadScript }
+
+pub data Selection { patterns: List<Text> = [] }
+
+const marker = "#JOBTRIM"
+
+fn refusal(problem: Str) -> BadScript { BadScript { problem: "{marker} {problem}" } }
+
+// Adds one line, given the words after its marker.
+fn Selection.add(edit self, words: [Str]) {
+  keyword = words.first() else fail refusal("has no keyword")
+  values = words[1..]
+  match keyword {
+    "like" => for value in values { @patterns.push(value) }
+    else => fail refusal("has an unknown keyword, \"{keyword}\"")
+  }
+
+  if values.is_empty() { fail refusal("{keyword} has no value") }
+}
+
+// Reads the lines in a script's header.
+pub fn read(source: [u8]) -> Selection {
+  var selection = Selection {}
+  for line in source[..script.header_size(source)].split('\n') {
+    if not line.starts_with(marker) { continue }
+    text = line.utf8_lossy()
+    words = text.words().list()
+    if words[0] != marker { continue }
+
+    rest = words[1..]
+    selection.add(rest[..rest.find_where(word => word.starts_with("#")) else rest.size])
+  }
+
+  selection
+}
+
+pub fn Selection.takes_in(self, name: Str) -> Bool {
+  @patterns.any(each => pattern.matches(each, name))
+}

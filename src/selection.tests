@@ -1,0 +1,27 @@
+test "like lines add up, and a word that starts with # begins a comment" {
+  source = "#JOBTRIM like a* b#1  # not c\n#SBATCH -t 5\n\n#JOBTRIM\tlike\t'd e' #f g\r\n"
+  expect read(source).patterns == ["a*", "b#1", "'d", "e'"]
+}
+
+test "a line only counts where an #SBATCH line would" {
+  before = each("# JOBTRIM", " #JOBTRIM", "##JOBTRIM", "#jobtrim", "#JOBTRIMMED", "run\n#JOBTRIM")
+  expect read("{before} {each("like a", "nonsense")}\n") == Selection {}
+}
+
+test "a line that can't be understood refuses the script" {
+  for (words, problem) in [
+    ("", "has no keyword"),
+    ("# like a", "has no keyword"),
+    ("ignore 700", "has an unknown keyword, \"ignore\""),
+    ("Like a", "has an unknown keyword, \"Like\""),
+    ("like  # nothing", "like has no value"),
+  ] {
+    expect read("#JOBTRIM {words}\n#JOBTRIM like a\n") fails BadScript {
+      problem: "#JOBTRIM {problem}",
+    }
+  }
+}
+
+test "no line causes a panic" (rest: List<u8>) {
+  _ = read(concat(["#JOBTRIM", each("", " ", " like "), rest])) catch _ { Selection {} }
+}
