@@ -61,7 +61,7 @@ fn caveat(choice: Choice, samples: [Sample], policy: Policy) -> Text? {
     :raise | :cut | :already_right => none
     :too_few_successes => "a cut needs {policy.min_runs} successful runs"
     :too_little_history => {
-      others = samples.count(sample => not sample.is_comparable)
+      others = samples.count(sample => not sample.is_comparable and not sample.is_set_aside)
       hint = if others == 0 { "" } else { " ({others} had other CPUs, nodes or GPUs)" }
       "too little history, {policy.min_runs} runs are needed{hint}"
     }

@@ -26,6 +26,7 @@ pub fn finished(seconds: Amount, kibibytes: Amount) -> Run {
     cpus: 1,
     gpus: 0,
     succeeded: true,
+    ended: today,
     time: used(seconds),
     memory: used(kibibytes),
   }

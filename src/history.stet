@@ -23,6 +23,7 @@ pub data Run {
   cpus: Count,
   gpus: Size,
   succeeded: Bool,
+  ended: Date?,  // none if it's still running, or the history doesn't say
   time: Usage,
   memory: Usage,                      // on one node, if the tasks were spread evenly
   uneven: Uneven? = none,             // for a run on several nodes
@@ -189,6 +190,7 @@ fn Row.run(self) -> Run {
     cpus,
     gpus,
     succeeded: @cell(:state) == "COMPLETED",
+    ended: Date.parse(@cell(:end).first_bytes("YYYY-MM-DD".size)),
     time: @time_usage(),
     memory: Usage { peak: none },
   }

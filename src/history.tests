@@ -36,6 +36,7 @@ test "a finished job is read with its step" {
       cpus: 4,
       gpus: 2,
       succeeded: true,
+      ended: today,
       time: Usage { peak: between(7210, 7210) },
       memory: Usage { peak: between(300, 300) },
     }
@@ -114,7 +115,8 @@ test "memory that wasn't measured isn't taken for none used" {
 
 test "a running job shows its time so far, and a waiting one shows nothing" {
   so_far = only_run([job("RUNNING").replace("2027-01-05T12:00:00", "Unknown")])
-  expect not so_far.succeeded and so_far.time.peak == between(7210, 7210)
+  expect not so_far.succeeded and so_far.ended is none
+  expect so_far.time.peak == between(7210, 7210)
   withdrawn = job("CANCELLED by 5").replace("7|fit", "7_[1-9]|fit").replace("02:00:10", "00:00:00")
   expect runs_of([job("PENDING"), withdrawn]).is_empty()
 }
@@ -133,6 +135,11 @@ fn running(minutes: Int) -> Text {
 test "a run that's exported again as it goes on counts once" {
   died = step("900K", state: "OUT_OF_MEMORY")
   expect runs_of([running(10), died, running(20), died, job("COMPLETED"), died]).size == 1
+}
+
+test "a run has ended if any export says so, and an end that isn't a date is unknown" {
+  expect only_run([running(10), job("FAILED"), running(20)]).ended == today
+  expect only_run([job("FAILED").replace("2027-01-05T12:00:00", each("", "Ystday"))]).ended is none
 }
 
 type Minutes = Int where 0 <= it <= 120

@@ -220,6 +220,7 @@ pub fn Job.is_comparable(self, run: Run) -> Bool {
   }
 
   @goes_by(run.name)
+    and not @selection.sets_aside(run)
     and has_same_gpus
     and (@nodes is none or @nodes == run.nodes)
     and i128(run.cpus) == i128(@tasks) * i128(@cpus_per_task)
@@ -270,6 +271,7 @@ pub fn Job.sample(self, run: Run, resource: Resource) -> Sample {
     job_id: run.id,
     other_name: if run.name == @name { none } else { run.name },
     is_comparable: @is_comparable(run),
+    is_set_aside: @selection.sets_aside(run),
     succeeded: run.succeeded
       and justifies_cut
       and not (resource is :memory and run.has_unmeasured_step),

@@ -444,3 +444,57 @@ test "a run's name can't put a control character in a script" with scenarios {
     ])
   })
 }
+
+const generous = "-p normal -t 2-00:00:00 --mem=64G"
+const moved_to_short = "queue normal -> short: the best fit for these requests"
+
+test "runs that ended before the day of a since line are set aside" with scenarios {
+  with_tool(() => {
+    write_runs([
+      run_rows("500", "fit", "OUT_OF_MEMORY", "2026-10-10", "00:10:00", "64G"),
+      run_rows("510", "fit", "COMPLETED", "2026-11-15", "05:00:00", "40G")
+        .replace("cpu=8", "cpu=4"),
+      run_rows("520", "fit", "COMPLETED", "2026-11-30T23:59:59", "09:00:00", "50G"),
+      run_rows("530", "fit", "COMPLETED", "2026-12-01T00:00:00", "01:00:00", "5G"),
+      run_rows("540", "fit", "COMPLETED", "2026-12-11", "00:55:00", "4G"),
+      run_rows("550", "fit", "COMPLETED", "2026-12-12", "00:50:00", "3G"),
+      run_rows("560", "fit", "RUNNING", "Unknown", "01:40:00", ""),
+    ])
+
+    marks = ["since 2026-12-20", "since 2026-12-01"]
+    expect_trimmed("fit", marks, generous, "-p short -t 0-02:00:00 --mem=6G", [
+      "time 2-00:00:00 -> 0-02:00:00: 3 successful runs, peak 01:40:00 (job 560)",
+      "memory 64G -> 6G: 3 successful runs, peak 5G (job 530)",
+      moved_to_short,
+    ])
+
+    too_little = "too little history, 3 runs are needed"
+    expect_trimmed("fit", ["since 2026-12-02"], generous, generous, [
+      "time stays 2-00:00:00: 2 successful runs, peak 01:40:00 (job 560); {too_little}",
+      "memory stays 64G: 2 successful runs, peak 4G (job 540); {too_little}",
+      "queue stays normal",
+    ])
+  })
+}
+
+fn runs_after_a_fix() -> List<Text> {
+  [
+    run_rows("710", "fit", "COMPLETED", "2026-12-28", "01:00:00", "5G"),
+    run_rows("720", "fit", "COMPLETED", "2026-12-29", "00:55:00", "4G"),
+    run_rows("730", "fit", "COMPLETED", "2026-12-30", "00:50:00", "3G"),
+  ]
+}
+
+test "a recent kill that's set aside causes no raise, but still forbids a cut" with scenarios {
+  mark = "since 2026-12-27"
+  with_tool(() => {
+    killed = run_rows("700", "fit", "OUT_OF_MEMORY", "2026-12-20", "03:00:00", "64G")
+    write_runs([killed] + runs_after_a_fix())
+    expect_trimmed("fit", [mark], generous, "-p short -t 0-01:15:00 --mem=64G", [
+      "time 2-00:00:00 -> 0-01:15:00: 3 successful runs, peak 01:00:00 (job 710)",
+      "memory stays 64G: 3 successful runs, peak 5G (job 710); "
+        + "not cut, since job 700 ran out on 2026-12-20",
+      moved_to_short,
+    ])
+  })
+}

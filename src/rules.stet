@@ -12,6 +12,10 @@ pub spec fn goes_by(job: Job, name: Str) -> Bool {
   name == job.name or job.selection.patterns.any(each => matches_from(each, name, 0, 0))
 }
 
+pub spec fn is_set_aside(job: Job, run: Run) -> Bool {
+  job.selection.since is some(first_day) and run.ended is some(day) and day < first_day
+}
+
 pub spec fn is_comparable(job: Job, run: Run) -> Bool {
   gpus = match job.gpus {
     :in_all(total) => Int(total)
@@ -19,6 +23,7 @@ pub spec fn is_comparable(job: Job, run: Run) -> Bool {
   }
 
   goes_by(job, run.name)
+    and not is_set_aside(job, run)
     and run.cpus == job.tasks * job.cpus_per_task
     and run.nodes == (job.nodes else run.nodes)
     and run.gpus == gpus
@@ -77,7 +82,7 @@ pub spec fn covers_before_signal(job: Job, resource: Resource, amount: Int, run:
   if resource is :time and job.signal_lead is some(lead) { covers(job, :time, amount - lead, run) }
 }
 
-// For rule 2, a run only needs one of the job's names.
+// For rule 2, a run only needs one of the job's names, and may have been set aside.
 pub spec fn ran_out_recently(job: Job, resource: Resource, run: Run, policy: Policy) -> Bool {
   goes_by(job, run.name)
     and usage(run, resource).shortage is some(shortage)

@@ -1,12 +1,19 @@
 // What a script's #JOBTRIM lines say about which runs are its history. They're taken on trust.
+import time { Date }
+import ./history { Run }
 import ./pattern
 import ./script { BadScript }
 
-pub data Selection { patterns: List<Text> = [] }
+pub data Selection { patterns: List<Text> = [], since: Date? = none }
 
 const marker = "#JOBTRIM"
 
 fn refusal(problem: Str) -> BadScript { BadScript { problem: "{marker} {problem}" } }
+
+fn only_date(words: [Str]) -> Date? {
+  [word] = words else return none
+  Date.parse(word)
+}
 
 // Adds one line, given the words after its marker.
 fn Selection.add(edit self, words: [Str]) {
@@ -14,6 +21,7 @@ fn Selection.add(edit self, words: [Str]) {
   values = words[1..]
   match keyword {
     "like" => for value in values { @patterns.push(value) }
+    "since" => @since = only_date(values) else fail refusal("since needs one date, as YYYY-MM-DD")
     else => fail refusal("has an unknown keyword, \"{keyword}\"")
   }
 
@@ -38,4 +46,9 @@ pub fn read(source: [u8]) -> Selection {
 
 pub fn Selection.takes_in(self, name: Str) -> Bool {
   @patterns.any(each => pattern.matches(each, name))
+}
+
+// Whether one of the job's runs is left out of its history.
+pub fn Selection.sets_aside(self, run: Run) -> Bool {
+  @since is some(first_day) and run.ended is some(day) and day < first_day
 }

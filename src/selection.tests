@@ -3,6 +3,18 @@ test "like lines add up, and a word that starts with # begins a comment" {
   expect read(source).patterns == ["a*", "b#1", "'d", "e'"]
 }
 
+test "the last since counts" {
+  expect read("#JOBTRIM since 2026-12-20\n#JOBTRIM since 2026-12-01 # fixed\n").since
+    == Date { year: 2026, month: 12, day: 1 }
+}
+
+test "anything but one real date after since refuses the script, even if another line follows" {
+  value = each("", "2026-02-30", "2026-12-1", "2026-12-01T10:00:00", "2026-12-01 2026-12-02", "now")
+  expect read("#JOBTRIM since {value}\n#JOBTRIM since 2026-12-01\n") fails BadScript {
+    problem: "#JOBTRIM since needs one date, as YYYY-MM-DD",
+  }
+}
+
 test "a line only counts where an #SBATCH line would" {
   before = each("# JOBTRIM", " #JOBTRIM", "##JOBTRIM", "#jobtrim", "#JOBTRIMMED", "run\n#JOBTRIM")
   expect read("{before} {each("like a", "nonsense")}\n") == Selection {}

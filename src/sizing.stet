@@ -11,12 +11,13 @@ pub data Shortage { limit: Amount, date: Date }
 // What one run shows about one resource. `peak` is none if it wasn't measured.
 pub data Usage { peak: Peak?, shortage: Shortage? = none }
 
-// A past run of the same job. One that isn't comparable, because it had other CPUs, nodes or GPUs,
-// says nothing about amounts, but its recent shortage still forbids a cut.
+// A past run of the same job. One that isn't comparable, because it was set aside or had other
+// CPUs, nodes or GPUs, says nothing about amounts, but its recent shortage still forbids a cut.
 pub data Sample {
   job_id: Text,
   other_name: Text? = none,  // its job name, if that isn't the script's
   is_comparable: Bool,
+  is_set_aside: Bool = false,
   succeeded: Bool,
   usage: Usage,
 }
