@@ -37,7 +37,8 @@ None.
   and an unknown time zone is refused.
 - A run that ran out of memory in several steps is dated by the last of them to end.
 - A run that's listed twice counts once, with any kill that either listing shows, even if one was
-  made while it was running. Each task of an array is a run.
+  made while it was running. But if it's listed as running for longer than it took, it was requeued,
+  and that's another run. Each task of an array is a run.
 
 **`#JOBTRIM` lines**
 - They count where `#SBATCH` lines do. `#JOBTRIM` has to be a word of its own, so `#JOBTRIMMED` is

@@ -338,6 +338,8 @@ type Listings { ended: Map<Text, Run> = Map(), running: Map<Text, Run> = Map() }
 
 fn Run.job_key(self) -> Text { "{@id} {@user} {@name}" }
 
+fn Run.elapsed(self) -> Amount { @time.peak?.at_most else panic("every run's time is read") }
+
 // Adds the job whose row is first in `rows`.
 fn Listings.add(edit self, rows: [Row]) {
   job = rows.first() else return
@@ -365,7 +367,13 @@ fn Listings.into_runs(take self) -> List<Run> {
   Listings { ended, running } = take self
   var runs = ended.values(), unmatched = running
   for edit run in runs {
-    if unmatched.swap_remove(run.job_key()) is some(earlier) { run.merge_usage(earlier) }
+    key = run.job_key()
+
+    // A job that has been running for longer than this run took was requeued, and is on a new run.
+    if unmatched.get(key) is some(listed) and listed.elapsed() <= run.elapsed() {
+      run.merge_usage(listed)
+      _ = unmatched.swap_remove(key)
+    }
   }
 
   runs + unmatched.values()

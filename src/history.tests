@@ -168,6 +168,11 @@ test "runs that only share an id are counted apart" {
   expect runs_of([requeued, job("COMPLETED")] + others).size == 4
 }
 
+test "a requeued job that has now run for longer is still running, though its first run ended" {
+  expect runs_of([job("REQUEUED"), running(121)]).map(run => run.ended) == [today, none]
+  expect only_run([job("REQUEUED"), running(120)]).ended == today
+}
+
 test "a run that ran out of memory more than once is dated by the last time" {
   late = step("900K", state: "OUT_OF_MEMORY")
   early = late.replace("2027-01-05", "2026-12-01")
