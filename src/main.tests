@@ -486,7 +486,7 @@ fn runs_after_a_fix() -> List<Text> {
 }
 
 test "a recent kill that's set aside causes no raise, but still forbids a cut" with scenarios {
-  mark = "since 2026-12-27"
+  mark = each("since 2026-12-27", "skip 700")
   with_tool(() => {
     killed = run_rows("700", "fit", "OUT_OF_MEMORY", "2026-12-20", "03:00:00", "64G")
     write_runs([killed] + runs_after_a_fix())
@@ -496,5 +496,63 @@ test "a recent kill that's set aside causes no raise, but still forbids a cut" w
         + "not cut, since job 700 ran out on 2026-12-20",
       moved_to_short,
     ])
+  })
+}
+
+test "runs on a skip line are set aside, unless they succeeded" with scenarios {
+  with_tool(() => {
+    write_runs([
+      run_rows("601", "fit", "COMPLETED", "2026-12-10", "00:50:00", "3G"),
+      run_rows("602", "fit", "COMPLETED", "2026-12-11", "00:55:00", "4G"),
+      run_rows("610_1", "fit", "COMPLETED", "2026-12-12", "01:00:00", "5G"),
+      run_rows("610_2", "fit", "CANCELLED by 7", "2026-12-13", "20:00:00", "6G"),
+      run_rows("610_3", "fit", "FAILED", "2026-12-13", "10:00:00", "30G"),
+      run_rows("620", "fit", "CANCELLED by 7", "2026-12-20", "1-20:00:00", "4G"),
+      run_rows("6200", "fit", "FAILED", "2026-12-21", "01:15:00", "2G"),
+      run_rows("630", "other", "FAILED", "2026-12-22", "09:00:00", "50G"),
+    ])
+
+    marks = ["skip 620 602  # 620 hung", "skip 610 630 999"]
+    expect_trimmed("fit", marks, generous, "-p short -t 0-01:30:00 --mem=6G", [
+      "time 2-00:00:00 -> 0-01:30:00: 3 successful runs, peak 01:15:00 (job 6200)",
+      "memory 64G -> 6G: 3 successful runs, peak 5G (job 610_1)",
+      moved_to_short,
+    ])
+
+    expect_trimmed("fit", ["skip 620 610_2"], generous, "-p normal -t 0-12:00:00 --mem=36G", [
+      "time 2-00:00:00 -> 0-12:00:00: 3 successful runs, peak 10:00:00 (job 610_3)",
+      "memory 64G -> 36G: 3 successful runs, peak 30G (job 610_3)",
+      "queue stays normal",
+    ])
+  })
+}
+
+test "a bad #JOBTRIM line refuses its script, unless it's after a command" with scenarios {
+  mark = each(
+    "ignore 700",
+    "like  # nothing",
+    "since 2026-02-30",
+    "skip 700,710",
+    "since 2026-12-01 2026-12-02",
+  )
+
+  with_tool(() => {
+    write_runs(runs_after_a_fix())
+    refused = marked_script("fit", [mark], generous)
+    ignored = "# JOBTRIM since 2027-01-01\n./y\n#JOBTRIM since 2027-01-01\n#JOBTRIM {mark}\n"
+    write_file("a.sh", refused)
+    write_file("b.sh", marked_script("fit", [], generous).replace("./x\n", ignored))
+    cuts: List<Text> = [
+      "time 2-00:00:00 -> 0-01:15:00: 3 successful runs, peak 01:00:00 (job 710)",
+      "memory 64G -> 6G: 3 successful runs, peak 5G (job 710)",
+      moved_to_short,
+    ]
+
+    ran = run_command("{inputs} a.sh b.sh")
+    expect ran.exit_code == 1 and ran.stdout == report_on("b.sh: changed", cuts)
+    expect ran.stderr.starts_with("jobtrim: a.sh: left alone: #JOBTRIM ")
+    expect read_file("a.sh") == refused
+    expect read_file("b.sh")
+      == marked_script("fit", [], "-p short -t 0-01:15:00 --mem=6G", cuts).replace("./x\n", ignored)
   })
 }

@@ -12,8 +12,17 @@ pub spec fn goes_by(job: Job, name: Str) -> Bool {
   name == job.name or job.selection.patterns.any(each => matches_from(each, name, 0, 0))
 }
 
-pub spec fn is_set_aside(job: Job, run: Run) -> Bool {
+pub spec fn ended_too_early(job: Job, run: Run) -> Bool {
   job.selection.since is some(first_day) and run.ended is some(day) and day < first_day
+}
+
+// The number of an array covers its tasks, whose ids go on with a _.
+pub spec fn is_skipped(job: Job, run: Run) -> Bool {
+  job.selection.skipped.has(run.id) or job.selection.skipped.has(run.id.cut('_').0)
+}
+
+pub spec fn is_set_aside(job: Job, run: Run) -> Bool {
+  ended_too_early(job, run) or (is_skipped(job, run) and not run.succeeded)
 }
 
 pub spec fn is_comparable(job: Job, run: Run) -> Bool {

@@ -4,7 +4,7 @@ import ./history { Run }
 import ./pattern
 import ./script { BadScript }
 
-pub data Selection { patterns: List<Text> = [], since: Date? = none }
+pub data Selection { patterns: List<Text> = [], since: Date? = none, skipped: Set<Text> = Set() }
 
 const marker = "#JOBTRIM"
 
@@ -15,6 +15,16 @@ fn only_date(words: [Str]) -> Date? {
   Date.parse(word)
 }
 
+fn is_digits(text: Str) -> Bool {
+  not text.is_empty() and text.bytes.all(byte => byte.is_digit())
+}
+
+// Such as 4200, or 4200_7 for one task of an array.
+fn is_job_number(word: Str) -> Bool {
+  (job, task) = word.cut('_')
+  is_digits(job) and (task is not some(digits) or is_digits(digits))
+}
+
 // Adds one line, given the words after its marker.
 fn Selection.add(edit self, words: [Str]) {
   keyword = words.first() else fail refusal("has no keyword")
@@ -22,6 +32,10 @@ fn Selection.add(edit self, words: [Str]) {
   match keyword {
     "like" => for value in values { @patterns.push(value) }
     "since" => @since = only_date(values) else fail refusal("since needs one date, as YYYY-MM-DD")
+    "skip" => for value in values {
+      if not is_job_number(value) { fail refusal("skip has a bad job number, \"{value}\"") }
+      @skipped.add(value)
+    }
     else => fail refusal("has an unknown keyword, \"{keyword}\"")
   }
 
@@ -50,5 +64,6 @@ pub fn Selection.takes_in(self, name: Str) -> Bool {
 
 // Whether one of the job's runs is left out of its history.
 pub fn Selection.sets_aside(self, run: Run) -> Bool {
-  @since is some(first_day) and run.ended is some(day) and day < first_day
+  if @since is some(first_day) and run.ended is some(day) and day < first_day { return true }
+  not run.succeeded and (@skipped.has(run.id) or @skipped.has(run.id.cut('_').0))
 }
