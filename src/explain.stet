@@ -5,7 +5,7 @@ import ./job { Job, Resource }
 import ./plan { Choice, Plan }
 import ./sizing { Peak, Policy, Sample }
 
-// One line about the time, the memory or the queue, which is its `subject`.
+// One line of the report. Those on a change of the time, memory or queue also become comments.
 pub data Remark { subject: Text, is_change: Bool, text: Text }
 
 // A run as it's named in a remark.
@@ -122,7 +122,18 @@ fn queue_remark(plan: Plan) -> Remark {
   Remark { subject: "queue", is_change: plan.moves(), text }
 }
 
+fn runs_remark(job: Job, runs: [Run]) -> Remark {
+  comparable = runs.count(run => job.is_comparable(run))
+  borrowed = runs.count(run => run.name != job.name and job.is_comparable(run))
+  aside = runs.count(run => job.selection.sets_aside(run))
+  text = "runs: {comparable} comparable, {borrowed} of them by other names, {aside} set aside"
+  Remark { subject: "runs", is_change: false, text }
+}
+
+// `runs` are those under any of the job's names.
 pub fn remarks(job: Job, plan: Plan, runs: [Run], policy: Policy) -> List<Remark> {
-  Resource.all.map(resource => resource_remark(job, resource, plan, runs, policy))
+  opening: List<Remark> = if job.selection.is_given() { [runs_remark(job, runs)] } else { [] }
+  opening
+    + Resource.all.map(resource => resource_remark(job, resource, plan, runs, policy))
     + [queue_remark(plan)]
 }

@@ -71,3 +71,16 @@ test "an estimated peak is marked" {
   expect said("--mem-per-cpu=9G", three_runs() + [Run { ..finished(1, 1), memory }])[1]
     == "memory 9G -> 5G: 4 successful runs, peak up to 4G/CPU (job 7)"
 }
+
+test "any #JOBTRIM line adds a count of the runs, even if it picks none" {
+  line = each("like none", "since 2020-01-01", "skip 7")
+  expect said("-t 600\n#JOBTRIM {line}", three_runs())[0]
+    == "runs: 3 comparable, 0 of them by other names, 0 set aside"
+}
+
+test "a run that's set aside isn't among those that had other CPUs" {
+  expect said("-t 600 -c 2\n#JOBTRIM skip 9", three_runs() + [timed_out(2)])[..2] == [
+    "runs: 0 comparable, 0 of them by other names, 1 set aside",
+    "time stays 600: 0 successful runs; too little history, 3 runs are needed (3 had other CPUs, nodes or GPUs)",
+  ]
+}

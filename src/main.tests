@@ -399,12 +399,14 @@ test "runs that match a like line count as the job's own, each once" with scenar
     memory = "4 successful runs, peak 20G (job 4190)"
     trimmed = "-p short -t 0-03:15:00 --mem=24G"
     expect_trimmed("pilot", marks, copied, trimmed, [
+      "runs: 4 comparable, 3 of them by other names, 0 set aside",
       "time 5-00:00:00 -> 0-03:15:00: {time}",
       "memory 120G -> 24G: {memory}",
       "queue long -> short: the best fit for these requests",
     ])
 
     expect_trimmed("pilot", marks, trimmed, trimmed, [
+      "runs: 4 comparable, 3 of them by other names, 0 set aside",
       "time stays 0-03:15:00: {time}",
       "memory stays 24G: {memory}",
       "queue stays short",
@@ -424,6 +426,7 @@ test "a kill under another of the job's names counts, and is cited by that name"
     )
 
     expect_trimmed("align_s40", ["like align_s*"], copied, "-p normal -t 0-06:00:00 --mem=120G", [
+      "runs: 4 comparable, 4 of them by other names, 0 set aside",
       "time 5-00:00:00 -> 0-06:00:00: 3 successful runs, peak 02:41:37 (job 4138 of align_s2), "
         + "1 killed at 04:00:00 (job 4090 of align_s6)",
       "memory stays 120G: 3 successful runs, peak 11.2G (job 4138 of align_s2); "
@@ -463,6 +466,7 @@ test "runs that ended before the day of a since line are set aside" with scenari
 
     marks = ["since 2026-12-20", "since 2026-12-01"]
     expect_trimmed("fit", marks, generous, "-p short -t 0-02:00:00 --mem=6G", [
+      "runs: 4 comparable, 0 of them by other names, 3 set aside",
       "time 2-00:00:00 -> 0-02:00:00: 3 successful runs, peak 01:40:00 (job 560)",
       "memory 64G -> 6G: 3 successful runs, peak 5G (job 530)",
       moved_to_short,
@@ -470,6 +474,7 @@ test "runs that ended before the day of a since line are set aside" with scenari
 
     too_little = "too little history, 3 runs are needed"
     expect_trimmed("fit", ["since 2026-12-02"], generous, generous, [
+      "runs: 3 comparable, 0 of them by other names, 4 set aside",
       "time stays 2-00:00:00: 2 successful runs, peak 01:40:00 (job 560); {too_little}",
       "memory stays 64G: 2 successful runs, peak 4G (job 540); {too_little}",
       "queue stays normal",
@@ -491,6 +496,7 @@ test "a recent kill that's set aside causes no raise, but still forbids a cut" w
     killed = run_rows("700", "fit", "OUT_OF_MEMORY", "2026-12-20", "03:00:00", "64G")
     write_runs([killed] + runs_after_a_fix())
     expect_trimmed("fit", [mark], generous, "-p short -t 0-01:15:00 --mem=64G", [
+      "runs: 3 comparable, 0 of them by other names, 1 set aside",
       "time 2-00:00:00 -> 0-01:15:00: 3 successful runs, peak 01:00:00 (job 710)",
       "memory stays 64G: 3 successful runs, peak 5G (job 710); "
         + "not cut, since job 700 ran out on 2026-12-20",
@@ -514,12 +520,14 @@ test "runs on a skip line are set aside, unless they succeeded" with scenarios {
 
     marks = ["skip 620 602  # 620 hung", "skip 610 630 999"]
     expect_trimmed("fit", marks, generous, "-p short -t 0-01:30:00 --mem=6G", [
+      "runs: 4 comparable, 0 of them by other names, 3 set aside",
       "time 2-00:00:00 -> 0-01:30:00: 3 successful runs, peak 01:15:00 (job 6200)",
       "memory 64G -> 6G: 3 successful runs, peak 5G (job 610_1)",
       moved_to_short,
     ])
 
     expect_trimmed("fit", ["skip 620 610_2"], generous, "-p normal -t 0-12:00:00 --mem=36G", [
+      "runs: 5 comparable, 0 of them by other names, 2 set aside",
       "time 2-00:00:00 -> 0-12:00:00: 3 successful runs, peak 10:00:00 (job 610_3)",
       "memory 64G -> 36G: 3 successful runs, peak 30G (job 610_3)",
       "queue stays normal",

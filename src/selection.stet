@@ -58,6 +58,9 @@ pub fn read(source: [u8]) -> Selection {
   selection
 }
 
+// Whether the script has any #JOBTRIM line.
+pub fn Selection.is_given(self) -> Bool { self != Selection {} }
+
 pub fn Selection.takes_in(self, name: Str) -> Bool {
   @patterns.any(each => pattern.matches(each, name))
 }
