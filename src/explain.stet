@@ -137,3 +137,12 @@ pub fn remarks(job: Job, plan: Plan, runs: [Run], policy: Policy) -> List<Remark
     + Resource.all.map(resource => resource_remark(job, resource, plan, runs, policy))
     + [queue_remark(plan)]
 }
+
+pub fn hint(like: Str, successes: Int) -> Remark {
+  runs = successes.with_noun("successful run", "successful runs")
+  Remark {
+    subject: "hint",
+    is_change: false,
+    text: "hint: \"#JOBTRIM like {like}\" would give it {runs}",
+  }
+}

@@ -564,3 +564,43 @@ test "a bad #JOBTRIM line refuses its script, unless it's after a command" with 
       == marked_script("fit", [], "-p short -t 0-01:15:00 --mem=6G", cuts).replace("./x\n", ignored)
   })
 }
+
+test "a copy with too little history is told which like line would give it enough" with scenarios {
+  with_tool(() => {
+    failed = run_rows("4185", "align_s5", "FAILED", "2027-01-05", "00:00:40", "20M")
+    write_runs(runs_of_copies() + [failed])
+    too_little = "too little history, 3 runs are needed"
+    expect_trimmed("align_s40", [], copied, copied, [
+      "time stays 5-00:00:00: 0 successful runs; {too_little}",
+      "memory stays 120G: 0 successful runs; {too_little}",
+      "queue stays long",
+      "hint: \"#JOBTRIM like align_s*\" would give it 3 successful runs",
+    ])
+
+    expect_trimmed("realign_s1", [], copied, copied, [
+      "time stays 5-00:00:00: 1 successful run, peak 1-06:00:00 (job 4180); {too_little}",
+      "memory stays 120G: 1 successful run, peak 100G (job 4180); {too_little}",
+      "queue stays long",
+    ])
+  })
+}
+
+test "a hint goes by --min-runs, and is only for a script with no #JOBTRIM line" with scenarios {
+  with_tool(() => {
+    write_runs(runs_of_copies())
+    for (script, min_runs, has_hint) in [
+      (marked_script("align_s1", [], copied), 1, false),
+      (marked_script("align_s1", [], copied), 2, true),
+      (marked_script("align_s1", [], copied), 3, true),
+      (marked_script("align_s1", [], copied), 4, false),
+      (marked_script("align_s1", [], "-p long"), 3, true),
+      (marked_script("align_s1", ["skip 1"], copied), 3, false),
+    ] {
+      write_file("a.sh", script)
+      report = run_command("{inputs} --user ann --min-runs {min_runs} a.sh").stdout
+      expect report.ends_with("would give it 3 successful runs\n") == has_hint
+      expect report.contains("hint") == has_hint
+      expect read_file("a.sh")?.contains("hint") == false
+    }
+  })
+}

@@ -33,3 +33,22 @@ pub fn matches(pattern: [u8], name: [u8]) -> Bool {
 
   true
 }
+
+// A pattern for the numbered copies of a job, such as align_s* for align_s40. Returns none unless
+// the name starts with a letter and is one word.
+pub fn for_copies(name: Str) -> Text? {
+  if not (try name.get(0)).is_letter() or name.bytes.any(byte => byte.is_space()) { return none }
+
+  var pattern = "", follows_digit = false
+  for char in name.chars {
+    if not char.is_digit() {
+      pattern.push_char(char)
+    } else if not follows_digit {
+      pattern.push('*')
+    }
+
+    follows_digit = char.is_digit()
+  }
+
+  pattern
+}

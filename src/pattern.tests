@@ -33,3 +33,10 @@ test "every short pattern matches what a glob does" {
 test "many stars don't make matching slow" {
   expect not matches("{"*a".repeat(200)}b", "a".repeat(1000))
 }
+
+test "the pattern for a job's copies has a * for each stretch of digits" {
+  expect for_copies("align_s40") == "align_s*"
+  expect for_copies("R2d22é_7.sh") == "R*d*é_*.sh"
+  expect for_copies("fit") == "fit" and for_copies("a٣") == "a٣"
+  expect for_copies(each("", "40_align", "_a1", "#a1", "é1", "run 1", "run\t1")) is none
+}

@@ -3,11 +3,13 @@ import ./explain { Remark }
 import ./header_rules { keeps_header }
 import ./history { Run }
 import ./job { Job, Resource }
+import ./pattern
 import ./plan
 import ./queues { Queue }
 import ./rewrite
 import ./rules
 import ./script { header_size }
+import ./selection { Selection }
 import ./sizing { Policy }
 
 // All that scripts are judged by. `runs` is all of the user's runs.
@@ -69,6 +71,28 @@ fn Trimmer.own_runs(self, asked: Job) -> List<Run> {
   positions.map(at => @runs[at])
 }
 
+fn is_comparable_success(asked: Job, run: Run) -> Bool {
+  run.succeeded and asked.is_comparable(run)
+}
+
+// Suggests a like line, if the job has too few successes in `runs` and its copies have enough.
+fn Trimmer.hint(self, asked: Job, runs: [Run]) -> Remark? {
+  if asked.selection.is_given() { return none }
+  if runs.count(run => is_comparable_success(asked, run)) >= @policy.min_runs { return none }
+  like = try pattern.for_copies(asked.name)
+  if not like.has('*') { return none }
+
+  widened = Job { ..asked, selection: Selection { patterns: [like] } }
+  var successes = 0
+  for name, positions in @positions_by_name {
+    if widened.goes_by(name) {
+      successes += positions.count(at => is_comparable_success(widened, @runs[at]))
+    }
+  }
+
+  if successes >= @policy.min_runs { explain.hint(like, successes) } else { none }
+}
+
 // These claims compare the job in the old script with the one that's read from the new script.
 pub fn Trimmer.trim(self, source: [u8], file_name: Str) -> Trimmed {
   claim if succeeds {
@@ -93,7 +117,8 @@ pub fn Trimmer.trim(self, source: [u8], file_name: Str) -> Trimmed {
   runs = @own_runs(asked)
   judged = queues.judged(@center, asked)
   planned = plan.make(judged, runs, @center, @policy)
-  remarks = explain.remarks(judged, planned, runs, @policy)
+  var remarks = explain.remarks(judged, planned, runs, @policy)
+  if @hint(asked, runs) is some(hint) { remarks.push(hint) }
   rewritten = rewrite.apply(source, file_name, asked, planned, remarks)
 
   // For either resource, only the runs with the job's names count as its history.
