@@ -7,7 +7,7 @@ import ./fixtures { today }
 type Minutes = Int where 1 <= it <= 11_000
 type Seconds = Int where 0 <= it <= 59
 type Units = Int where 1 <= it <= 1100
-type DaysAgo = Int where -2 <= it <= 60
+pub type DaysAgo = Int where -2 <= it <= 60
 type Few = Int where 1 <= it <= 3
 type Tasks = Int where 1 <= it <= 6
 type Cpus = Int where 1 <= it <= 17
@@ -387,7 +387,7 @@ fn Past.times(self, from: Int, until: Int) -> Text {
   "{time.format(Moment.from_seconds(end))[..19]}|{TimeStyle.days_clock.write(until - from)}"
 }
 
-fn Past.rows(self, id: Int, asked: Asked) -> Text {
+pub fn Past.rows(self, id: Str, asked: Asked) -> Text {
   name = if @difference == :name { "other" } else { "fit" }
   user = if @difference == :user { "bo" } else { "ann" }
   limit = if @ending is :timed_out { TimeStyle.clock.write(@elapsed()) } else { "30-00:00:00" }
@@ -415,6 +415,6 @@ fn Past.rows(self, id: Int, asked: Asked) -> Text {
 
 pub fn sacct_output(asked: Asked, pasts: [Past]) -> Text {
   var text = "JobID|JobName|User|State|End|Elapsed|Timelimit|ReqTRES|NTasks|NNodes|MaxRSS\n"
-  for id, past in pasts { text.add(past.rows(id, asked)) }
+  for id, past in pasts { text.add(past.rows("{id}", asked)) }
   text
 }

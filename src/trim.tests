@@ -1,7 +1,7 @@
 // Takes generated histories and scripts from text to text, and checks the rules in NOTES.md on what
 // comes out. The expectations use only the generated numbers, and none of the program's logic.
-import ./fixtures { center, policy }
-import ./generated { Asked, Bulk, Home, Past, Requests, sacct_output }
+import ./fixtures { center, policy, today }
+import ./generated { Asked, Bulk, DaysAgo, Home, Past, Requests, sacct_output }
 
 // Few generated runs are comparable successes, so most histories would be too short without these.
 type Successes = List<Past> where it.size <= 4
@@ -279,15 +279,19 @@ fn modeled_amounts(asked: Asked, pasts: [Past], listed: [Queue]) -> (Int?, Int?)
   (time, memory)
 }
 
+fn without_limits(home: Home) -> List<Queue> {
+  queues.read(
+    "name,max_time,memory_per_node,cpus_per_node,max_nodes,open\n{home.name}*,unlimited,90000T,999,9,no"
+  )
+}
+
 test "in a queue with no limits, the requests match a model" (
   asked: Asked,
   successes: Successes,
   others: List<Past>,
 ) {
   (pasts, before) = (history_of(successes, others), asked.requests())
-  roomy = queues.read(
-    "name,max_time,memory_per_node,cpus_per_node,max_nodes,open\n{before.home.name}*,unlimited,90000T,999,9,no"
-  )
+  roomy = without_limits(before.home)
   script = trimmer_for(asked, pasts, roomy).trim(asked.script(), "fit").script
   (time, memory) = modeled_amounts(asked, pasts, roomy)
   expect asked.read_back(script) == Requests {
@@ -320,4 +324,93 @@ test "a job gets all of its headroom in the first queue that has room for it" (
 
   script = trimmer_for(asked, pasts, center()).trim(asked.script(), "fit").script
   expect asked.read_back(script) == expected
+}
+
+// How a run is listed in the history, and whether the script skips its number.
+data Listing { is_a_copy: Bool, is_a_task: Bool, is_skipped: Bool }
+data Marked { past: Past, listing: Listing }
+
+// A job whose script has #JOBTRIM lines. Its `since` is so many days ago.
+data Family { asked: Asked, successes: Successes, others: List<Marked>, since: DaysAgo? }
+
+fn Family.runs(self) -> List<Marked> {
+  successes = history_of(@successes, []).map(past => Marked {
+    past,
+    listing: Listing {
+      is_a_copy: past.minutes % 2 == 0,
+      is_a_task: past.minutes % 3 == 0,
+      is_skipped: past.minutes % 5 < 2,
+    },
+  })
+
+  (successes + @others).map(run => Marked { ..run, past: run.past.in_megabytes() })
+}
+
+fn Family.sets_aside(self, run: Marked) -> Bool {
+  (@since is some(days_ago) and run.past.days_ago > days_ago)
+    or (run.listing.is_skipped and run.past.ending is not :completed)
+}
+
+fn Family.lines(self) -> Text {
+  var text = "#JOBTRIM like fit_* f*t\n"
+  if @since is some(days_ago) {
+    text.add("#JOBTRIM since {today.plus_days(-days_ago) else panic("it's a real date")}\n")
+  }
+
+  for id, run in @runs() {
+    if run.listing.is_skipped { text.add("#JOBTRIM skip {id}\n") }
+  }
+
+  text
+}
+
+// What the script asks for once it's trimmed by the runs that `is_listed`. It's none if it's
+// refused.
+fn Family.trimmed(self, listed: [Queue], is_listed: fn(Marked) -> Bool) -> Requests? {
+  var text = sacct_output(@asked, [])
+  for id, run in @runs() {
+    if not is_listed(run) { continue }
+    rows = run.past.rows("{id}{if run.listing.is_a_task { "_1" } else { "" }}", @asked)
+    text.add(if run.listing.is_a_copy { rows.replace("|fit|", "|fit_{id}|") } else { rows })
+  }
+
+  trimmer = Trimmer.new(history.read(text), "ann", listed, policy)
+  marked = "{@lines()}# Sam"
+  script = trimmer.trim(@asked.script().replace("# Sam", marked), "fit").script catch e {
+    expect e.problem.contains("room for")
+    return none
+  }
+
+  expect script.contains(marked)
+  some(@asked.read_back(script.replace(marked, "# Sam")) else panic("only the requests change"))
+}
+
+// To the model, a run that's set aside is like one on other CPUs, and a copy is the job itself.
+fn Family.as_modeled(self) -> List<Past> {
+  @runs().map(run => {
+    is_aside = run.past.is_of_this_job() and @sets_aside(run)
+    if is_aside { Past { ..run.past, difference: :cpus } } else { run.past }
+  })
+}
+
+test "with #JOBTRIM lines, the requests match the model, and do no harm" (family: Family) {
+  (asked, pasts) = (family.asked, family.as_modeled())
+  before = asked.requests()
+  roomy = without_limits(before.home)
+  after = family.trimmed(roomy, _ => true) else panic("the queue has room")
+  (time, memory) = modeled_amounts(asked, pasts, roomy)
+  expect after == Requests {
+    time: time else before.time,
+    memory: memory else before.memory,
+    home: before.home,
+  }
+
+  for past in pasts { expect_safe(asked, after, past) }
+}
+
+test "a run that's set aside may as well be missing, unless it recently ran out" (family: Family) {
+  expect family.trimmed(center(), _ => true) == family.trimmed(center(), run => {
+    ran_out = run.past.ending is :timed_out or run.past.ran_out_of_memory()
+    not family.sets_aside(run) or (ran_out and run.past.days_ago <= 30)
+  })
 }
