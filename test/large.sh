@@ -22,3 +22,14 @@ done
 [ "$(grep -c ': changed$' out)" = 100 ]
 grep -qx '#SBATCH -t 180 --mem=2G' job0.sh
 grep -qx '#SBATCH -t 15 --mem=2G' job99.sh
+
+# A new copy is pointed to all of those runs. With the line that it's given, it's judged by them.
+printf '#!/bin/sh\n#SBATCH -t 1440 --mem=64G\nrun\n' > job100.sh
+printf '#!/bin/sh\n#JOBTRIM like job*.sh\n#JOBTRIM skip %s\n#SBATCH -t 1440 --mem=64G\nrun\n' \
+  "$(seq -s ' ' 70000 80000)" > job101.sh
+
+"$PROGRAM" --history history.txt --queues queues.csv job100.sh job101.sh > out
+runs=${RUNS:-200000}
+tr -d , < out | grep -qxF "  hint: \"#JOBTRIM like job*.sh\" would give it $runs successful runs"
+grep -qx "  runs: $runs comparable, $runs of them by other names, 0 set aside" out
+grep -qx '#SBATCH -t 180 --mem=2G' job101.sh
