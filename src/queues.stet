@@ -177,7 +177,7 @@ pub fn Queue.room(self, job: Job, resource: Resource) -> Amount? {
 
 // The job as it's judged at this center, whose nodes may only leave room for an even spread.
 pub fn judged(queues: [Queue], job: Job) -> Job {
-  claim result == rules.judged(queues, job)
+  claim identical(result, rules.judged(queues, job))
 
   nodes = job.nodes else return job
   if not job.gives_nodes or job.tasks % nodes != 0 { return job }

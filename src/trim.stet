@@ -4,7 +4,7 @@ import ./header_rules { keeps_header }
 import ./history { Run }
 import ./job { Job, Resource }
 import ./pattern
-import ./plan
+import ./plan { Plan }
 import ./queues { Queue }
 import ./rewrite
 import ./rules
@@ -77,6 +77,9 @@ fn is_comparable_success(asked: Job, run: Run) -> Bool {
 
 // Suggests a like line, if the job has too few successes in `runs` and its copies have enough.
 fn Trimmer.hint(self, asked: Job, runs: [Run]) -> Remark? {
+  // So it's never written into the script.
+  claim if result is some(remark) { not remark.is_change }
+
   if asked.selection.is_given() { return none }
   if runs.count(run => is_comparable_success(asked, run)) >= @policy.min_runs { return none }
   like = try pattern.for_copies(asked.name)
@@ -91,6 +94,56 @@ fn Trimmer.hint(self, asked: Job, runs: [Run]) -> Remark? {
   }
 
   if successes >= @policy.min_runs { explain.hint(like, successes) } else { none }
+}
+
+// Plans a job's requests and its queue, and puts that into words.
+fn Trimmer.decide(self, asked: Job) -> (Plan, List<Remark>) {
+  claim if succeeds and rules.lacks_history(asked, @runs, @policy) {
+    not result.0.changes_anything()
+  }
+
+  claim if succeeds {
+    every resource: Resource {
+      rules.amount_of(asked, resource) == result.0.choice(resource)?.before
+        and (if result.0.choice(resource) is some(choice) {
+          sized = rules.judged(@center, asked)
+          rules.is_safe(sized, resource, @runs, @policy, choice.before, choice.after)
+            and rules.is_founded(sized, resource, @runs, @policy, choice.before, choice.after)
+        })
+    }
+  }
+
+  claim if succeeds and result.0.changes_anything() {
+    every resource: Resource {
+      if result.0.choice(resource) is some(choice) {
+        rules.has_room(@center, result.0.queue.name, asked, resource, choice.after)
+      }
+    }
+  }
+
+  claim if succeeds {
+    if asked.queue is some(named) {
+      result.0.old_queue == named.text
+    } else {
+      any queue in @center { queue.is_default and queue.name == result.0.old_queue }
+    }
+  }
+
+  runs = @own_runs(asked)
+  judged = queues.judged(@center, asked)
+  planned = plan.make(judged, runs, @center, @policy)
+  var remarks = explain.remarks(judged, planned, runs, @policy)
+  if @hint(asked, runs) is some(hint) { remarks.push(hint) }
+
+  // For either resource, only the runs with the job's names count as its history.
+  prove runs == @runs.filter(run => rules.goes_by(judged, run.name))
+  proof rules.other_jobs_runs_are_ignored(judged, :time, @runs, runs)
+  proof rules.other_jobs_runs_are_ignored(judged, :memory, @runs, runs)
+  prove if rules.lacks_history(asked, @runs, @policy) {
+    rules.lacks_history(judged, @runs, @policy)
+  }
+
+  (planned, remarks)
 }
 
 // These claims compare the job in the old script with the one that's read from the new script.
@@ -114,20 +167,8 @@ pub fn Trimmer.trim(self, source: [u8], file_name: Str) -> Trimmed {
   }
 
   asked = job.read(source, file_name)
-  runs = @own_runs(asked)
-  judged = queues.judged(@center, asked)
-  planned = plan.make(judged, runs, @center, @policy)
-  var remarks = explain.remarks(judged, planned, runs, @policy)
-  if @hint(asked, runs) is some(hint) { remarks.push(hint) }
+  (planned, remarks) = @decide(asked)
   rewritten = rewrite.apply(source, file_name, asked, planned, remarks)
-
-  // For either resource, only the runs with the job's names count as its history.
-  prove if rules.lacks_history(asked, @runs, @policy) {
-    rules.lacks_history(judged, runs, @policy)
-  } by {
-    rules.other_jobs_runs_are_ignored(judged, :time, @runs, runs)
-    rules.other_jobs_runs_are_ignored(judged, :memory, @runs, runs)
-  }
 
   spec reread = job.read(rewritten, file_name)
   prove rules.is_same_job(asked, reread)
@@ -137,15 +178,13 @@ pub fn Trimmer.trim(self, source: [u8], file_name: Str) -> Trimmed {
 
   prove every resource: Resource {
     rules.is_rightly_sized(rules.judged(@center, asked), reread, resource, @runs, @policy)
-  } by {
-    rules.other_jobs_runs_are_ignored(judged, resource, @runs, runs)
   }
 
   prove every resource: Resource {
     if planned.changes_anything() { rules.fits(@center, reread, resource) }
   } by {
     if planned.changes_anything() {
-      rules.written_job_fits(@center, judged, reread, planned.queue.name, resource)
+      rules.written_job_fits(@center, asked, reread, planned.queue.name, resource)
     }
   }
 
