@@ -1,9 +1,10 @@
 // What a script asks for, and which past runs are comparable with it.
 import ./history { Count, Run, read_count }
+import ./lemmas
 import ./rules
 import ./script { BadScript, Key, Value }
 import ./selection { Selection }
-import ./sizing { Peak, Sample, Usage }
+import ./sizing { Peak, Policy, Sample, Usage }
 import ./units { Amount, Quantity }
 
 pub type Resource = time | memory
@@ -286,6 +287,21 @@ pub fn Job.samples(self, runs: [Run], resource: Resource) -> List<Sample> {
     == runs.count(run => rules.is_success(self, resource, run))
   claim result.count(sample => sample.is_measured_success() or sample.is_kill()) == runs.count(
     run => rules.is_success(self, resource, run) or rules.is_kill(self, resource, run)
+  )
+
+  claim result.filter(sample => sample.is_comparable)
+    == runs.filter(run => rules.is_comparable(self, run)).map(run => @sample(run, resource))
+  claim every policy: Policy {
+    result.any(sample => sample.ran_out_recently(policy))
+      == runs.any(run => rules.ran_out_recently(self, resource, run, policy))
+  }
+
+  proof lemmas.filter_twice(runs, run => @goes_by(run.name), run => rules.is_comparable(self, run))
+  proof lemmas.filter_after_map(
+    runs.filter(run => @goes_by(run.name)),
+    run => @sample(run, resource),
+    run => rules.is_comparable(self, run),
+    sample => sample.is_comparable,
   )
 
   runs.filter(run => @goes_by(run.name)).map(run => @sample(run, resource))

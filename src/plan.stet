@@ -1,6 +1,7 @@
 // Settles a job's new requests together with its queue.
 import ./history { Run }
 import ./job { Job, Resource }
+import ./lemmas
 import ./queues { Queue, allows }
 import ./rules { has_enough_history, has_room, is_founded, is_safe, lacks_history }
 import ./script { BadScript }
@@ -158,4 +159,54 @@ fn no_room(job: Job, unchanged: Plan) -> BadScript {
   }
 
   BadScript { problem: "{subject} room for {needs.join(" and ")}" }
+}
+
+// Rule 10: a request needs just what it would if the runs that are set aside had never been. If one
+// of them recently ran out of the resource, that only stops it from going down.
+pub proof fn runs_set_aside_only_forbid_a_cut(
+  job: Job,
+  resource: Resource,
+  runs: [Run],
+  policy: Policy,
+) {
+  spec kept = runs.filter(run => not rules.is_set_aside(job, run))
+  spec is_held = runs.any(
+    run => rules.is_set_aside(job, run) and rules.ran_out_recently(job, resource, run, policy)
+  )
+
+  claim if assess(job, resource, runs, policy) is some(actual)
+      and assess(job, resource, kept, policy) is some(alone) {
+    (least, wanted) = (alone.need.least, alone.need.wanted)
+    actual.need.least == (if is_held { max(least, actual.before) } else { least })
+      and actual.need.wanted == (if is_held { max(wanted, actual.before) } else { wanted })
+      and has_history(actual) == has_history(alone)
+  }
+
+  if job.request(resource) is some(request) {
+    spec samples = job.samples(runs, resource)
+    spec fewer = job.samples(kept, resource)
+    lemmas.filter_twice(
+      runs,
+      run => not rules.is_set_aside(job, run),
+      run => rules.is_comparable(job, run),
+    )
+    prove runs.filter(run => rules.is_comparable(job, run))
+      == kept.filter(run => rules.is_comparable(job, run))
+    prove runs.any(run => rules.ran_out_recently(job, resource, run, policy))
+      == (is_held or kept.any(run => rules.ran_out_recently(job, resource, run, policy)))
+    prove samples.filter(sample => sample.is_comparable)
+      == fewer.filter(sample => sample.is_comparable)
+    prove samples.any(sample => sample.ran_out_recently(policy))
+      == (is_held or fewer.any(sample => sample.ran_out_recently(policy)))
+    spec quantity = request.quantity
+    sizing.other_runs_only_forbid_a_cut(
+      quantity.amount,
+      quantity.step(),
+      samples,
+      fewer,
+      policy,
+      job.lead(resource),
+      is_held,
+    )
+  }
 }

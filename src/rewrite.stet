@@ -4,6 +4,7 @@ import ./header_rules {
   is_of_a_request, keeps_header, spliced, with_values, without_evidence, adds_at_most_a_queue,
 }
 import ./job as jobs { Job, Request, Resource }
+import ./lemmas
 import ./plan { Choice, Plan }
 import ./script { Span, has_no_command, header_size }
 
@@ -122,7 +123,7 @@ fn drop_superseded(edit lines: List<List<u8>>, changes: [Remark]) {
     if is_superseded(line, changes) { header_rules.is_evidence(line) }
   }
 
-  proof filter_twice(
+  proof lemmas.filter_twice(
     lines,
     line => not is_superseded(line, changes),
     line => not header_rules.is_evidence(line),
@@ -206,11 +207,6 @@ pub fn apply(source: [u8], file_name: Str, job: Job, plan: Plan, remarks: [Remar
   reread = jobs.read(rewritten, file_name) catch _ { panic("the new script can be read") }
   if not follows(reread, job, plan) { panic("the new script reads back as planned") }
   rewritten
-}
-
-proof fn filter_twice(lines: [[u8]], first: fn([u8]) -> Bool, second: fn([u8]) -> Bool) {
-  require every line in lines { first(line) or not second(line) }
-  claim lines.filter(first).filter(second) == lines.filter(second)
 }
 
 proof fn joined_lines_split(lines: [[u8]]) {

@@ -25,17 +25,19 @@ pub spec fn is_set_aside(job: Job, run: Run) -> Bool {
   ended_too_early(job, run) or (is_skipped(job, run) and not run.succeeded)
 }
 
-pub spec fn is_comparable(job: Job, run: Run) -> Bool {
+pub spec fn has_same_hardware(job: Job, run: Run) -> Bool {
   gpus = match job.gpus {
     :in_all(total) => Int(total)
     :per_node(each) => each * run.nodes
   }
 
-  goes_by(job, run.name)
-    and not is_set_aside(job, run)
-    and run.cpus == job.tasks * job.cpus_per_task
+  run.cpus == job.tasks * job.cpus_per_task
     and run.nodes == (job.nodes else run.nodes)
     and run.gpus == gpus
+}
+
+pub spec fn is_comparable(job: Job, run: Run) -> Bool {
+  goes_by(job, run.name) and not is_set_aside(job, run) and has_same_hardware(job, run)
 }
 
 pub spec fn usage(run: Run, resource: Resource) -> Usage {
@@ -269,4 +271,22 @@ pub proof fn full_nodes_have_equal_shares(center: [Queue], job: Job, tasks_by_no
   require tasks_by_node.sum() == job.tasks
   require every tasks in tasks_by_node { can_hold(center, job, tasks_by_node.size, tasks) }
   claim every tasks in tasks_by_node { tasks * tasks_by_node.size == job.tasks }
+}
+
+// The harm that #JOBTRIM lines must not do: whatever they skip, a new request covers each success
+// on the job's hardware under any of its names, unless that ended before a `since`.
+pub proof fn only_since_sets_a_success_aside(
+  before: Job,
+  after: Job,
+  resource: Resource,
+  runs: [Run],
+  policy: Policy,
+  run: Run,
+) {
+  require is_rightly_sized(before, after, resource, runs, policy)
+  require runs.has(run) and run.succeeded and has_same_hardware(before, run)
+  require goes_by(before, run.name) and not ended_too_early(before, run)
+  claim if amount_of(after, resource) is some(amount) and amount != amount_of(before, resource) {
+    covers(before, resource, amount, run)
+  }
 }

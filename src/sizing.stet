@@ -77,13 +77,12 @@ data Levels {
   ample: Int = 1,      // What runs may have used, with headroom. A larger request is cut.
 }
 
-fn levels(samples: [Sample], headroom: Percent) -> Levels {
+fn levels(comparable: [Sample], headroom: Percent) -> Levels {
   claim 1 <= result.floor <= result.ample and 1 <= result.justified <= result.ample
-  claim every sample in samples { covers(result.floor, sample) }
+  claim every sample in comparable { covers(result.floor, sample) }
 
   var floor = 1, justified = 1, ample = 1
-  for sample in samples {
-    if not sample.is_comparable { continue }
+  for sample in comparable {
     if sample.usage.peak is some(peak) {
       floor = max(floor, peak.at_most)
       justified = max(justified, with_headroom(peak.at_least, headroom))
@@ -132,7 +131,8 @@ pub fn size(
     return Need { least: current, wanted: current, verdict: :too_little_history }
   }
 
-  Levels { floor, justified, ample } = levels(samples, policy.headroom)
+  Levels { floor, justified, ample } =
+    levels(samples.filter(sample => sample.is_comparable), policy.headroom)
   objection = objection_to_cut(samples, policy)
 
   // Even a request that should be raised may be cut instead, to fit a queue.
@@ -169,4 +169,38 @@ pub proof fn lead_never_adds_to_a_raise(
   spec plain = size(current, step, samples, policy, 0)
   claim max(warned.wanted, current) == max(plain.wanted, current)
   claim max(warned.least, current) == max(plain.least, current)
+}
+
+// Runs that aren't comparable only matter if one recently ran out, and then only forbid a cut.
+pub proof fn other_runs_only_forbid_a_cut(
+  current: Amount,
+  step: Unit,
+  samples: [Sample],
+  fewer: [Sample],
+  policy: Policy,
+  lead: Amount,
+  is_held: Bool,
+) {
+  spec comparable = samples.filter(sample => sample.is_comparable)
+
+  require comparable == fewer.filter(sample => sample.is_comparable)
+  require samples.any(sample => sample.ran_out_recently(policy))
+    == (is_held or fewer.any(sample => sample.ran_out_recently(policy)))
+
+  spec actual = size(current, step, samples, policy, lead)
+  spec alone = size(current, step, fewer, policy, lead)
+  claim actual.least == if is_held { max(alone.least, current) } else { alone.least }
+  claim actual.wanted == if is_held { max(alone.wanted, current) } else { alone.wanted }
+  claim (actual.verdict is :too_little_history) == (alone.verdict is :too_little_history)
+
+  only_comparable_runs_count(samples)
+  only_comparable_runs_count(fewer)
+}
+
+proof fn only_comparable_runs_count(samples: [Sample]) {
+  spec comparable = samples.filter(sample => sample.is_comparable)
+  claim samples.count(sample => sample.is_measured_success())
+    == comparable.count(sample => sample.is_measured_success())
+  claim samples.count(sample => sample.is_measured_success() or sample.is_kill())
+    == comparable.count(sample => sample.is_measured_success() or sample.is_kill())
 }
