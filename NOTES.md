@@ -1,7 +1,12 @@
 # Notes
 
 ## Open questions
-None.
+- **Should `since` refuse a script if one of its runs has an `End` that isn't a date?** It doesn't.
+  Such a history was accepted before, and the run isn't known to have ended before that day, so it
+  isn't set aside.
+- **Is a requeued job still running, if it hasn't yet run as long as it did the first time?** That
+  can't be told from an earlier export of the first run, so the two count as one run that has ended,
+  and `since` can set it aside.
 
 ## Rules that must always hold
 1. My request is never set below the peak of a comparable run that succeeded, under any of my names.
@@ -48,11 +53,13 @@ None.
 - A missing or unknown keyword, a missing value, a bad job number, or anything but one real date
   after any `since` refuses the script. Patterns and numbers that match no run are fine.
 - A job number is digits, or two lots of them with `_` between. It's compared as sacct writes it.
+  A COMPLETED run with a step that died isn't a success, so it can be skipped.
 - A run that's set aside isn't comparable, and isn't among those that "had other CPUs". If it ran
   out recently, it's still named as the reason for no cut.
 - The report's `runs:` line counts runs in any state, and those set aside on any hardware. Neither
   it nor a hint is written into the script.
-- A run with another job name is cited as `job 4138 of align_s2`.
+- A run with another job name is cited as `job 4138 of align_s2`, with any control characters in
+  the name replaced.
 - A script with none of these lines gets a hint if it has fewer than `--min-runs` comparable
   successes, and would have that many with `like` and its name, with `*` for each stretch of digits.
   The name has to start with an ASCII letter, and have no blank.

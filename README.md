@@ -30,7 +30,7 @@ A rewrite replaces the file, so other hard links to it keep the old text.
 ## What it reads
 
 **The history** is sacct's output, with the jobs' steps. Every run in it counts, so start it after
-the last big change to your program or its data.
+the last big change to your program or its data, or give the script a `since` line.
 
     sacct --parsable2 --noconvert --starttime now-90days \
       --format JobID,JobName,User,State,End,Elapsed,Timelimit,ReqTRES,NTasks,NNodes,MaxRSS > history.txt
@@ -40,9 +40,33 @@ preferred queue first and a `*` after the default one. Jobs are only moved betwe
 `open`, so say `no` for those with special hardware or owners. List every queue, with the CPUs of
 its largest node, since those decide how many tasks a node may have held.
 
+## Saying which runs are a script's history
+
+Put any of these among the `#SBATCH` lines, before the first command. Copies of the script then
+inherit them.
+
+    #JOBTRIM like align_s* pilot
+    #JOBTRIM since 2026-12-01
+    #JOBTRIM skip 4190 4200_7  # hung
+
+- **`like`:** Runs whose whole name matches a pattern count as the job's own. `*` matches any text,
+  and other characters only themselves. The hardware must still match, and `--user` still applies.
+- **`since`:** Runs that ended before that day are set aside. One that's still running isn't.
+- **`skip`:** Runs with these numbers are set aside, unless they succeeded. `4200` also covers an
+  array's tasks, such as `4200_7`.
+
+A run that's set aside has no effect, except that a resource that it recently ran out of isn't cut.
+The report counts the runs that are left. If a script has none of these lines and too few successes,
+it may suggest a `like` line.
+
+**These lines are taken on trust.** jobtrim can't tell whether the runs that you name did the same
+work, or whether what went wrong in those that you set aside has been fixed. If you're mistaken, a
+request may be cut too far.
+
 ## How it decides
 
-- A run is **comparable** if it has the script's job name, CPUs, nodes and GPUs.
+- A run is **comparable** if it has the script's job name or matches a `like`, has its CPUs, nodes
+  and GPUs, and isn't set aside.
 - A request becomes the **highest peak plus 20%**, whether that's a cut or a raise. It's rounded up
   to 5 minutes or 100M, or to your own unit if that's larger.
 - A cut in time also leaves the lead of any **`--signal`**, before it's rounded. That's the seconds
@@ -64,9 +88,10 @@ its largest node, since those decide how many tasks a node may have held.
 
 ## What's proved, and what isn't
 
-The proofs start from what was read: the runs in the history, the queue limits and the options in a
-script. They end at the bytes that are handed over to be saved. [src/rules.stet](src/rules.stet) and
-[src/header_rules.stet](src/header_rules.stet) have the exact terms.
+The proofs start from what was read: the runs in the history, the queue limits, and the options and
+`#JOBTRIM` lines in a script. They end at the bytes that are handed over to be saved.
+[src/rules.stet](src/rules.stet) and [src/header_rules.stet](src/header_rules.stet) have the exact
+terms.
 
 **Proved:**
 - A script that's saved was judged by all of your runs in the history, and by nobody else's.
@@ -81,7 +106,14 @@ script. They end at the bytes that are handed over to be saved. [src/rules.stet]
   queue's nodes could hold it.
 - After a cut in time, the request less the lead of its `--signal` is still enough for the peak of
   every comparable run, and is above any limit at which one was killed.
-- A resource that recently ran out is never reduced.
+- Comparable runs include those under every name that a `like` pattern matches. No `skip` lets a new
+  request go below the peak of a success. Only `since` can.
+- A resource that recently ran out is never reduced, under any of the job's names, and even if that
+  run is set aside.
+- The amount that a request should get, and the least that it may be given to fit a queue, are just
+  what they'd be without the runs that are set aside. If one of those recently ran out of the
+  resource, neither is below the present request. That they have no other effect on the choice of a
+  queue is only tested.
 - A request only changes if 3 comparable runs (or `--min-runs`) succeeded or ran out of that
   resource, and is only cut if that many succeeded. For memory, a success has to have been measured
   in full. If neither request has that history, the script doesn't change by a byte.
@@ -99,15 +131,17 @@ jobtrim stops and leaves the script as it was:
 - No command has been added to the header, and no new value or comment runs over its line.
 
 **Only tested:**
-- Reading the three kinds of file. That includes which runs succeeded or were killed, and when, the
-  estimate of a node's memory from its steps, that a run listed twice counts once, which words in a
-  script are its options, and what hardware and lead those ask for.
+- Reading the three kinds of file. That includes which runs succeeded or were killed, when they
+  ended, the estimate of a node's memory from its steps, that a run listed twice counts once, which
+  words in a script are its options, what hardware and lead those ask for, and what its `#JOBTRIM`
+  lines say.
 - Today's date, if `--today` isn't given.
 - That a script is trimmed at all, the amount of headroom, and which queue is chosen.
-- What the comments and the report say.
+- What the comments and the report say, including the count of runs, the hint and the warning of a
+  signal that comes before the peak.
 - That a crash or a second jobtrim never leaves a script half written.
 
 Generated scripts and histories are taken from text to text, and compared with a model. They have
 `--mem` or `--mem-per-cpu`, several tasks, nodes and steps, unevenly filled nodes, steps that
-weren't measured, GPUs, signals, and each form of time and memory. None of the test data comes from
-a real cluster.
+weren't measured, GPUs, signals, `#JOBTRIM` lines, and each form of time and memory. None of the
+test data comes from a real cluster.
