@@ -20,7 +20,8 @@
 7. My script is never left half written.
 8. After a cut in time, my warning signal never comes before the peak of a comparable run.
 9. My memory request is never set below what a node of a comparable run may have held, given the
-   queues' nodes. If my tasks are evenly spread, so are those of a run that had another number.
+   queues' nodes. If my tasks count as evenly spread, those of a run that had another number are
+   taken to be too.
 10. A run that I set aside has no effect on my requests, except that a resource that it recently ran
     out of is never reduced.
 
