@@ -1,12 +1,12 @@
 # Notes
 
 ## Open questions
-- **Should `since` refuse a script if one of its runs has an `End` that isn't a date?** It doesn't.
-  Such a history was accepted before, and the run isn't known to have ended before that day, so it
-  isn't set aside.
-- **Is a requeued job still running, if it hasn't yet run as long as it did the first time?** That
-  can't be told from an earlier export of the first run, so the two count as one run that has ended,
-  and `since` can set it aside.
+- **What if a request that `--min-cut` would keep is too large for the chosen queue?** Say 4:10:00
+  would become 3:55:00, in a move to a queue that allows 4:00:00. The ticket keeps both the request
+  and the choice of queue, which would break rule 6. So that cut is made, however small. The other
+  way would be to give up the better queue.
+- **Should that cut be made even if nothing else in the script changes?** It isn't, since rule 6 is
+  only about changed scripts. So a script that's a little over its own queue's limit can stay so.
 
 ## Rules that must always hold
 1. My request is never set below the peak of a comparable run that succeeded, under any of my names.
@@ -24,6 +24,9 @@
    taken to be too.
 10. A run that I set aside has no effect on my requests, except that a resource that it recently ran
     out of is never reduced.
+11. `--min-cut` never holds back a raise, and never makes my request smaller than it would be
+    without it.
+12. Without `--min-cut`, no cut is held back for being small.
 
 ## Other rules
 **Runs**
@@ -53,6 +56,7 @@
 - Repeated `like` and `skip` lines add up, and the last `since` counts.
 - A missing or unknown keyword, a missing value, a bad job number, or anything but one real date
   after any `since` refuses the script. Patterns and numbers that match no run are fine.
+- `since` never sets aside a run whose `End` isn't a date.
 - A job number is digits, or two lots of them with `_` between. It's compared as sacct writes it.
   A COMPLETED run with a step that died isn't a success, so it can be skipped.
 - A run that's set aside isn't comparable, and isn't among those that "had other CPUs". If it ran
@@ -102,6 +106,8 @@
 - If a time, new or kept, less its signal's lead, is below the peak that's shown, its remark ends
   with `; --signal comes before the peak`. Otherwise, with a `--signal`, it ends with
   `; allows for --signal` when the time is cut, or stays with no other reason given.
+- `--min-cut` judges the amount that the chosen queue would grant. If it keeps a request, that's the
+  only reason given. A small cut that's made to fit the queue is reported like any other cut.
 - If `--headroom` is over 50, killed runs get that much too.
 
 **Queues**

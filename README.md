@@ -51,7 +51,9 @@ inherit them.
 
 - **`like`:** Runs whose whole name matches a pattern count as the job's own. `*` matches any text,
   and other characters only themselves. The hardware must still match, and `--user` still applies.
-- **`since`:** Runs that ended before that day are set aside. One that's still running isn't.
+- **`since`:** Runs that ended before that day are set aside. One that's still running isn't. That
+  has a limit: until a requeued job has run longer than its first attempt did, it can't be told from
+  that attempt, and may be set aside with it.
 - **`skip`:** Runs with these numbers are set aside, unless they succeeded. `4200` also covers an
   array's tasks, such as `4200_7`.
 
