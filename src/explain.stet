@@ -98,6 +98,11 @@ fn resource_remark(
   }
 
   var text = "{subject} {outcome}: {evidence(job, resource, samples)}"
+  if choice.small_cut is some(amount) {
+    text.add("; a cut to {request.quantity.spell(amount)} is under {policy.min_cut}%")
+    return Remark { subject, is_change, text }
+  }
+
   reason = caveat(choice, samples, policy)
   if reason is some(given) { text.add("; {given}") }
   lead = job.lead(resource)

@@ -1,9 +1,9 @@
 import ./fixtures { center, finished, gibibyte, hour, job_with, policy, timed_out }
 import ./sizing { Peak, Usage }
 
-fn said(options: Str, runs: [Run]) -> List<Text> {
+fn said(options: Str, runs: [Run], given: Policy = policy) -> List<Text> {
   job = job_with(options)
-  remarks(job, plan.make(job, runs, center(), policy), runs, policy).map(remark => remark.text)
+  remarks(job, plan.make(job, runs, center(), given), runs, given).map(remark => remark.text)
 }
 
 fn three_runs() -> List<Run> {
@@ -31,6 +31,14 @@ test "a request that stays says why" {
 test "a request that a queue holds back says so" {
   expect said("-p short -t 180", [timed_out(1), timed_out(3), timed_out(2)])[0]
     == "time 180 -> 240: 0 successful runs, 3 killed at up to 03:00:00 (job 9); held to the queue's limit"
+}
+
+test "a small cut is measured to what the queue would have granted" {
+  runs = three_runs() + [finished(4 * hour, 1)]
+  expect said("-p short -t 250", runs, Policy { ..policy, min_cut: 5 })[0]
+    == "time stays 250: 4 successful runs, peak 04:00:00 (job 7); a cut to 240 is under 5%"
+  expect said("-p short -t 250", runs, Policy { ..policy, min_cut: 4 })[0]
+    == "time 250 -> 240: 4 successful runs, peak 04:00:00 (job 7); held to the queue's limit"
 }
 
 test "a signal is mentioned for a cut in time, or if nothing else says why the time stays" {

@@ -9,7 +9,7 @@ import zone
 import ./history { BadHistory }
 import ./queues { BadQueues }
 import ./script { BadScript }
-import ./sizing { Percent, Policy, RunCount }
+import ./sizing { CutPercent, Percent, Policy, RunCount }
 import ./trim { SeveralUsers, Trimmed, Trimmer }
 
 type Scripts = List<cli.File> where it.size > 0
@@ -17,14 +17,15 @@ type Scripts = List<cli.File> where it.size > 0
 // Adjusts the time, memory and queue in Slurm batch scripts to suit their past runs.
 data Options {
   scripts: Scripts,
-  history: cli.File,       // past runs, from sacct --parsable2
-  queues: cli.File,        // the queue limits, as CSV
-  dry_run: Bool,           // show the changes, and don't make them
-  user: Text?,             // whose runs to use, if the history has several people's
-  headroom: Percent = 20,  // the room to leave above the peak
-  min_runs: RunCount = 3,  // the fewest comparable runs that allow a change
-  recent_days: Size = 30,  // for how long a resource that ran out isn't reduced
-  today: Date?,            // the date to count those days from, if it isn't now
+  history: cli.File,        // past runs, from sacct --parsable2
+  queues: cli.File,         // the queue limits, as CSV
+  dry_run: Bool,            // show the changes, and don't make them
+  user: Text?,              // whose runs to use, if the history has several people's
+  headroom: Percent = 20,   // the room to leave above the peak
+  min_cut: CutPercent = 0,  // leave a request as it is if it would be cut by less than this
+  min_runs: RunCount = 3,   // the fewest comparable runs that allow a change
+  recent_days: Size = 30,   // for how long a resource that ran out isn't reduced
+  today: Date?,             // the date to count those days from, if it isn't now
 }
 
 Options is cli.Cli {
@@ -34,6 +35,7 @@ Options is cli.Cli {
   dry_run as "-n --dry-run"
   user as "--user NAME"
   headroom as "--headroom PERCENT"
+  min_cut as "--min-cut PERCENT"
   today as "--today YYYY-MM-DD"
 }
 
@@ -65,6 +67,7 @@ fn load(options: Options) -> Trimmer {
   claim if succeeds {
     result.policy.min_runs == options.min_runs
       and result.policy.recent_days == options.recent_days
+      and result.policy.min_cut == options.min_cut
       and (options.today is none or options.today == result.policy.today)
   }
 
@@ -75,6 +78,7 @@ fn load(options: Options) -> Trimmer {
     headroom: options.headroom,
     min_runs: options.min_runs,
     recent_days: options.recent_days,
+    min_cut: options.min_cut,
   }
 
   Trimmer.new(runs, options.user, center, policy)

@@ -604,3 +604,145 @@ test "a hint goes by --min-runs, and is only for a script with no #JOBTRIM line"
     }
   })
 }
+
+// These call for 2:50:00 and 13800M.
+fn steady_runs() -> Text { align_runs.replace("02:41:37", "02:20:00") }
+
+const steady_time = "3 successful runs, peak 02:20:00 (job 4138)"
+
+// Trims a script in the queue short, which stays there, and goes from `before` to `after`.
+fn expect_min_cut(percent: Int, before: Str, after: Str, remarks: [Text]) {
+  write_file("a.sh", align_script("-p short {before}"))
+  heading = if after == before { "a.sh: no change" } else { "a.sh: changed" }
+  expect run_command("{inputs} --min-cut {percent} a.sh")
+    == CommandResult { stdout: report_on(heading, remarks + ["queue stays short"]) }
+  expect read_file("a.sh") == align_script("-p short {after}", remarks)
+}
+
+test "a cut under --min-cut isn't made, and time and memory are judged separately" with scenarios {
+  with_tool(() => {
+    write_file("runs", steady_runs())
+    expect_min_cut(10, "-t 3:00:00 --mem=15G", "-t 3:00:00 --mem=15G", [
+      "time stays 3:00:00: {steady_time}; a cut to 2:50:00 is under 10%",
+      "memory stays 15G: {align_memory}; a cut to 14G is under 10%",
+    ])
+
+    expect_min_cut(10, "-t 3:00:00 --mem=60G", "-t 3:00:00 --mem=14G", [
+      "time stays 3:00:00: {steady_time}; a cut to 2:50:00 is under 10%",
+      "memory 60G -> 14G: {align_memory}",
+    ])
+
+    expect_min_cut(0, "-t 3:00:00 --mem=15G", "-t 2:50:00 --mem=14G", [
+      "time 3:00:00 -> 2:50:00: {steady_time}",
+      "memory 15G -> 14G: {align_memory}",
+    ])
+
+    expect_min_cut(0, "-t 3:00:00 --mem=14G", "-t 2:50:00 --mem=14G", [
+      "time 3:00:00 -> 2:50:00: {steady_time}",
+      "memory stays 14G: {align_memory}",
+    ])
+  })
+}
+
+test "a cut of exactly --min-cut is made" with scenarios {
+  with_tool(() => {
+    write_file("runs", steady_runs())
+    expect_min_cut(15, "-t 200 --mem=16235M", "-t 170 --mem=16235M", [
+      "time 200 -> 170: {steady_time}",
+      "memory stays 16235M: {align_memory}; a cut to 13800M is under 15%",
+    ])
+
+    expect_min_cut(15, "-t 199 --mem=16236M", "-t 199 --mem=13800M", [
+      "time stays 199: {steady_time}; a cut to 170 is under 15%",
+      "memory 16236M -> 13800M: {align_memory}",
+    ])
+  })
+}
+
+test "a raise is made, however far under --min-cut it is" with scenarios {
+  with_tool(() => {
+    write_file("runs", steady_runs())
+    expect_min_cut(100, "-t 165 --mem=60G", "-t 170 --mem=60G", [
+      "time 165 -> 170: {steady_time}",
+      "memory stays 60G: {align_memory}; a cut to 14G is under 100%",
+    ])
+
+    expect_min_cut(100, "-t 170 --mem=13G", "-t 170 --mem=14G", [
+      "time stays 170: {steady_time}",
+      "memory 13G -> 14G: {align_memory}",
+    ])
+  })
+}
+
+test "--min-cut judges a cut with its signal's lead, and has the last word" with scenarios {
+  with_tool(() => {
+    write_file("runs", steady_runs())
+    kept = "--signal=USR1@600 -t 190 --mem-per-cpu=1900"
+    expect_min_cut(10, kept, kept, [
+      "time stays 190: {steady_time}; a cut to 180 is under 10%",
+      "memory stays 1900: 3 successful runs, peak 1.5G/CPU (job 4138); a cut to 1800 is under 10%",
+    ])
+
+    before = "--signal=USR1@600 -t 200 --mem-per-cpu=2000"
+    expect_min_cut(10, before, "--signal=USR1@600 -t 180 --mem-per-cpu=1800", [
+      "time 200 -> 180: {steady_time}; allows for --signal",
+      "memory 2000 -> 1800: 3 successful runs, peak 1.5G/CPU (job 4138)",
+    ])
+  })
+}
+
+test "--min-cut isn't mentioned for a request that wouldn't have been cut" with scenarios {
+  with_tool(() => {
+    kept = "-t 3:00:00 --mem=15G"
+    killed = run_rows("4180", "align", "OUT_OF_MEMORY", "2027-01-05", "00:04:10", "4190000K")
+    write_file("runs", steady_runs() + killed.replace("mem=64G", "mem=4G"))
+    expect_min_cut(10, kept, kept, [
+      "time stays 3:00:00: {steady_time}; a cut to 2:50:00 is under 10%",
+      "memory stays 15G: {align_memory}, 1 killed at 4G (job 4180); "
+        + "not cut, since job 4180 ran out on 2027-01-05",
+    ])
+
+    write_file("runs", past_runs)
+    expect_min_cut(10, kept, kept, [
+      "time stays 3:00:00: 0 successful runs; too little history, 3 runs are needed",
+      "memory stays 15G: 0 successful runs; too little history, 3 runs are needed",
+    ])
+  })
+}
+
+test "a job whose cuts are too small still moves, and keeps its earlier comments" with scenarios {
+  with_tool(() => {
+    write_file("runs", steady_runs())
+    earlier = "time 5-00:00:00 -> 3:00:00: 3 successful runs, peak 02:28:10 (job 3970)"
+    moved = "queue long -> short: the best fit for these requests"
+    source = align_script("-p long -t 3:00:00 --mem=15G", [earlier])
+    write_file("a.sh", source)
+    remarks: List<Text> = [
+      "time stays 3:00:00: {steady_time}; a cut to 2:50:00 is under 10%",
+      "memory stays 15G: {align_memory}; a cut to 14G is under 10%",
+      moved,
+    ]
+
+    hunk = "@@ -1,3 +1,4 @@\n #!/bin/bash\n-#SBATCH -J align -c 8 -p long -t 3:00:00 --mem=15G\n"
+      + "+#SBATCH -J align -c 8 -p short -t 3:00:00 --mem=15G\n"
+      + "+# jobtrim: {moved}\n # jobtrim: {earlier}\n"
+    expect run_command("{inputs} --min-cut 10 --dry-run a.sh")
+      == CommandResult { stdout: report_on("a.sh: would change", remarks) + hunk }
+    expect read_file("a.sh") == source
+
+    expect run_command("{inputs} --min-cut 10 a.sh")
+      == CommandResult { stdout: report_on("a.sh: changed", remarks) }
+    expect read_file("a.sh") == align_script("-p short -t 3:00:00 --mem=15G", [moved, earlier])
+  })
+}
+
+test "--min-cut is in the help, and only takes a whole number from 0 to 100" with scenarios {
+  with_tool(() => {
+    expect run_command("--help").stdout.contains("--min-cut PERCENT")
+    for value in ["101", "-1", "2.5", "10%", "ten", "99999999999999999999"] {
+      ran = run_command("{inputs} --min-cut {value} jobs/fit.sh")
+      expect ran.exit_code == 2 and ran.stdout == "" and ran.stderr.contains("--min-cut")
+      expect read_file("jobs/fit.sh") == original
+    }
+  })
+}

@@ -5,11 +5,12 @@ import ./lemmas
 import ./queues { Queue, allows }
 import ./rules { has_enough_history, has_room, is_founded, is_safe, lacks_history }
 import ./script { BadScript }
-import ./sizing { Need, Policy }
+import ./sizing { CutPercent, Need, Policy }
 import ./units { Amount }
 
 // What a request becomes. That's less than the need's `wanted` if the queue has no more room.
-pub data Choice { before: Amount, after: Amount, need: Need }
+// If it stays because a cut was too small to make, `small_cut` is what it would have become.
+pub data Choice { before: Amount, after: Amount, need: Need, small_cut: Amount? = none }
 
 // A choice is none where the job has no request to rewrite.
 pub data Plan { time: Choice?, memory: Choice?, old_queue: Text, queue: Queue }
@@ -90,6 +91,33 @@ fn has_history(choice: Choice?) -> Bool {
   choice is some(chosen) and chosen.need.verdict is not :too_little_history
 }
 
+fn Choice.without_small_cut(self, min_cut: CutPercent) -> Choice {
+  is_small = @after < @before and (@before - @after) * 100 < @before * min_cut
+  if is_small { Choice { ..self, after: @before, small_cut: @after } } else { self }
+}
+
+// Takes back the cuts of less than `min_cut`. But a script that changes has to fit its queue
+// (rule 6), so one that changes anyway still gets any cut that it needs for that.
+fn Plan.without_small_cuts(self, job: Job, min_cut: CutPercent) -> Plan {
+  var spared = Plan {
+    ..self,
+    time: @time?.without_small_cut(min_cut),
+    memory: @memory?.without_small_cut(min_cut),
+  }
+
+  if spared.changes_anything() {
+    if not spared.fits(job, :time) { spared.time = @time }
+    if not spared.fits(job, :memory) { spared.memory = @memory }
+  }
+
+  spared
+}
+
+fn Plan.fits(self, job: Job, resource: Resource) -> Bool {
+  choice = @choice(resource) else return true
+  @queue.room(job, resource) is some(room) and choice.after <= room
+}
+
 // Plans a job's requests from one user's runs.
 pub fn make(job: Job, runs: [Run], center: [Queue], policy: Policy) -> Plan {
   claim if succeeds {
@@ -140,8 +168,9 @@ pub fn make(job: Job, runs: [Run], center: [Queue], policy: Policy) -> Plan {
   if not has_history(unchanged.time) and not has_history(unchanged.memory) { return unchanged }
 
   candidates = if may_move(job, home) { center.filter(queue => queue.is_open) } else { [home] }
-  candidates.filter_map(queue => unchanged.in_queue(job, queue)).min_by(plan => plan.shortfalls())
-    else fail no_room(job, unchanged)
+  plans = candidates.filter_map(queue => unchanged.in_queue(job, queue))
+  best = plans.min_by(plan => plan.shortfalls()) else fail no_room(job, unchanged)
+  best.without_small_cuts(job, policy.min_cut)
 }
 
 fn no_room(job: Job, unchanged: Plan) -> BadScript {

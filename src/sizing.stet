@@ -23,9 +23,16 @@ pub data Sample {
 }
 
 pub type Percent = Int where 0 <= it <= 1000
+pub type CutPercent = Int where 0 <= it <= 100
 pub type RunCount = Int where it >= 1
 
-pub data Policy { today: Date, headroom: Percent, min_runs: RunCount, recent_days: Size }
+pub data Policy {
+  today: Date,
+  headroom: Percent,
+  min_runs: RunCount,
+  recent_days: Size,
+  min_cut: CutPercent = 0,
+}
 
 // Nobody knows how much more a killed run needed, so it gets more room than a measured peak does.
 const headroom_after_kill = 50
