@@ -2,6 +2,7 @@
 // comes out. The expectations use only the generated numbers, and none of the program's logic.
 import ./fixtures { center, policy, today }
 import ./generated { Asked, Bulk, DaysAgo, Home, Past, Requests, sacct_output }
+import ./script { BadScript }
 
 // Few generated runs are comparable successes, so most histories would be too short without these.
 type Successes = List<Past> where it.size <= 4
@@ -11,8 +12,10 @@ fn history_of(successes: Successes, others: [Past]) -> List<Past> {
     + others
 }
 
-fn trimmer_for(asked: Asked, pasts: [Past], center: [Queue]) -> Trimmer {
-  Trimmer.new(history.read(sacct_output(asked, pasts)), "ann", center, policy)
+type MinCut = Int where 0 <= it <= 100
+
+fn trimmer_for(asked: Asked, pasts: [Past], center: [Queue], min_cut: MinCut = 0) -> Trimmer {
+  Trimmer.new(history.read(sacct_output(asked, pasts)), "ann", center, Policy { ..policy, min_cut })
 }
 
 // Whether the queue can run the job, spread as thinly as the script and the queue allow.
@@ -324,6 +327,44 @@ test "a job gets all of its headroom in the first queue that has room for it" (
 
   script = trimmer_for(asked, pasts, center()).trim(asked.script(), "fit").script
   expect asked.read_back(script) == expected
+}
+
+// What README.md says that a script asks for with --min-cut, if it would get `plain` without it.
+fn modeled_min_cut(asked: Asked, plain: Requests, min_cut: MinCut) -> Requests {
+  before = asked.requests()
+  keeps_time = before.time * (100 - min_cut) / 100 < plain.time < before.time
+  keeps_memory = before.memory * (100 - min_cut) / 100 < plain.memory < before.memory
+  time = if keeps_time { before.time } else { plain.time }
+  memory = if keeps_memory { before.memory } else { plain.memory }
+  if before == (Requests { ..plain, time, memory }) { return before }
+
+  Requests {
+    time: if fits(asked, Requests { ..plain, time }) { time } else { plain.time },
+    memory: if fits(asked, Requests { ..plain, memory }) { memory } else { plain.memory },
+    home: plain.home,
+  }
+}
+
+test "--min-cut only takes back small cuts, and a script that changes still fits" (
+  asked: Asked,
+  successes: Successes,
+  others: List<Past>,
+  min_cut: MinCut,
+) {
+  pasts = history_of(successes, others).map(past => past.in_megabytes())
+  (source, trimmer) = (asked.script(), trimmer_for(asked, pasts, center(), min_cut))
+  plain_script = trimmer_for(asked, pasts, center()).trim(source, "fit").script catch BadScript(_) {
+    expect trimmer.trim(source, "fit") fails BadScript { .. }
+    return
+  }
+
+  script = trimmer.trim(source, "fit").script
+  plain = asked.read_back(plain_script) else panic("only the requests change")
+  after = asked.read_back(script) else panic("only the requests change")
+  expect after == modeled_min_cut(asked, plain, min_cut)
+  expect after.time >= plain.time and after.memory >= plain.memory
+  expect if after == asked.requests() { script == source.bytes } else { fits(asked, after) }
+  expect trimmer.trim(script, "fit").script == script
 }
 
 // How a run is listed in the history, and whether the script skips its number.
