@@ -99,6 +99,8 @@ fn Choice.without_small_cut(self, min_cut: CutPercent) -> Choice {
 // Takes back the cuts of less than `min_cut`. But a script that changes has to fit its queue
 // (rule 6), so one that changes anyway still gets any cut that it needs for that.
 fn Plan.without_small_cuts(self, job: Job, min_cut: CutPercent) -> Plan {
+  claim if min_cut == 0 { result == self }  // Rule 12
+
   var spared = Plan {
     ..self,
     time: @time?.without_small_cut(min_cut),
@@ -231,5 +233,43 @@ pub proof fn runs_set_aside_only_forbid_a_cut(
       job.lead(resource),
       is_held,
     )
+  }
+}
+
+// Rule 11: how a plan compares with the one that there would be without --min-cut.
+pub proof fn min_cut_only_takes_back_small_cuts(
+  job: Job,
+  resource: Resource,
+  runs: [Run],
+  center: [Queue],
+  policy: Policy,
+) {
+  spec without = Policy { ..policy, min_cut: 0 }
+  claim if make(job, runs, center, without) returns plain {
+    make(job, runs, center, policy) returns actual
+      and actual.queue == plain.queue
+      and (if plain.choice(resource) is some(usual) {
+        is_kept = rules.is_small_cut(usual.before, usual.after, policy.min_cut)
+          and (allows(plain.queue, job, resource, usual.before)
+            or has_only_small_cuts(plain, policy.min_cut))
+        actual.choice(resource)?.after == if is_kept { usual.before } else { usual.after }
+      })
+  }
+
+  // The harm that it must not do: a request is never the smaller for it, and a raise is the same.
+  claim if make(job, runs, center, without) returns plain
+      and plain.choice(resource) is some(usual) {
+    make(job, runs, center, policy) returns actual
+      and actual.choice(resource) is some(choice)
+      and choice.after >= usual.after
+      and (if usual.after >= usual.before { choice == usual })
+  }
+}
+
+spec fn has_only_small_cuts(plan: Plan, percent: Int) -> Bool {
+  plan.queue.name == plan.old_queue and every resource: Resource {
+    if plan.choice(resource) is some(choice) {
+      choice.after == choice.before or rules.is_small_cut(choice.before, choice.after, percent)
+    }
   }
 }

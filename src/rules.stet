@@ -160,6 +160,11 @@ pub spec fn is_founded(
     })
 }
 
+// Whether a request goes down, but by less than `percent` of what it was.
+pub spec fn is_small_cut(before: Int, after: Int, percent: Int) -> Bool {
+  before * (100 - percent) < after * 100 < before * 100
+}
+
 pub spec fn queue_allows(
   center: [Queue],
   name: [u8],
