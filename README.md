@@ -27,6 +27,20 @@ been saved.
 
 A rewrite replaces the file, so other hard links to it keep the old text.
 
+## Leaving out small cuts
+
+With `--min-cut PERCENT`, a request stays as written if it would be cut, after rounding, by less
+than that much of its present amount. PERCENT is a whole number from 0 to 100, and 0 by default. The
+request gets no new comment and keeps any earlier one, and the report says:
+
+    time stays 3:00:00: 3 successful runs, peak 02:20:00 (job 4138); a cut to 2:50:00 is under 10%
+
+Time and memory are judged separately. Raises are made however small they are, and the job gets the
+queue that it would without the option. If nothing is left to change, the script is untouched.
+
+**There's one exception.** A script that changes has to fit its queue, so it still gets any cut that
+it needs for that. For example, 4:10:00 is cut to 3:55:00 in a move to a queue that allows 4:00:00.
+
 ## What it reads
 
 **The history** is sacct's output, with the jobs' steps. Every run in it counts, so start it after
@@ -121,6 +135,10 @@ terms.
   in full. If neither request has that history, the script doesn't change by a byte.
 - If a script changes, its queue has room for each request that jobtrim can adjust. If it lists
   several queues, each of them has. That's with its tasks spread as thinly as the script allows.
+- With `--min-cut`, a job is planned for the same queue as without it, with the same raises, and no
+  request is smaller. A request differs only by staying as it is. It does so just when its cut is
+  under the percentage, and either it fits that queue or nothing else changes. At 0, no cut is taken
+  back. This compares the two plans. Comparing the two scripts that are saved is only tested.
 - Everything from the script's first command onward is kept byte for byte.
 - Above that, the `#!` line stays first, and your comments and other options are kept in order. Only
   the values of the time, memory and queue change, and only a `--partition` line is added. jobtrim's
@@ -145,5 +163,5 @@ jobtrim stops and leaves the script as it was:
 
 Generated scripts and histories are taken from text to text, and compared with a model. They have
 `--mem` or `--mem-per-cpu`, several tasks, nodes and steps, unevenly filled nodes, steps that
-weren't measured, GPUs, signals, `#JOBTRIM` lines, and each form of time and memory. None of the
-test data comes from a real cluster.
+weren't measured, GPUs, signals, `#JOBTRIM` lines, `--min-cut`, and each form of time and memory.
+None of the test data comes from a real cluster.
