@@ -221,8 +221,6 @@ pub proof fn runs_set_aside_only_forbid_a_cut(
       run => not rules.is_set_aside(job, run),
       run => rules.is_comparable(job, run),
     )
-    prove runs.any(run => rules.ran_out_recently(job, resource, run, policy))
-      == (is_held or kept.any(run => rules.ran_out_recently(job, resource, run, policy)))
     spec quantity = request.quantity
     sizing.other_runs_only_forbid_a_cut(
       quantity.amount,
