@@ -109,41 +109,48 @@ The proofs start from what was read: the runs in the history, the queue limits, 
 [src/rules.stet](src/rules.stet) and [src/header_rules.stet](src/header_rules.stet) have the exact
 terms.
 
-**Proved:**
+So a rule holds for the runs as they were read. Whether a run succeeded, what hardware it had and
+how much memory it used are only tested, and [REVIEWS.md](REVIEWS.md) has cases where each is
+misread. A run's peak of memory is an estimate from its steps, and can be too low.
+
+**Proved, of the requests:**
 - A script that's saved was judged by all of your runs in the history, and by nobody else's.
-- A new request is never below the peak of a comparable run, and is above any limit at which one
-  was killed. A `--mem-per-cpu` is enough for that once it's multiplied by a node's CPUs. If Slurm
-  chooses how to spread the tasks, that includes the estimates for the fullest and emptiest node.
-- That has a limit for kills. The history doesn't say whether a run asked by `--mem` or by
-  `--mem-per-cpu`, so it's taken to have asked as the script does now. If you've switched since, its
-  limit may be read too low: a run with `-n 8` that was killed on two nodes at `--mem=16G` had 4G a
-  CPU, but is read as 2G.
-- An uneven spread of a script's tasks is only ruled out by the script itself, or if no listed
-  queue's nodes could hold it.
-- After a cut in time, the request less the lead of its `--signal` is still enough for the peak of
-  every comparable run, and is above any limit at which one was killed.
-- Comparable runs include those under every name that a `like` pattern matches. No `skip` lets a new
-  request go below the peak of a success. Only `since` can.
+- A new request is never below the peak of a comparable run, under the job's own name or any that a
+  `like` matches. No `skip` lets it go below the peak of a success. Only `since` can.
+- A new `--mem-per-cpu` covers that peak once it's multiplied by a node's CPUs. It may not cover a
+  step that has only some of those CPUs.
+- A new memory request also covers the worst way that a run's tasks may have been spread over its
+  nodes. That's unless the script calls for an even spread, or no listed queue has room for any
+  other. Then every comparable run is taken to have been evenly spread.
+- A new request is above any limit at which a comparable run was killed. But the history doesn't say
+  whether a run asked by `--mem` or by `--mem-per-cpu`, so it's taken to have asked as the script
+  does now. If you've switched since, its limit may be read too low: a run with `-n 8` that was
+  killed on two nodes at `--mem=16G` had 4G a CPU, but is read as 2G.
+- After a cut in time, a `--signal` never comes before the peak of a comparable run, and it comes
+  after any limit at which one was killed.
 - A resource that recently ran out is never reduced, under any of the job's names, and even if that
   run is set aside.
-- The amount that a request should get, and the least that it may be given to fit a queue, are just
-  what they'd be without the runs that are set aside. If one of those recently ran out of the
-  resource, neither is below the present request. That they have no other effect on the choice of a
-  queue is only tested.
 - A request only changes if 3 comparable runs (or `--min-runs`) succeeded or ran out of that
   resource, and is only cut if that many succeeded. For memory, a success has to have been measured
   in full. If neither request has that history, the script doesn't change by a byte.
 - If a script changes, its queue has room for each request that jobtrim can adjust. If it lists
   several queues, each of them has. That's with its tasks spread as thinly as the script allows.
-- With `--min-cut`, a job is planned for the same queue as without it, with the same raises, and no
-  request is smaller. A request differs only by staying as it is. It does so just when its cut is
-  under the percentage, and either it fits that queue or nothing else changes. At 0, no cut is taken
-  back. This compares the two plans. Comparing the two scripts that are saved is only tested.
+
+**Proved, of the rest of the script:**
 - Everything from the script's first command onward is kept byte for byte.
 - Above that, the `#!` line stays first, and your comments and other options are kept in order. Only
-  the values of the time, memory and queue change, and only a `--partition` line is added. jobtrim's
-  own comments, which start with `# jobtrim: ` and have ` -> ` in them, come and go.
+  the values of the time, memory and queue change, and only a `--partition` line is added. Any line
+  that starts with `# jobtrim: ` and has ` -> ` in it is taken for jobtrim's, and may be removed.
 - A dry run writes no file.
+
+**Proved in part.** These are proved of what jobtrim works out along the way. That the saved script
+follows suit is only tested.
+- A run that's set aside has no effect on the amount that jobtrim aims for, or on the least that it
+  would accept to fit a queue, except to forbid a cut if it recently ran out. That it has no other
+  effect on the choice of a queue is only tested.
+- `--min-cut` never changes the choice of a queue, holds back a raise or makes a request smaller. It
+  holds back every cut that's under the percentage, unless the script changes anyway and needs that
+  cut to fit its queue. It holds back no other cut, and none at 0.
 
 **Checked on every rewrite,** before it's saved. The proofs rely on these checks, and if one fails,
 jobtrim stops and leaves the script as it was:
