@@ -91,3 +91,105 @@ These limits are as README.md gives them, and the owner has already accepted the
 - CRLF, bytes that aren't UTF-8, `#SBATCH` and jobtrim's comments in a here-document, a script named
   twice, and eight jobtrims on one file. Folders, pipes, broken links and missing files among good
   scripts. A file keeps its group and attributes, and an unchanged one its date.
+
+## 2027-01-07, at d6b8b69
+
+A second review of the same code, which looked where the first didn't: at moves between queues with
+other sizes of node, at raises, and at one script under two names. Five more bugs, all seen in the
+built program. Again the histories are written by hand, and nothing was checked on a cluster.
+
+Unless it says otherwise, each case uses example/queues.csv, `--today 2027-01-07`, the heading row
+of example/history.txt, and a script with `#SBATCH -J a -t 24:00:00` and the options that are shown.
+If those ask for no memory, it has `--mem=64G`. "Three runs" means what it does above.
+
+### Bugs
+
+**1. A move to a queue with another size of node leaves a job too little memory,** if the script
+gives `-n` and no `-N`. There's no warning. With `-p bigmem -n 64 --mem-per-cpu=8G`, three runs:
+
+    1|a|ann|COMPLETED|2026-12-20T12:00:00|02:00:00|1-00:00:00|cpu=64,mem=512G,node=1||1|
+    1.batch|batch||COMPLETED|2026-12-20T12:00:00|02:00:00|||1|1|100G
+
+- Right: the job can still get 100G on a node, as it can if it stays in `bigmem`. One process used
+  that much in every run (rules 1 and 9).
+- Got: `memory 8G -> 2G` and `queue bigmem -> short`. A node there has only 64G in all.
+
+It also goes wrong the other way. With `-p normal -n 64 --mem=120G`, three runs:
+
+    1|a|ann|OUT_OF_MEMORY|2026-12-20T12:00:00|02:00:00|1-00:00:00|cpu=64,mem=120G,node=1||2|
+    1.batch|batch||OUT_OF_MEMORY|2026-12-20T12:00:00|02:00:00|||1|1|5M
+    1.0|x||OUT_OF_MEMORY|2026-12-20T12:00:00|02:00:00|||64|2|3800M
+
+- Right: the tasks get more than the 240G on two nodes that they ran out of, or the script is left
+  alone (rules 2 and 3).
+- Got: `memory 120G -> 180G` and `queue normal -> bigmem`, which allows one node. So all 64 tasks
+  now share 180G. If ReqTRES has `mem=240G,node=2`, they get 234G, which is still less.
+- Successes are hurt too. Make those runs COMPLETED at 3G a task, with `mem=240G,node=2`, and give
+  `short` 256G and 64 CPUs. The job moves there with `--mem=120G`, for tasks that may need 192G.
+
+**2. A small raise jumps to many times the memory that the whole job had.** With
+`-N 2 --ntasks-per-node=16 -c 2 --mem=8G`, three runs in which one task is much the largest:
+
+    1|a|ann|COMPLETED|2026-12-20T12:00:00|02:00:00|1-00:00:00|cpu=64,mem=16G,node=2||2|
+    1.batch|batch||COMPLETED|2026-12-20T12:00:00|02:00:00|||1|1|5M
+    1.0|x||COMPLETED|2026-12-20T12:00:00|02:00:00|||32|2|7G
+
+- Right: about 9G, and no more than 16G with headroom, since every run succeeded with 16G in all.
+  NOTES.md allows a loose estimate here, but says "only the largest task causes a raise". By the
+  same runs, a script with `--mem=9G` keeps its 9G.
+- Got: `memory 8G -> 113G: 3 successful runs, peak up to 112.1G`.
+- With `--mem=32G`, `mem=64G` and a task of 28G, it exits with 1: `no open queue has room for its
+  CPUs and 02:00:00 of time and 448.1G of memory`.
+- With `-N 2 -n 16 --mem-per-cpu=1G`, `cpu=16` and 16 tasks, 1G becomes 8G, so 16G becomes 128G.
+
+**3. A script that's also named by a link is cut below its own peak.** full.sh has
+`#SBATCH -t 24:00:00 --mem=64G` and no `-J`, and quick.sh is a symbolic link to it. Three successes
+named `full.sh` took 20:00:00 and 50G, and three named `quick.sh` took 00:10:00 and 1G. Trim
+`full.sh quick.sh`, as `*.sh` would.
+- Right: the one file covers the runs under both names, or is left alone. Rule 1 says "under any of
+  my names", and jobtrim was given both.
+- Got: for full.sh, the report says `time stays 24:00:00`, `memory 64G -> 60G` and `queue stays
+  normal`. But quick.sh is trimmed next, and full.sh ends up with `-t 00:15:00 --mem=2G`, in `short`.
+
+**4. A `|` in an extra column silently loses a run.** README.md's command has no extra columns, but
+they're accepted. Put `Constraints` after `JobName`, empty for three successes of 02:00:00, and add:
+
+    4|a|intel|amd|ann|COMPLETED|2026-12-20T12:00:00|20:00:00|1-00:00:00|cpu=1,mem=64G,node=1||1|
+    4.batch|batch|||COMPLETED|2026-12-20T12:00:00|20:00:00|||1|1|1G
+
+- Right: `time stays 24:00:00`, as when the constraint is just `intel`. Or else the history is
+  refused, as it is when that column comes first or last.
+- Got: `time 24:00:00 -> 02:25:00: 3 successful runs`. It's the same if the column is just before
+  `JobName`, or with `--user ann` just after `User`.
+
+**5. Thousands of copies that share a job name take minutes.** This is like the first review's bug
+4, but needs no `like` line. Make 5,000 scripts that all have `-J a`, and 50,000 successful runs.
+- Right: seconds, since all of them are judged by the same runs. One script takes 0.2 s.
+- Got: 241 s for a dry run, and 51 s for 1,000 scripts.
+
+### For the owner to decide
+Each was seen, may be deliberate, and could hurt a user.
+- **An array is judged by its first tasks to finish.** If three ended in 5 seconds, and 97 have been
+  running for 10 minutes with no MaxRSS yet, the script is cut to 00:15:00 and 1G.
+- **Only TIMEOUT and OUT_OF_MEMORY count as running out.** With `--signal=B:TERM@120`, a run that
+  FAILED yesterday at 03:58:00 of its 04:00:00 doesn't stop a cut to 04:50:00. Nor does one that was
+  `CANCELLED by 0` at 8300M of its 8G stop a cut to 10G.
+- **Some ways to ask for a GPU are read as none.** With `--gres=shard:1`, `--gres=gres/gpu:1` or
+  `--gres=gpu=1`, a script is cut by runs that had no GPU. Runs with `gres/shard=1` cut a script
+  that asks for none. Which of these sbatch takes may depend on its version.
+- **A command that repeats a request gets no warning.** Above `srun --mem=60G x`, 64G is cut to 2G.
+- **`--account` and `--prefer` don't keep a job in its queue,** though an account may be barred from
+  the new one.
+- **Exports made in two time zones count each run twice.** Two runs count as four, and allow a cut.
+- **`mem=32768` in ReqTRES, with no unit, is read as bytes.** An old kill at that limit is shown as
+  `killed at 32K`, and 64G is cut to 2G. This only matters if a center's sacct writes megabytes so.
+- **`#SBATCH HetJob` isn't refused** as `hetjob` is. The two parts are trimmed as one job.
+
+### Tried, with nothing found
+- 40,000 randomly damaged scripts and 5,000 damaged histories, in dry runs. None panicked.
+- A million runs (4 s), runs with 40,000 steps, and scripts with 3 million lines or 100M of binary
+  data, which were kept byte for byte. Hints for 20,000 numbered copies take 16 s.
+- Nine spellings of `TZ`. File names that are 253 bytes long, aren't UTF-8, or have a blank. A script
+  from a pipe, and the history or the queue limits given as a script.
+- Queue limits with a byte-order mark, CRLF or blank lines, and ones that are empty or cut short.
+  A history with CRLF. Quoted and shortened options.
