@@ -746,3 +746,67 @@ test "--min-cut is in the help, and only takes a whole number from 0 to 100" wit
     }
   })
 }
+
+// Three runs of two hours. Each step is given by its name, and its NTasks, NNodes and MaxRSS.
+fn three_runs(
+  requested: Str,
+  steps: [(Text, Text)],
+  nodes: Int = 1,
+  state: Str = "COMPLETED",
+) -> List<Text> {
+  ending = "{state}|2026-12-20T12:00:00|02:00:00"
+  [1, 2, 3].map(id => {
+    "{id}|a|ann|{ending}|1-00:00:00|{requested}||{nodes}|\n"
+      + steps.map(((name, used)) => "{id}.{name}|x||{ending}|||{used}\n").join("")
+  })
+}
+
+fn plain_script(options: Str, remarks: [Text] = []) -> Text {
+  "#!/bin/bash\n#SBATCH -J a {options}\n{comments_on(remarks)}\nsrun work\necho done\n"
+}
+
+// Trims a script that has the options `kept` and `before`. Only the latter change, to `after`.
+fn expect_outcome(kept: Str, before: Str, after: Str, remarks: [Text]) {
+  write_file("a.sh", plain_script("{kept} {before}"))
+  heading = if after == before { "a.sh: no change" } else { "a.sh: changed" }
+  expect run_command("{inputs} a.sh") == CommandResult { stdout: report_on(heading, remarks) }
+  expect read_file("a.sh") == plain_script("{kept} {after}", remarks)
+}
+
+const for_a_day = "-t 24:00:00 --mem=64G"
+const time_cut = "time 24:00:00 -> 02:25:00: 3 successful runs, peak 02:00:00 (job 1)"
+const memory_cut = "memory 64G -> 2G: 3 successful runs, peak 1G (job 1)"
+const too_few_runs = "too little history, 3 runs are needed"
+
+test "a job isn't cut to the time that its work took to crash" with scenarios {
+  with_tool(() => {
+    write_runs([(1, "CANCELLED"), (2, "NODE_FAIL"), (3, "CANCELLED by 1000")].map(((id, state)) => {
+      "{id}|a|ann|COMPLETED|2026-12-20T12:00:00|00:00:40|1-00:00:00|cpu=1,mem=64G,node=1||1|\n"
+        + "{id}.batch|batch||COMPLETED|2026-12-20T12:00:00|00:00:40|||1|1|5M\n"
+        + "{id}.0|x||{state}|2026-12-20T11:59:50|00:00:30|||1|1|20M\n"
+    }))
+
+    expect_outcome("", for_a_day, for_a_day, [
+      "time stays 24:00:00: 0 successful runs, peak 00:00:40 (job 1); {too_few_runs}",
+      "memory stays 64G: 0 successful runs, peak up to 25M (job 1); {too_few_runs}",
+      "queue stays normal",
+    ])
+  })
+}
+
+test "a run with a canceled step can be skipped, unless that step is extern" with scenarios {
+  with_tool(() => {
+    successes = three_runs("cpu=1,mem=64G,node=1", [("batch", "1|1|1G"), ("extern", "1|1|0")])
+      .map(rows => rows.replace("extern|x||COMPLETED", "extern|x||CANCELLED"))
+    crashed = run_rows("7", "a", "COMPLETED", "2026-12-20", "20:00:00", "1G")
+      + "7.0|x||CANCELLED|2026-12-20T12:00:00|20:00:00|||1|1|30G\n"
+    write_runs(successes + [crashed.replace("cpu=8", "cpu=1")])
+    skips = "\n#JOBTRIM skip 1 7\n#SBATCH"
+    expect_outcome(skips, "-p normal {for_a_day}", "-p short -t 02:25:00 --mem=2G", [
+      "runs: 3 comparable, 0 of them by other names, 1 set aside",
+      time_cut,
+      memory_cut,
+      moved_to_short,
+    ])
+  })
+}
