@@ -57,6 +57,53 @@ test "a job isn't a success if one of its steps died" {
   expect not only_run([job("COMPLETED"), step("9K", state: "FAILED")]).succeeded
 }
 
+// All that sacct's manual lists, and some that it doesn't.
+const states: List<Text> = [
+  "BOOT_FAIL", "CANCELLED", "CANCELLED by 1000", "COMPLETED", "COMPLETING", "DEADLINE", "FAILED",
+  "NODE_FAIL", "OUT_OF_MEMORY", "PENDING", "PREEMPTED", "REQUEUED", "RESIZING", "REVOKED",
+  "RUNNING", "SUSPENDED", "TIMEOUT", "NEW_STATE", "",
+]
+
+fn named_step(name: Str, state: Str) -> Text {
+  step("9K", state: state).replace("7.0|", "7.{name}|")
+}
+
+test "a run only succeeded if it and each of its own steps is COMPLETED, however it's listed" {
+  name = each("batch", "interactive", "0", "12")
+  fine = named_step("5", "COMPLETED")
+  for job_state in states {
+    for state in states {
+      (done, own) = (job(job_state), named_step(name, state))
+      listings: List<List<Text>> = [
+        [done, own, fine],
+        [done, fine, own],
+        [done, own, done, fine],
+        [done, fine, done, own],
+        [running(9), own, done, fine],
+        [done, fine, running(9), own, running(5)],
+      ]
+
+      for rows in listings {
+        succeeded = runs_of(rows).any(run => run.succeeded)
+        expect succeeded == (job_state == "COMPLETED" and state == "COMPLETED")
+      }
+    }
+  }
+}
+
+test "the extern step only spoils a success if it failed or ran out" {
+  for state in states {
+    expect only_run([job("COMPLETED"), named_step("extern", state)]).succeeded
+      == (state is not "FAILED" | "TIMEOUT" | "OUT_OF_MEMORY")
+  }
+}
+
+test "a step that an earlier export shows as running doesn't spoil a success" {
+  unfinished = step("9K", state: "RUNNING").replace("2027-01-05T12:00:00", "Unknown")
+  expect only_run([running(9), unfinished, job("COMPLETED"), step("9K")]).succeeded
+  expect not only_run([job("COMPLETED"), unfinished]).succeeded
+}
+
 test "tasks on a node, and steps that overlap, add up" {
   done = job("COMPLETED")
   expect only_run([done, step("100K", tasks: 7, nodes: 2)]).memory.peak == between(100, 400)
