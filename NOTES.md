@@ -27,6 +27,7 @@
 11. `--min-cut` never holds back a raise, and never makes my request smaller than it would be
     without it.
 12. Without `--min-cut`, no cut is held back for being small.
+13. A run with an unfinished step of my own never counts as a success.
 
 ## Other rules
 **Runs**
@@ -36,8 +37,8 @@
 - A job with no `--job-name` has its file's name. If a script leaves the number of nodes to Slurm,
   runs on any number are comparable.
 - Scripts with the same job name and hardware are the same job, whatever their commands.
-- A run succeeded if it's COMPLETED and none of its steps failed, timed out or ran out of memory.
-  Failed, canceled and running jobs raise the peak, but don't count as enough history.
+- The `extern` step only spoils a success if it failed, timed out or ran out of memory. Runs that
+  didn't succeed raise the peak, but unless they ran out, they don't count as enough history.
 - A run whose memory wasn't measured says nothing about memory. If only some of its steps were, they
   raise the peak, but it doesn't count as a success for memory. That ignores the `extern` step, and
   any that took less than a second.
@@ -45,9 +46,9 @@
   counts as recent, and so does a date in the future. Without `--today`, the date is the local one,
   and an unknown time zone is refused.
 - A run that ran out of memory in several steps is dated by the last of them to end.
-- A run that's listed twice counts once, with any kill that either listing shows, even if one was
-  made while it was running. But if it's listed as running for longer than it took, it was requeued,
-  and that's another run. Each task of an array is a run.
+- A run that's listed twice counts once, with any kill or dead step that either listing shows, even
+  if one was made while it was running. But if it's listed as running for longer than it took, it
+  was requeued, and that's another run. Each task of an array is a run.
 
 **`#JOBTRIM` lines**
 - They count where `#SBATCH` lines do. `#JOBTRIM` has to be a word of its own, so `#JOBTRIMMED` is

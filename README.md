@@ -83,6 +83,9 @@ request may be cut too far.
 
 - A run is **comparable** if it has the script's job name or matches a `like`, has its CPUs, nodes
   and GPUs, and isn't set aside.
+- A run **succeeded** if it and all of its steps are COMPLETED, apart from Slurm's own `extern`.
+  **A canceled helper step spoils a success too,** such as a monitor that's still running when the
+  script ends, since sacct shows a crash in the same way. Have the helper exit first.
 - A request becomes the **highest peak plus 20%**, whether that's a cut or a raise. It's rounded up
   to 5 minutes or 100M, or to your own unit if that's larger.
 - A cut in time also leaves the lead of any **`--signal`**, before it's rounded. That's the seconds

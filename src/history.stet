@@ -213,8 +213,19 @@ fn Row.seconds_held(self) -> (Int, Int) {
   (from, max(end, from + 1))
 }
 
-// The extern step is Slurm's own, and usually holds nothing.
-fn Row.did_work(self) -> Bool { not @cell(:id).ends_with(".extern") and @elapsed() > 0 }
+// The extern step is Slurm's own. It usually holds nothing, and may be canceled as the job ends.
+fn Row.is_extern(self) -> Bool { @cell(:id).ends_with(".extern") }
+
+fn Row.did_work(self) -> Bool { not @is_extern() and @elapsed() > 0 }
+
+// A script can outlive a step that died, and end as COMPLETED without having done its work.
+fn Row.spoils_success(self) -> Bool {
+  if @is_extern() {
+    return @ran_out_of_memory() or @cell(:state) is "FAILED" | "TIMEOUT"
+  }
+
+  @cell(:state) != "COMPLETED"
+}
 
 // Returns none if the step wasn't measured, which sacct shows as a blank or a 0.
 fn Row.step(self) -> Step? {
@@ -286,12 +297,11 @@ fn Run.add_memory(edit self, job: Row, step_rows: [Row]) {
       @has_unmeasured_step = true
     }
 
-    // A script can outlive a step that died, and end as COMPLETED without having done its work.
     if row.ran_out_of_memory() {
       add_shortage(edit @memory, Shortage { limit, date: row.end_date() })
     }
 
-    if row.ran_out_of_memory() or row.cell(:state) is "FAILED" | "TIMEOUT" { @succeeded = false }
+    if row.spoils_success() { @succeeded = false }
   }
 
   largest_task = steps.map(step => step.largest_task).max() else return
@@ -334,7 +344,11 @@ fn Run.merge_usage(edit self, other: Run) {
 
 // The runs so far. A job that was requeued has a run for each end. One that's still running has no
 // end to be known by, so it's kept apart until every export has been read.
-type Listings { ended: Map<Text, Run> = Map(), running: Map<Text, Run> = Map() }
+type Listings {
+  ended: Map<Text, Run> = Map(),
+  running: Map<Text, Run> = Map(),
+  spoiled: Set<Text> = Set(),  // those in `running` that have already had a step die
+}
 
 fn Run.job_key(self) -> Text { "{@id} {@user} {@name}" }
 
@@ -353,6 +367,10 @@ fn Listings.add(edit self, rows: [Row]) {
     run.job_key()
   }
 
+  if not job.has_ended() and rows[1..].any(row => row.has_ended() and row.spoils_success()) {
+    @spoiled.add(key)
+  }
+
   edit runs = if job.has_ended() { @ended } else { @running }
   if edit runs.get(key) is some(earlier) {
     earlier.succeeded = earlier.succeeded and run.succeeded
@@ -364,7 +382,7 @@ fn Listings.add(edit self, rows: [Row]) {
 }
 
 fn Listings.into_runs(take self) -> List<Run> {
-  Listings { ended, running } = take self
+  Listings { ended, running, spoiled } = take self
   var runs = ended.values(), unmatched = running
   for edit run in runs {
     key = run.job_key()
@@ -372,6 +390,7 @@ fn Listings.into_runs(take self) -> List<Run> {
     // A job that has been running for longer than this run took was requeued, and is on a new run.
     if unmatched.get(key) is some(listed) and listed.elapsed() <= run.elapsed() {
       run.merge_usage(listed)
+      if spoiled.has(key) { run.succeeded = false }
       _ = unmatched.swap_remove(key)
     }
   }
