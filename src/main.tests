@@ -810,3 +810,35 @@ test "a run with a canceled step can be skipped, unless that step is extern" wit
     ])
   })
 }
+
+test "--mem-per-cpu covers the largest of the steps that ran side by side" with scenarios {
+  with_tool(() => {
+    var steps: List<(Text, Text)> = [("batch", "1|1|5M"), ("0", "1|1|3500M")]
+    for number in 1..8 { steps.push(("{number}", "1|1|100M")) }
+    write_runs(three_runs("cpu=8,mem=32000M,node=1", steps))
+    before = "-p normal -t 24:00:00 --mem-per-cpu=4000M"
+    expect_outcome("-N 1 -n 8", before, "-p short -t 02:25:00 --mem-per-cpu=4000M", [
+      time_cut,
+      "memory stays 4000M: 3 successful runs, peak up to 3.5G/CPU (job 1)",
+      moved_to_short,
+    ])
+
+    expect_outcome("-N 1 -n 4 -c 2", before, "-p short -t 02:25:00 --mem-per-cpu=2100M", [
+      time_cut,
+      "memory 4000M -> 2100M: 3 successful runs, peak up to 1.8G/CPU (job 1)",
+      moved_to_short,
+    ])
+  })
+}
+
+test "a step's task isn't taken to have needed more for a CPU than its run had" with scenarios {
+  with_tool(() => {
+    write_runs(three_runs("cpu=8,mem=32G,node=1", [("batch", "1|1|5M"), ("0", "1|1|20G")]))
+    before = "-p normal -t 24:00:00 --mem-per-cpu=8G"
+    expect_outcome("-N 1 -n 8", before, "-p short -t 02:25:00 --mem-per-cpu=5G", [
+      time_cut,
+      "memory 8G -> 5G: 3 successful runs, peak up to 4G/CPU (job 1)",
+      moved_to_short,
+    ])
+  })
+}
