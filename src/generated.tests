@@ -15,7 +15,7 @@ type SignalSeconds = Int where 0 <= it <= 65_535
 
 pub data Bulk { units: Units, is_in_gigabytes: Bool }
 
-fn Bulk.kibibytes(self) -> Int {
+pub fn Bulk.kibibytes(self) -> Int {
   @units << if @is_in_gigabytes { 20 } else { 10 }
 }
 

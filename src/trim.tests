@@ -49,6 +49,16 @@ fn expect_safe(asked: Asked, after: Requests, past: Past) {
     cpus = if asked.is_per_cpu { tasks * asked.cpus_per_task } else { 1 }
     expect after.memory * cpus >= past.peak_with(tasks)
     if past.ran_out_of_memory() { expect after.memory > past.memory_request(asked) }
+    if asked.is_per_cpu { expect_each_task_covered(asked, after.memory, past) }
+  }
+}
+
+// A step only has the memory of its own CPUs. Each task gets what it used, or else all that it had.
+fn expect_each_task_covered(asked: Asked, per_cpu: Int, past: Past) {
+  for_a_task = per_cpu * asked.cpus_per_task
+  for step in past.steps {
+    expect for_a_task >= step.per_task.kibibytes()
+      or for_a_task * asked.tasks >= past.total_memory(asked)
   }
 }
 
@@ -91,6 +101,15 @@ test "no history leads to a harmful script" (
 test "no history leads to a harmful cut" (asked: Asked, successes: Successes, others: List<Past>) {
   pasts = history_of(successes, others).map(past => past.in_megabytes())
   expect_no_harm(Asked { ..asked, bulk: Bulk { units: 60, is_in_gigabytes: true } }, pasts)
+}
+
+// Among runs that differ, one that was large on all of its tasks usually hides the others' steps.
+test "no run, repeated three times, leads to a harmful --mem-per-cpu" (drawn: Asked, past: Past) {
+  asked = Asked { ..drawn, is_per_cpu: true }
+  pasts = history_of([past, past, past], []).map(run => run.in_megabytes())
+  trimmer = trimmer_for(asked, pasts, without_limits(asked.requests().home))
+  script = trimmer.trim(asked.script(), "fit").script
+  expect_safe(asked, asked.read_back(script) else panic("only the requests change"), pasts[0])
 }
 
 // Slurm gives such a job every CPU of its nodes, whatever it asked for.
