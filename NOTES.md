@@ -28,6 +28,8 @@
     without it.
 12. Without `--min-cut`, no cut is held back for being small.
 13. A run with an unfinished step of my own never counts as a success.
+14. A new `--mem-per-cpu` covers each task of a comparable run's numbered steps, up to what that run
+    had per CPU.
 
 ## Other rules
 **Runs**
@@ -76,6 +78,9 @@
   If the job asked for several nodes, that limit is only used if a step ran a task on each CPU and
   those divide evenly among the nodes. Comments show the estimate as "up to". It limits a cut, but
   only the largest task causes a raise.
+- For `--mem-per-cpu`, the "up to" peak is at least each numbered step's MaxRSS divided by the
+  script's `--cpus-per-task`, or the run's own limit per CPU if that's less. That limit is ReqTRES's
+  `mem` divided by its `cpu`, and there's none without a `mem`.
 - Tasks are only taken to be spread evenly if the script has one for each node, or fills each node
   to its `--ntasks-per-node`, or has full nodes. Otherwise `--mem` has to cover a node that had all
   but one task for each other node, up to the whole job's limit, and `--mem-per-cpu` a node that had

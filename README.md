@@ -98,6 +98,8 @@ request may be cut too far.
 - That has a limit. If the script's tasks count as evenly spread, so do those of a comparable run
   with **another number of tasks**, and of a step that ran only some. For `-N 4 -n 8 -c 12`, a run
   with `-N 4 -n 96` is comparable, and may have had 32 tasks on a node where 24 are counted.
+- **`--mem-per-cpu`** also has to cover each task of each `srun` step with that task's own CPUs, up
+  to what the run had per CPU. That limits a cut, and never causes a raise.
 - A change needs **3 comparable runs** that succeeded or ran out of that resource. A cut needs 3
   that succeeded, and that the resource hasn't run out in the last **30 days**.
 - The job goes to the **first open queue** with room for the new requests. If none has, some of the
@@ -120,8 +122,9 @@ misread. A run's peak of memory is an estimate from its steps, and can be too lo
 - A script that's saved was judged by all of your runs in the history, and by nobody else's.
 - A new request is never below the peak of a comparable run, under the job's own name or any that a
   `like` matches. No `skip` lets it go below the peak of a success. Only `since` can.
-- A new `--mem-per-cpu` covers that peak once it's multiplied by a node's CPUs. It may not cover a
-  step that has only some of those CPUs.
+- A new `--mem-per-cpu` covers that peak once it's multiplied by a node's CPUs. Multiplied by
+  `--cpus-per-task`, it also covers the largest task of each comparable run's numbered steps, or else
+  it's at least what that run had per CPU. Finding that task and that limit is only tested.
 - A new memory request also covers the worst way that a run's tasks may have been spread over its
   nodes. That's unless the script calls for an even spread, or no listed queue has room for any
   other. Then every comparable run is taken to have been evenly spread.

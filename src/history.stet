@@ -25,9 +25,11 @@ pub data Run {
   succeeded: Bool,
   ended: Date?,  // none if it's still running, or the history doesn't say
   time: Usage,
-  memory: Usage,                      // on one node, if the tasks were spread evenly
-  uneven: Uneven? = none,             // for a run on several nodes
+  memory: Usage,  // on one node, if the tasks were spread evenly
+  uneven: Uneven? = none,  // for a run on several nodes
   has_unmeasured_step: Bool = false,  // If so, it may have used any amount above its peak.
+  largest_srun_task: Amount = 0,  // the highest MaxRSS of its numbered steps
+  total_memory: Amount = 0,  // its limit on all of the nodes that it asked for, or 0 if it had none
 }
 
 // Shares a node's memory among its CPUs. Where they're spread unevenly, this errs on the high side.
@@ -47,6 +49,13 @@ pub fn Run.memory_per_cpu(self) -> Usage {
   }
 
   usage
+}
+
+// A step may only have the memory of its own CPUs. This is what each of a task's CPUs then needs,
+// up to what the run had for one.
+pub fn Run.step_memory_per_cpu(self, cpus_per_task: Count) -> Amount {
+  used = @largest_srun_task.ceil_div(cpus_per_task)
+  if @total_memory == 0 { used } else { min(used, @total_memory.ceil_div(@cpus)) }
 }
 
 // A history that's damaged anywhere is refused, since the damaged row could be the one with the
@@ -216,6 +225,9 @@ fn Row.seconds_held(self) -> (Int, Int) {
 // The extern step is Slurm's own. It usually holds nothing, and may be canceled as the job ends.
 fn Row.is_extern(self) -> Bool { @cell(:id).ends_with(".extern") }
 
+// The steps that srun starts have numbers, and the others have names, such as batch.
+fn Row.is_numbered(self) -> Bool { @cell(:id).cut('.').1?.get(0) is some('0'..='9') }
+
 fn Row.did_work(self) -> Bool { not @is_extern() and @elapsed() > 0 }
 
 // A script can outlive a step that died, and end as COMPLETED without having done its work.
@@ -283,8 +295,8 @@ fn add_shortage(edit usage: Usage, shortage: Shortage) {
 
 // Works out a job's memory from its own row and its steps' rows.
 fn Run.add_memory(edit self, job: Row, step_rows: [Row]) {
-  total = job.total_memory()
-  limit: Amount = total.ceil_div(@requested_nodes)
+  @total_memory = job.total_memory()
+  limit: Amount = @total_memory.ceil_div(@requested_nodes)
   if job.ran_out_of_memory() {
     add_shortage(edit @memory, Shortage { limit, date: job.end_date() })
   }
@@ -293,6 +305,9 @@ fn Run.add_memory(edit self, job: Row, step_rows: [Row]) {
   for row in step_rows {
     if row.step() is some(step) {
       steps.push(step)
+      if row.is_numbered() {
+        @largest_srun_task = max(@largest_srun_task, step.largest_task)
+      }
     } else if row.did_work() {
       @has_unmeasured_step = true
     }
@@ -316,7 +331,10 @@ fn Run.add_memory(edit self, job: Row, step_rows: [Row]) {
 
   if @nodes == 1 { return }
   uneven = if_uneven(steps, @cpus) else fail job.too_much_memory()
-  @uneven = Uneven { ..uneven, fullest_node: capped(uneven.fullest_node, total, largest_task) }
+  @uneven = Uneven {
+    ..uneven,
+    fullest_node: capped(uneven.fullest_node, @total_memory, largest_task),
+  }
 }
 
 fn merge_usage(edit usage: Usage, other: Usage) {
@@ -333,6 +351,8 @@ fn merge_usage(edit usage: Usage, other: Usage) {
 fn Run.merge_usage(edit self, other: Run) {
   merge_usage(edit @time, other.time)
   merge_usage(edit @memory, other.memory)
+  @largest_srun_task = max(@largest_srun_task, other.largest_srun_task)
+  @total_memory = max(@total_memory, other.total_memory)
   theirs = other.uneven else return
   ours = @uneven else theirs
   @uneven = Uneven {

@@ -39,6 +39,8 @@ test "a finished job is read with its step" {
       ended: today,
       time: Usage { peak: between(7210, 7210) },
       memory: Usage { peak: between(300, 300) },
+      largest_srun_task: 300,
+      total_memory: 16 << 20,
     }
 }
 
@@ -142,6 +144,15 @@ test "a run on several nodes also records the worst ways that its tasks may have
   expect only_run([done, steps[0], done] + steps + [done]).uneven == uneven
   expect only_run([done, step("400K", tasks: 8, nodes: 2)]).uneven?.fullest_node == 1000
   expect only_run([job("COMPLETED"), step("50K", tasks: 4)]).uneven is none
+}
+
+test "a run records the largest task of its numbered steps, from any of its listings" {
+  done = job("COMPLETED")
+  named = step("900K").replace("7.0|", "7.{each("batch", "extern", "interactive")}|")
+  large = step("300K").replace("7.0|", "7.{each("0", "12")}|")
+  expect only_run([done, named]).largest_srun_task == 0
+  expect only_run([done, named, large, step("200K"), done]).largest_srun_task == 300
+  expect only_run([done, step("200K"), done, large]).largest_srun_task == 300
 }
 
 test "a step that's still running adds to every other" {

@@ -229,18 +229,24 @@ pub fn Job.is_comparable(self, run: Run) -> Bool {
 
 // A run's memory, measured as the request is, however the script lets its tasks be spread.
 fn Job.memory_usage(self, run: Run) -> Usage {
-  var usage = if @is_memory_per_cpu { run.memory_per_cpu() } else { run.memory }
-  if not @fills_nodes_evenly and run.uneven is some(uneven) and usage.peak is some(peak) {
+  usage = if @is_memory_per_cpu { run.memory_per_cpu() } else { run.memory }
+  peak = usage.peak else return usage
+  var at_most = peak.at_most
+  if @is_memory_per_cpu {
+    at_most = max(at_most, run.step_memory_per_cpu(@cpus_per_task))
+  }
+
+  if not @fills_nodes_evenly and run.uneven is some(uneven) {
     worst = if @is_memory_per_cpu {
       max(uneven.one_task_each.ceil_div(@cpus_per_task), uneven.per_cpu)
     } else {
       uneven.fullest_node
     }
 
-    usage.peak = Peak { ..peak, at_most: max(peak.at_most, worst) }
+    at_most = max(at_most, worst)
   }
 
-  usage
+  Usage { ..usage, peak: Peak { ..peak, at_most } }
 }
 
 pub fn Job.sample(self, run: Run, resource: Resource) -> Sample {

@@ -76,12 +76,21 @@ pub spec fn covers_any_spread(job: Job, amount: Int, run: Run) -> Bool {
   amount * job.cpus_per_task >= uneven.one_task_each and amount >= uneven.per_cpu
 }
 
+// Rule 14: a --mem-per-cpu gives a task what any of a run's numbered steps had one use, or else
+// gives the job all that the run had.
+pub spec fn covers_each_task(job: Job, amount: Int, run: Run) -> Bool {
+  if job.is_memory_per_cpu {
+    amount * job.cpus_per_task >= run.largest_srun_task or 0 < run.total_memory <= amount * run.cpus
+  }
+}
+
 // Rules 1 and 3: a request is enough for a run's peak, and is above a limit that killed it.
 pub spec fn covers(job: Job, resource: Resource, amount: Int, run: Run) -> Bool {
   used = usage(run, resource)
   (if used.peak is some(peak) {
     on_a_node(job, resource, amount, run, run.nodes) >= peak.at_most
-      and (resource is :time or covers_any_spread(job, amount, run))
+      and (resource is :time
+        or (covers_any_spread(job, amount, run) and covers_each_task(job, amount, run)))
   })
     and (if used.shortage is some(shortage) {
       on_a_node(job, resource, amount, run, run.requested_nodes) > shortage.limit
@@ -195,7 +204,7 @@ pub spec fn is_same_job(a: Job, b: Job) -> Bool {
   Job { ..a, time: b.time, memory: b.memory, queue: b.queue } == b
 }
 
-// Rules 1 to 4, 8 and 9, for one request of a job as it was `before` and as it is `after`.
+// Rules 1 to 4, 8, 9 and 14, for one request of a job as it was `before` and as it is `after`.
 pub spec fn is_rightly_sized(
   before: Job,
   after: Job,

@@ -135,12 +135,19 @@ test "a job that has its nodes to itself never gets more memory than they have" 
 }
 
 // The new memory request of a job that ran three times, each time with one step.
-fn memory_after(options: Str, requested: Str, step: Str, listed: [Queue] = center()) -> Text {
+fn memory_after(
+  options: Str,
+  requested: Str,
+  step: Str,
+  listed: [Queue] = center(),
+  step_name: Str = "0",
+) -> Text {
   nodes = requested.cut_text("node=").1 else panic("the test gives its nodes")
   var text = "JobID|JobName|User|State|End|Elapsed|Timelimit|ReqTRES|NTasks|NNodes|MaxRSS\n"
   times = "COMPLETED|2027-01-02T12:00:00|01:00:00"
   for id in 1..=3 {
-    text.add("{id}|fit|ann|{times}|02:00:00|{requested}||{nodes}|\n{id}.0|run||{times}|||{step}\n")
+    text.add("{id}|fit|ann|{times}|02:00:00|{requested}||{nodes}|\n")
+    text.add("{id}.{step_name}|run||{times}|||{step}\n")
   }
 
   trimmer = Trimmer.new(history.read(text), none, listed, policy)
@@ -156,9 +163,22 @@ test "unless a script says how many tasks share a node, one node may have had ne
 
 test "unless a script says how many tasks share a node, one node may have had just one" {
   (requested, step) = ("cpu=8,mem=160G,node=2", "1|1|8G")
-  expect memory_after("-n 8 --mem-per-cpu=20G", requested, step) == "10G"
-  expect memory_after("-n 4 -c 2 --mem-per-cpu=20G", requested, step) == "5G"
-  expect memory_after("-N 2 --ntasks-per-node=4 --mem-per-cpu=20G", requested, step) == "3G"
+  name = each("0", "batch")
+  expect memory_after("-n 8 --mem-per-cpu=20G", requested, step, step_name: name) == "10G"
+  expect memory_after("-n 4 -c 2 --mem-per-cpu=20G", requested, step, step_name: name) == "5G"
+  even = "-N 2 --ntasks-per-node=4 --mem-per-cpu=20G"
+  expect memory_after(even, requested, step, step_name: "batch") == "3G"
+}
+
+test "however a job's tasks are spread, a numbered step may have had just its own CPUs' memory" {
+  options = "{each("-n 8", "-N 2 --ntasks-per-node=4")} --mem-per-cpu=20G"
+  expect memory_after(options, each("cpu=8,mem=160G,node=2", "cpu=8,node=2"), "1|1|8G") == "10G"
+}
+
+test "a large step causes no raise in --mem-per-cpu, but a raise covers it" {
+  (requested, step) = ("cpu=8,mem=160G,node=1", "1|1|8G")
+  expect memory_after("-N 1 -n 8 --mem-per-cpu=2G", requested, step) == "2G"
+  expect memory_after("-N 1 -n 8 --mem-per-cpu=1G", requested, step) == "8G"
 }
 
 // Every way to give each node from 1 to `most` of the tasks.
@@ -194,10 +214,11 @@ test "a job is taken to be spread evenly if no queue's nodes allow another way, 
 
   // Each task used 10G. With --mem-per-cpu, it's worst if just one did, on a node with few CPUs.
   step = if is_per_cpu { "1|1|10G" } else { "{tasks}|{nodes}|10G" }
+  name = if is_per_cpu { each("0", "batch") } else { "0" }
   requested = "cpu={tasks * cpus},mem=9T,node={nodes}"
   options =
     "-p home -N {nodes} -n {tasks} -c {cpus} --mem{if is_per_cpu { "-per-cpu" } else { "" }}=999G"
-  after = memory_after(options, requested, step, listed)
+  after = memory_after(options, requested, step, listed, name)
   gigabytes = after.trim_suffix("G").to_int() else panic("it keeps its unit")
   for here in possible.flat_map(spread => spread) {
     expect if is_per_cpu { gigabytes * here * cpus >= 10 } else { gigabytes >= here * 10 }
@@ -205,7 +226,8 @@ test "a job is taken to be spread evenly if no queue's nodes allow another way, 
 
   is_even = possible.all(spread => spread.min() == spread.max())
   told = if is_even { "--ntasks-per-node={tasks / nodes}" } else { "" }
-  expect after == memory_after("{options} {told}", requested, step, [queue_of("home", 999, 9)])
+  expect after
+    == memory_after("{options} {told}", requested, step, [queue_of("home", 999, 9)], name)
 }
 
 // Whether the script gives its nodes, and they'd be too full for one more task in any queue.
@@ -251,10 +273,17 @@ fn memory_evidence(asked: Asked, past: Past, listed: [Queue]) -> Evidence {
     min(past.peak_with(asked.tasks - nodes + 1), past.total_memory(asked))
   }
 
+  largest_of_a_step = past.steps.map(step => step.per_task.kibibytes()).max() else 0
+  for_a_step = if asked.is_per_cpu {
+    min(largest_of_a_step.ceil_div(asked.cpus_per_task), past.total_memory(asked).ceil_div(cpus))
+  } else {
+    0
+  }
+
   may_share_a_node = not asked.is_per_cpu and asked.nodes() is none and nodes > 1
   Evidence {
     certain: past.largest_task().ceil_div(sharers),
-    possible: max(past.peak(asked).ceil_div(sharers), worst),
+    possible: max(past.peak(asked).ceil_div(sharers), max(worst, for_a_step)),
     killed_at: if past.ran_out_of_memory() { limit } else { none },
     is_success: past.ending is :completed and past.is_fully_measured() and not may_share_a_node,
   }
