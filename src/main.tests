@@ -842,3 +842,46 @@ test "a step's task isn't taken to have needed more for a CPU than its run had" 
     ])
   })
 }
+
+// A job in bigmem whose one process used so much, and what becomes of its 8G a CPU.
+table OneProcess    | tasks: Int | max_rss: Str | peak: Str | after: Str | queue: Str {
+  too_few_cpus      | 64         | "100G"       | "1.6G"    | "2G"       | "bigmem"
+  too_little_memory | 32         | "100G"       | "3.2G"    | "4G"       | "normal"
+  fits_anywhere     | 8          | "8G"         | "1G"      | "2G"       | "short"
+}
+
+test "with --mem-per-cpu, a job isn't moved where fewer of its tasks fit a node" with scenarios {
+  job = each(OneProcess.all)
+  with_tool(() => {
+    requested = "cpu={job.tasks},mem={job.tasks * 8}G,node=1"
+    write_runs(three_runs(requested, [("batch", "1|1|{job.max_rss}")]))
+    after = "-p {job.queue} -t 02:25:00 --mem-per-cpu={job.after}"
+    moved = "queue bigmem -> {job.queue}: the best fit for these requests"
+    expect_outcome("-n {job.tasks}", "-p bigmem -t 24:00:00 --mem-per-cpu=8G", after, [
+      time_cut,
+      "memory 8G -> {job.after}: 3 successful runs, peak {job.peak}/CPU (job 1)",
+      if job.queue == "bigmem" { "queue stays bigmem" } else { moved },
+    ])
+  })
+}
+
+test "with --mem, a job isn't moved where more of its tasks fit a node" with scenarios {
+  with_tool(() => {
+    time = "time stays 24:00:00: 0 successful runs, peak 02:00:00 (job 1); {too_few_runs}"
+    kills = "0 successful runs, 3 killed at up to 120G (job 1)"
+    steps: List<(Text, Text)> = [("batch", "1|1|5M"), ("0", "64|2|3800M")]
+    write_runs(three_runs("cpu=64,mem=120G,node=1", steps, nodes: 2, state: "OUT_OF_MEMORY"))
+    expect_outcome("-t 24:00:00 -n 64", "-p normal --mem=120G", "-p normal --mem=128G", [
+      time,
+      "memory 120G -> 128G: {kills}; held to the queue's limit",
+      "queue stays normal",
+    ])
+
+    write_runs(three_runs("cpu=8,mem=120G,node=1", [("batch", "1|1|119G")], state: "OUT_OF_MEMORY"))
+    expect_outcome("-t 24:00:00 -n 8", "-p normal --mem=120G", "-p bigmem --mem=180G", [
+      time,
+      "memory 120G -> 180G: {kills}",
+      "queue normal -> bigmem: the best fit for these requests",
+    ])
+  })
+}
