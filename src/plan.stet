@@ -155,6 +155,16 @@ pub fn make(job: Job, runs: [Run], center: [Queue], policy: Policy) -> Plan {
     }
   }
 
+  // Rule 15 goes by the memory that the queue would grant, even if --min-cut then keeps more.
+  claim if succeeds {
+    if result.memory is some(memory) {
+      granted = memory.small_cut else memory.after
+      rules.is_safe_move(job, queues.current(center, job), result.queue, granted)
+    } else {
+      result.queue == queues.current(center, job)
+    }
+  }
+
   home = queues.current(center, job)
   prove every resource: Resource, amount: Amount {
     if allows(home, job, resource, amount) { has_room(center, home.name, job, resource, amount) }

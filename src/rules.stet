@@ -198,6 +198,22 @@ pub spec fn has_room(
     or every name in names.parts(',') { queue_allows(center, name, job, resource, amount) }
 }
 
+// Whether one of a queue's nodes has room for this many of a job's tasks, if it asks for `memory`.
+pub spec fn node_holds(queue: Queue, job: Job, memory: Int, tasks: Int) -> Bool {
+  cpus = tasks * job.cpus_per_task
+  cpus <= queue.cpus_per_node
+    and (if job.is_memory_per_cpu { cpus * memory <= queue.memory_per_node })
+}
+
+// Rule 15: where Slurm chooses the nodes, a move never parts tasks that could pool their
+// --mem-per-cpu on one node, nor lets more of them share one --mem.
+pub spec fn is_safe_move(job: Job, home: Queue, other: Queue, memory: Int) -> Bool {
+  job.nodes is not none or every tasks in 1..=job.tasks {
+    (here, there) = (node_holds(home, job, memory, tasks), node_holds(other, job, memory, tasks))
+    if job.is_memory_per_cpu { there or not here } else { here or not there }
+  }
+}
+
 // Whether two jobs have the same name, #JOBTRIM lines and hardware, and ask for memory in the same
 // way.
 pub spec fn is_same_job(a: Job, b: Job) -> Bool {
