@@ -7,6 +7,10 @@
   way would be to give up the better queue.
 - **Should that cut be made even if nothing else in the script changes?** It isn't, since rule 6 is
   only about changed scripts. So a script that's a little over its own queue's limit can stay so.
+- **Should `--min-cut` keep a `--mem-per-cpu` at which fewer tasks fit on the new queue's nodes?**
+  Say `-n 32` moves to 64G nodes, where all 32 fit at the 2000M that it would be granted, but only
+  29 at the 2200M that's kept. It's moved and kept, since rule 15 goes by the amount granted. The
+  other way would be to make that cut, however small.
 
 ## Rules that must always hold
 1. My request is never set below the peak of a comparable run that succeeded, under any of my names.
@@ -30,6 +34,8 @@
 13. A run with an unfinished step of my own never counts as a success.
 14. A new `--mem-per-cpu` covers each task of a comparable run's numbered steps, up to what that run
     had per CPU.
+15. If I leave my number of nodes to Slurm, I'm never moved to a queue where more of my tasks fit on
+    a node if I use `--mem`, or where fewer do if I use `--mem-per-cpu`.
 
 ## Other rules
 **Runs**
@@ -121,6 +127,10 @@
   above, or if it asks for GPUs or other `--gres`, a constraint, a QOS, a reservation, a cluster,
   particular nodes, local disk or exclusive use. In a list, it has to fit every queue.
 - A job with enough history moves to an earlier queue that fits even if its requests don't change.
+- For rule 15, the tasks that fit on a node are at most all of the script's. They're counted by
+  CPUs, and with `--mem-per-cpu` by memory too, in both queues at the amount that the other would
+  grant. A script with `--nodes`, `--ntasks-per-node` or just one task doesn't leave its nodes to
+  Slurm. If the rule bars every queue that has room, the script is left alone, and that's reported.
 - If no queue has room for all the headroom, the one that falls least short is chosen. If none has
   room for the peak, and in a cut for the signal's lead too, the whole script is left alone and
   reported.

@@ -104,6 +104,9 @@ request may be cut too far.
   that succeeded, and that the resource hasn't run out in the last **30 days**.
 - The job goes to the **first open queue** with room for the new requests. If none has, some of the
   headroom is given up, but never any of the peak, nor any of the lead in a cut.
+- If a script **leaves its number of nodes to Slurm,** it isn't moved where more of its tasks fit on
+  a node with `--mem`, or where fewer do with `--mem-per-cpu`. That only compares the queues' nodes.
+  **Slurm may still spread the tasks differently next time,** even in the same queue.
 
 [NOTES.md](NOTES.md) has the finer points.
 
@@ -154,6 +157,9 @@ follows suit is only tested.
 - A run that's set aside has no effect on the amount that jobtrim aims for, or on the least that it
   would accept to fit a queue, except to forbid a cut if it recently ran out. That it has no other
   effect on the choice of a queue is only tested.
+- A script that leaves its number of nodes to Slurm is never moved where more of its tasks fit on a
+  node with `--mem`, or fewer with `--mem-per-cpu`. That's at the amount that the new queue grants,
+  and not at a larger one that `--min-cut` keeps.
 - `--min-cut` never changes the choice of a queue, holds back a raise or makes a request smaller. It
   holds back every cut that's under the percentage, unless the script changes anyway and needs that
   cut to fit its queue. It holds back no other cut, and none at 0.

@@ -33,6 +33,7 @@ pub fn Plan.changes_anything(self) -> Bool { @moves() or @resizes(:time) or @res
 // Sizes one request, and returns it as it stands, with its need.
 fn assess(job: Job, resource: Resource, runs: [Run], policy: Policy) -> Choice? {
   claim (result is none) == (job.request(resource) is none)
+  claim result?.small_cut is none
   claim has_history(result)
     == (result is not none and has_enough_history(job, resource, runs, policy))
   claim if result is some(choice) {
@@ -68,6 +69,18 @@ fn Plan.in_queue(self, job: Job, queue: Queue) -> Plan? {
   if not grant(edit time, job, :time, queue) { return none }
   if not grant(edit memory, job, :memory, queue) { return none }
   Plan { time, memory, old_queue: @old_queue, queue }
+}
+
+// Where Slurm chooses the nodes, other nodes may hold other numbers of tasks. More would have to
+// share one --mem, and fewer would bring less --mem-per-cpu to a node with a large process.
+fn Plan.is_safe_move(self, job: Job, home: Queue) -> Bool {
+  claim result
+    == (if @memory is some(memory) { rules.is_safe_move(job, home, @queue, memory.after) })
+
+  if job.nodes is not none { return true }
+  granted = @memory?.after else return true
+  (here, there) = (home.tasks_that_fit(job, granted), @queue.tasks_that_fit(job, granted))
+  if job.is_memory_per_cpu { there >= here } else { there <= here }
 }
 
 // The fraction of a wanted amount that isn't granted.
@@ -181,11 +194,15 @@ pub fn make(job: Job, runs: [Run], center: [Queue], policy: Policy) -> Plan {
 
   candidates = if may_move(job, home) { center.filter(queue => queue.is_open) } else { [home] }
   plans = candidates.filter_map(queue => unchanged.in_queue(job, queue))
-  best = plans.min_by(plan => plan.shortfalls()) else fail no_room(job, unchanged)
+  best = plans.filter(plan => plan.is_safe_move(job, home)).min_by(plan => plan.shortfalls())
+    else fail no_room(job, unchanged, has_unsafe_move: not plans.is_empty())
+  prove plans.has(best)
+  prove best.is_safe_move(job, home)
+  prove best.memory?.small_cut is none
   best.without_small_cuts(job, policy.min_cut)
 }
 
-fn no_room(job: Job, unchanged: Plan) -> BadScript {
+fn no_room(job: Job, unchanged: Plan, has_unsafe_move: Bool) -> BadScript {
   var needs: List<Text> = ["its CPUs"]
   for resource in Resource.all {
     choice = unchanged.choice(resource) else continue
@@ -199,7 +216,13 @@ fn no_room(job: Job, unchanged: Plan) -> BadScript {
     "queue {unchanged.old_queue} has no"
   }
 
-  BadScript { problem: "{subject} room for {needs.join(" and ")}" }
+  var problem = "{subject} room for {needs.join(" and ")}"
+  if has_unsafe_move {
+    how_many = if job.is_memory_per_cpu { "fewer" } else { "more" }
+    problem.add(", except where {how_many} of its tasks would fit on a node")
+  }
+
+  BadScript { problem }
 }
 
 // Rule 10: a request needs just what it would if the runs that are set aside had never been. If one

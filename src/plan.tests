@@ -53,6 +53,22 @@ test "if no queue has room for all the headroom, the one that's nearest is chose
   expect planned("-t 1-0:0 --mem=200G", three_runs(23, 110)) == "1-03:40:00 128G normal"
 }
 
+test "the tasks that fit on a node only rule out a queue if Slurm chooses the nodes" {
+  runs = three_runs(1, 150).map(run => Run { ..run, cpus: 64 })
+  expect planned("{each("-N 1", "--ntasks-per-node=64")} -n 64 -t 600 --mem=120G", runs)
+    == "01:15:00 180G bigmem"
+  expect planned("-n 64 -t 600 --mem=120G", runs)
+    == "no open queue has room for its CPUs and 01:00:00 of time and 150G of memory, "
+      + "except where more of its tasks would fit on a node"
+}
+
+// These runs call for 2000M a CPU, and a node of short has 2048M for each of 32.
+test "the tasks that fit on a node are counted before --min-cut keeps a request" {
+  runs = three_runs(1, 50).map(run => Run { ..run, cpus: 32 })
+  expect planned("-n 32 -t 600 --mem-per-cpu=2200M", runs) == "01:15:00 2G/CPU short"
+  expect planned("-n 32 -t 600 --mem-per-cpu=2200M", runs, min_cut: 20) == "01:15:00 2.2G/CPU short"
+}
+
 // The minutes that a job gets in a lone queue, or none if that has no room for it.
 fn minutes_granted(options: Str, peak: Amount, limit: Amount) -> Int? {
   queue = Queue { ..center()[0], max_time: limit * 60, is_default: true }

@@ -175,6 +175,18 @@ pub fn Queue.room(self, job: Job, resource: Resource) -> Amount? {
   }
 }
 
+// How many of the job's tasks fit on one node here, if it asks for `memory`.
+pub fn Queue.tasks_that_fit(self, job: Job, memory: Amount) -> Int {
+  claim 0 <= result <= job.tasks
+  claim every tasks in 1..=job.tasks {
+    rules.node_holds(self, job, memory, tasks) == (tasks <= result)
+  }
+
+  var cpus: Int = @cpus_per_node
+  if job.is_memory_per_cpu and memory > 0 { cpus = min(cpus, @memory_per_node / memory) }
+  min(cpus / job.cpus_per_task, job.tasks)
+}
+
 // The job as it's judged at this center, whose nodes may only leave room for an even spread.
 pub fn judged(queues: [Queue], job: Job) -> Job {
   claim identical(result, rules.judged(queues, job))

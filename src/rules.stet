@@ -208,6 +208,7 @@ pub spec fn node_holds(queue: Queue, job: Job, memory: Int, tasks: Int) -> Bool 
 // Rule 15: where Slurm chooses the nodes, a move never parts tasks that could pool their
 // --mem-per-cpu on one node, nor lets more of them share one --mem.
 pub spec fn is_safe_move(job: Job, home: Queue, other: Queue, memory: Int) -> Bool {
+  opaque
   job.nodes is not none or every tasks in 1..=job.tasks {
     (here, there) = (node_holds(home, job, memory, tasks), node_holds(other, job, memory, tasks))
     if job.is_memory_per_cpu { there or not here } else { here or not there }

@@ -28,6 +28,24 @@ fn fits(asked: Asked, requests: Requests) -> Bool {
     and asked.memory_on_a_node(requests.memory, nodes) <= home.gigabytes << 20
 }
 
+// Whether NOTES.md allows the job to go from its own queue to the one in `after`.
+fn may_go_to(asked: Asked, after: Requests) -> Bool {
+  if asked.nodes() is not none { return true }
+  here = tasks_that_fit(asked, asked.requests().home, after.memory)
+  there = tasks_that_fit(asked, after.home, after.memory)
+  if asked.is_per_cpu { there >= here } else { there <= here }
+}
+
+fn tasks_that_fit(asked: Asked, home: Home, memory: Int) -> Int {
+  for tasks in reverse 1..=asked.tasks {
+    cpus = tasks * asked.cpus_per_task
+    has_memory = not asked.is_per_cpu or cpus * memory <= home.gigabytes << 20
+    if cpus <= home.cpus and has_memory { return tasks }
+  }
+
+  0
+}
+
 fn expect_safe(asked: Asked, after: Requests, past: Past) {
   before = asked.requests()
   if past.is_of_this_job() and past.days_ago <= 30 {
@@ -86,6 +104,7 @@ fn expect_no_harm(asked: Asked, drawn: [Past]) {
   home = asked.requests().home
   if home is :gpu or asked.gpus is not none { expect after.home == home }
   expect (after.home is :gpu) == (home is :gpu)
+  expect may_go_to(asked, after)
   expect trimmer.trim(script, "fit").script == script
 }
 
@@ -370,7 +389,7 @@ test "a job gets all of its headroom in the first queue that has room for it" (
   expected = if time is none and memory is none {
     before
   } else {
-    wanted.first_where(requests => fits(asked, requests)) else return
+    wanted.first_where(requests => fits(asked, requests) and may_go_to(asked, requests)) else return
   }
 
   script = trimmer_for(asked, pasts, center()).trim(asked.script(), "fit").script
