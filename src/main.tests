@@ -885,3 +885,31 @@ test "with --mem, a job isn't moved where more of its tasks fit a node" with sce
     ])
   })
 }
+
+// What three runs asked for, and whether they count for a script in the queue gpu.
+table GpuCase       | requested: Str               | options: Str        | is_comparable: Bool {
+  no_gpu            | "gres/gpu:a100=1"            | ""                  | false
+  same_model        | "gres/gpu:a100=1"            | "--gres=gpu:A100:1" | true
+  other_gres        | "gres/gpu:a100=1,gres/gpu=1" | "--gres=gpu:k80:1"  | false
+  other_gpus        | "gres/gpu:a100=1,gres/gpu=1" | "--gpus=k80:1"      | false
+  script_names_none | "gres/gpu:a100=1,gres/gpu=1" | "--gres=gpu:1"      | true
+  run_names_none    | "gres/gpu=1"                 | "--gres=gpu:k80:1"  | true
+}
+
+test "a script is only cut by runs on GPUs that may be like its own" with scenarios {
+  gpus = each(GpuCase.all)
+  with_tool(() => {
+    write_runs(three_runs("cpu=1,{gpus.requested},mem=64G,node=1", [("batch", "1|1|1G")]))
+    (kept, stays) = ("-p gpu {gpus.options}", "queue stays gpu")
+    if gpus.is_comparable {
+      expect_outcome(kept, for_a_day, "-t 02:25:00 --mem=2G", [time_cut, memory_cut, stays])
+    } else {
+      why = "0 successful runs; {too_few_runs} (3 had other CPUs, nodes or GPUs)"
+      expect_outcome(kept, for_a_day, for_a_day, [
+        "time stays 24:00:00: {why}",
+        "memory stays 64G: {why}",
+        stays,
+      ])
+    }
+  })
+}
