@@ -107,6 +107,74 @@ test "however a script asks for hardware, its own runs are comparable, or else i
   }
 }
 
+table Model | text: Str {
+  a100      | "a100"
+  a10       | "a10"
+  slice     | "1g.5gb"
+  digits    | "3090"
+}
+
+type FewGpus = Int where 1 <= it <= 2
+data Cards { model: Model?, count: FewGpus, is_upper: Bool }
+type SomeCards = List<Cards> where it.size <= 3
+
+fn Cards.name(self) -> Text? {
+  text = (try @model).text
+  if @is_upper { text.upper_ascii() } else { text }
+}
+
+fn models_of(all: [Cards]) -> Set<Model> { Set.of(all.filter_map(cards => cards.model)) }
+
+table GpuOption | text: Str           | prefix: Str {
+  gres          | "--gres=tmp:big:9," | "gpu:"
+  in_all        | "--gpus="           | ""
+  per_node      | "--gpus-per-node="  | ""
+  per_task      | "--gpus-per-task="  | ""
+}
+
+fn GpuOption.ask_for(self, all: [Cards]) -> Text {
+  entries = all.map(cards => "{@prefix}{cards.name().map(name => "{name}:") else ""}{cards.count}")
+  if all.is_empty() { "" } else { "{@text}{entries.join(",")}" }
+}
+
+// A center may leave out the total, if each GPU has a model.
+fn run_on(all: [Cards], has_total: Bool) -> Run {
+  var requested = "cpu=1,gres/gpumem=9,gres/tmp:big=9"
+  for cards in all {
+    if cards.name() is some(name) { requested.add(",gres/gpu:{name}={cards.count}") }
+  }
+
+  if has_total or all.any(cards => cards.model is none) {
+    requested.add(",gres/gpu={all.sum(cards => Int(cards.count))}")
+  }
+
+  heading = "JobID|JobName|User|State|End|Elapsed|Timelimit|ReqTRES|NTasks|NNodes|MaxRSS"
+  history.read("{heading}\n7|fit|ann|COMPLETED|2027-01-05T12:00:00|9|9|{requested}||1|\n")[0]
+}
+
+test "a run is comparable if it had as many GPUs, unless their models are known to differ" (
+  asked: SomeCards,
+  other: SomeCards,
+  option: GpuOption,
+  has_total: Bool,
+) {
+  job = job_with("-n 1 {option.ask_for(asked)}")
+  respelled = asked.reversed().map(cards => Cards { ..cards, is_upper: not cards.is_upper })
+  swapped = asked.map(cards => Cards { ..cards, model: other.first()?.model })
+  for had in [other, respelled, swapped] {
+    (mine, theirs) = (models_of(asked), models_of(had))
+    expect job.is_comparable(run_on(had, has_total))
+      == (had.sum(cards => Int(cards.count)) == asked.sum(cards => Int(cards.count))
+        and (mine.is_empty() or theirs.is_empty() or mine == theirs))
+  }
+}
+
+test "a model counts in any GPU option, even with no count, but not with a count of 0" {
+  run = run_on([Cards { model: :a100, count: 1, is_upper: false }], true)
+  expect not job_with(each("--gres=gpu:k80", "-G k80", "-G 1 --gres=gpu:k80:1")).is_comparable(run)
+  expect job_with(each("--gres=gpu", "--gres=gpu:a100", "-G k80:0,a100:1")).is_comparable(run)
+}
+
 test "a step with more tasks than the script has can put one on each CPU" {
   uneven = Uneven { fullest_node: 900, one_task_each: 300, per_cpu: 300 }
   run = Run { ..finished(60, 500), nodes: 2, cpus: 8, uneven }
