@@ -31,7 +31,8 @@
 11. `--min-cut` never holds back a raise, and never makes my request smaller than it would be
     without it.
 12. Without `--min-cut`, no cut is held back for being small.
-13. A run with an unfinished step of my own never counts as a success.
+13. A run with an unfinished step of my own, or on a GPU model that's known not to be mine, never
+    counts as a success for my script.
 14. A new `--mem-per-cpu` covers each task of a comparable run's numbered steps, up to what that run
     had per CPU.
 15. If I leave my number of nodes to Slurm, I'm never moved to a queue where more of my tasks fit on
@@ -45,6 +46,8 @@
 - A job with no `--job-name` has its file's name. If a script leaves the number of nodes to Slurm,
   runs on any number are comparable.
 - Scripts with the same job name and hardware are the same job, whatever their commands.
+- Without `gres/gpu`, a run's GPUs are the sum of its models' counts. A script's models are those in
+  all of its GPU options together. In either, a model with a count of 0 isn't named.
 - The `extern` step only spoils a success if it failed, timed out or ran out of memory. Runs that
   didn't succeed raise the peak, but unless they ran out, they don't count as enough history.
 - A run whose memory wasn't measured says nothing about memory. If only some of its steps were, they

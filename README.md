@@ -83,6 +83,9 @@ request may be cut too far.
 
 - A run is **comparable** if it has the script's job name or matches a `like`, has its CPUs, nodes
   and GPUs, and isn't set aside.
+- If a run and a script both name **GPU models,** they have to name the same ones, ignoring case.
+  That has a limit: if either names none, the count alone decides, so runs on a faster GPU may cut a
+  script that next gets a slower one.
 - A run **succeeded** if it and all of its steps are COMPLETED, apart from Slurm's own `extern`.
   **A canceled helper step spoils a success too,** such as a monitor that's still running when the
   script ends, since sacct shows a crash in the same way. Have the helper exit first.

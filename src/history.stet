@@ -14,6 +14,21 @@ pub data Uneven {
   per_cpu: Amount,  // the same for one CPU, if the step with the most tasks shared all of them
 }
 
+// The models of GPU that a run or a script names, kept so that == ignores order and case.
+pub type GpuModels { pub readonly names: List<Text> }
+
+pub fn GpuModels.new(written: [Str]) -> GpuModels {
+  var names = written.map(name => name.lower_ascii())
+  names.sort()
+  names.dedup()
+  GpuModels { names }
+}
+
+// One that names no model may have had any.
+pub fn GpuModels.may_match(self, other: GpuModels) -> Bool {
+  @names.is_empty() or other.names.is_empty() or self == other
+}
+
 pub data Run {
   id: Text,
   name: Text,
@@ -22,6 +37,7 @@ pub data Run {
   requested_nodes: Count,  // Slurm may spread a job over more.
   cpus: Count,
   gpus: Size,
+  gpu_models: GpuModels = GpuModels([]),
   succeeded: Bool,
   ended: Date?,  // none if it's still running, or the history doesn't say
   time: Usage,
@@ -161,6 +177,24 @@ fn Row.requested_nodes(self) -> Count {
   read_count(@requested("node") else @cell(:nodes)) else fail @invalid(:requested)
 }
 
+// A center may count GPUs by their models, as in gres/gpu:a100=2, with a total or without one.
+fn Row.gpus(self) -> (Size, GpuModels) {
+  var sum: Size = 0, models = List<Str>()
+  for entry in @cell(:requested).split(',') {
+    (model, digits) = (entry.strip_prefix("gres/gpu:") else continue).cut('=')
+    count = @gpu_count(digits else "")
+    sum = Size.of(sum + count) else fail @invalid(:requested)
+    if count > 0 { models.push(model) }
+  }
+
+  total = if @requested("gres/gpu") is some(digits) { @gpu_count(digits) } else { sum }
+  (total, GpuModels(models))
+}
+
+fn Row.gpu_count(self, digits: Str) -> Size {
+  Size.of(digits.parse_digits(10) else -1) else fail @invalid(:requested)
+}
+
 // The job's memory limit on all of the nodes that it asked for, or 0 if it had none.
 fn Row.total_memory(self) -> Amount {
   total = @requested("mem") else return 0
@@ -187,9 +221,7 @@ fn Row.run(self) -> Run {
   id = @cell(:id)
   if id.is_empty() or id.skip(0, ascii_set("0123456789_+")) < id.size { fail @invalid(:id) }
   cpus = read_count(@requested("cpu") else "") else fail @invalid(:requested)
-  gpus = Size.of((@requested("gres/gpu") else "0").parse_digits(10) else -1)
-    else fail @invalid(:requested)
-
+  (gpus, gpu_models) = @gpus()
   Run {
     id,
     name: @cell(:name),
@@ -198,6 +230,7 @@ fn Row.run(self) -> Run {
     requested_nodes: @requested_nodes(),
     cpus,
     gpus,
+    gpu_models,
     succeeded: @cell(:state) == "COMPLETED",
     ended: Date.parse(@cell(:end).first_bytes("YYYY-MM-DD".size)),
     time: @time_usage(),

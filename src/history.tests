@@ -44,6 +44,16 @@ test "a finished job is read with its step" {
     }
 }
 
+test "a run's GPUs are its total, or else the sum of its models' counts" {
+  models = "cpu=4,gres/gpu:V100=2,gres/gpu:a100=1,gres/gpu:k80=0"
+  run = only_run([job("COMPLETED", models)])
+  expect run.gpus == 3 and run.gpu_models.names == ["a100", "v100"]
+  expect only_run([job("COMPLETED", "{models},gres/gpu=4")]).gpus == 4
+
+  damaged = "{models},gres/gpu:t4{each("", "=", "=x", "=-1", "={1 << 56}")}"
+  expect runs_of([job("COMPLETED", damaged)]) fails BadHistory { line: 2, .. }
+}
+
 test "a killed job records the limit that it hit" {
   expect only_run([job("TIMEOUT")]).time.shortage == Shortage { limit: 7200, date: today }
   expect only_run([job("TIMEOUT").replace("|02:00:00|", "|Partition_Limit|")]).time.shortage?.limit

@@ -1,5 +1,5 @@
 // What a script asks for, and which past runs are comparable with it.
-import ./history { Count, Run, read_count }
+import ./history { Count, GpuModels, Run, read_count }
 import ./lemmas
 import ./rules
 import ./script { BadScript, Key, Value }
@@ -25,6 +25,7 @@ pub data Job {
   cpus_per_task: Count,
   fills_nodes_evenly: Bool,  // Otherwise Slurm chooses how many tasks each node gets.
   gpus: Gpus,
+  gpu_models: GpuModels,
   time: Request?,
   signal_lead: Amount?,  // how long before its time limit the job may be told to stop
   memory: Request?,
@@ -52,24 +53,48 @@ fn product(a: Count, b: Count) -> Count {
   Count.of(i128(a) * i128(b)) else fail BadScript { problem: "it asks for too many CPUs or GPUs" }
 }
 
-// Reads a count that may follow a model's name, as in a100:2. A name alone means one.
-fn gpu_count(text: Str) -> Count? {
+// One entry of a GPU option, such as a100:2. `model` is empty if it names none.
+type GpuEntry { model: Str, count: Str }
+
+// A name alone means one.
+fn gpu_entry(text: Str) -> GpuEntry {
   last = text.split(':').last() else text
-  if last.bytes.all(byte => byte.is_digit()) { read_count(last) } else { 1 }
+  if not last.bytes.all(byte => byte.is_digit()) { return GpuEntry { model: text, count: "1" } }
+  GpuEntry { model: text.trim_suffix(last).trim_suffix(":"), count: last }
 }
 
-// Adds up a list such as a100:2,v100:1. Returns none if it asks for no GPUs.
+// The entries that ask for GPUs, in a list such as a100:2,v100:1, or tmp:9,gpu:a100:2 for --gres.
+fn gpu_entries(key: Key, list: Str) -> List<GpuEntry> {
+  list.split(',').filter_map(entry => {
+    if entry == "0" or entry.ends_with(":0") { return none }
+    if key is not :gres { return gpu_entry(entry) }
+    (resource, rest) = entry.cut(':')
+    if resource == "gpu" { gpu_entry(rest else "1") } else { none }
+  })
+}
+
+// Adds up an option's entries. Returns none if it asks for no GPUs.
 fn gpu_option(options: Options, key: Key) -> Count? {
   value = try options.get(key)
   var total = 0
-  for entry in value.text.split(',') {
-    is_gpu = key is not :gres or entry.cut(':').0 == "gpu"
-    if not is_gpu or entry == "0" or entry.ends_with(":0") { continue }
-    total = Count.of(total + (gpu_count(entry) else fail unreadable(key, value)))
+  for entry in gpu_entries(key, value.text) {
+    total = Count.of(total + (read_count(entry.count) else fail unreadable(key, value)))
       else fail unreadable(key, value)
   }
 
   Count.of(total)
+}
+
+fn gpu_models(options: Options) -> GpuModels {
+  var models = List<Str>()
+  for key in [Key.gres, :gpus, :gpus_per_node, :gpus_per_task] {
+    value = options.get(key) else continue
+    for entry in gpu_entries(key, value.text) {
+      if not entry.model.is_empty() { models.push(entry.model) }
+    }
+  }
+
+  GpuModels(models)
 }
 
 fn gpus(options: Options, tasks: Count) -> Gpus {
@@ -173,6 +198,7 @@ pub fn read(source: [u8], file_name: Str) -> Job {
     fills_nodes_evenly: nodes is some(all)
       and (tasks == all or tasks == i128(all) * (per_node else 0)),
     gpus: gpus(options, tasks),
+    gpu_models: gpu_models(options),
     // With --time-min, the author has chosen a range, and the job is meant to run until it's
     // stopped.
     time: if options.has(:time_min) { none } else { request(options, :time) },
@@ -223,6 +249,7 @@ pub fn Job.is_comparable(self, run: Run) -> Bool {
   @goes_by(run.name)
     and not @selection.sets_aside(run)
     and has_same_gpus
+    and @gpu_models.may_match(run.gpu_models)
     and (@nodes is none or @nodes == run.nodes)
     and i128(run.cpus) == i128(@tasks) * i128(@cpus_per_task)
 }

@@ -31,9 +31,11 @@ pub spec fn has_same_hardware(job: Job, run: Run) -> Bool {
     :per_node(each) => each * run.nodes
   }
 
+  (mine, its) = (job.gpu_models.names, run.gpu_models.names)
   run.cpus == job.tasks * job.cpus_per_task
     and run.nodes == (job.nodes else run.nodes)
     and run.gpus == gpus
+    and (if mine.size > 0 and its.size > 0 { mine == its })
 }
 
 pub spec fn is_comparable(job: Job, run: Run) -> Bool {
