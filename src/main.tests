@@ -1,6 +1,8 @@
 // These tests run the real main on a simulated machine.
+import file_details
 import server/scenarios {
-  CommandResult, check_all_or_nothing, check_concurrent, read_file, run_command, write_file,
+  CommandResult, check_all_or_nothing, check_concurrent, main_host, read_file, run_command,
+  write_file,
 }
 import ./fixtures { queue_limits }
 
@@ -910,6 +912,33 @@ test "a script is only cut by runs on GPUs that may be like its own" with scenar
         "memory stays 64G: {why}",
         stays,
       ])
+    }
+  })
+}
+
+fn make_link(at: Path, target: Path) {
+  main_host().run_function(() => {
+    file_details.make_symlink(target, at) catch _ { panic("the link's name is free") }
+  })
+}
+
+test "a link's runs don't cut the script that it leads to" with scenarios {
+  with_tool(() => {
+    write_runs([1, 2, 3].map(id => {
+      run_rows("{id}", "full.sh", "COMPLETED", "2026-12-20", "20:00:00", "50G")
+        + run_rows("1{id}", "quick.sh", "COMPLETED", "2026-12-20", "00:10:00", "1G")
+    }))
+
+    source = "#!/bin/bash\n#SBATCH -c 8 {for_a_day}\nsrun work\n"
+    write_file("full.sh", source)
+    make_link("quick.sh", "full.sh")
+    ran = run_command("{inputs} full.sh quick.sh")
+    expect read_file("full.sh") == source
+
+    why = "left alone: it needs a --job-name, since the link quick.sh gives it a second name"
+    expect ran == CommandResult {
+      exit_code: 1,
+      stderr: "jobtrim: full.sh: {why}\njobtrim: quick.sh: {why}\n",
     }
   })
 }
