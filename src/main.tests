@@ -942,3 +942,44 @@ test "a link's runs don't cut the script that it leads to" with scenarios {
     }
   })
 }
+
+// Ways to name jobs/fit.sh. With some of them, Slurm would give its job another name.
+table Route      | path: Str               | renames: Bool {
+  own            | "jobs/fit.sh"           | false
+  roundabout     | "./jobs/../jobs/fit.sh" | false
+  linked_folder  | "work/fit.sh"           | false
+  same_name      | "fit.sh"                | false
+  other_name     | "quick.sh"              | true
+  link_to_a_link | "more/quick.sh"         | true
+  renamed_back   | "more/fit.sh"           | false
+}
+
+type Routes = List<Route> where 1 <= it.size <= 3
+
+test "however a script is named, it's trimmed as one job, or else it's refused and untouched" (
+  routes: Routes,
+  has_job_name: Bool,
+  is_dry_run: Bool,
+) with scenarios {
+  with_tool(() => {
+    directive = if has_job_name { "#SBATCH -J fit.sh" } else { "#SBATCH" }
+    source = original.replace("#SBATCH", directive)
+    write_file("jobs/fit.sh", source)
+    write_file("more/copy/fit.sh", original)
+    make_link("work", "jobs")
+    make_link("fit.sh", "jobs/fit.sh")
+    make_link("quick.sh", "work/fit.sh")
+    make_link("more/quick.sh", "../quick.sh")
+    make_link("more/fit.sh", "../quick.sh")
+
+    paths = routes.map(route => route.path).join(" ")
+    ran = run_command("{inputs} {if is_dry_run { "-n" } else { "" }} {paths} more/copy/fit.sh")
+    is_refused = not has_job_name and routes.any(route => route.renames)
+    expect ran.exit_code == Int(is_refused)
+    expect ran.stderr.count("--job-name") == if is_refused { routes.size } else { 0 }
+    expect ran.stdout.starts_with("more/copy/fit.sh: ") == is_refused
+    trimmed = rewritten().replace("#SBATCH", directive)
+    expect read_file("jobs/fit.sh") == if is_refused or is_dry_run { source } else { trimmed }
+    expect read_file("more/copy/fit.sh") == if is_dry_run { original } else { rewritten() }
+  })
+}
