@@ -111,6 +111,9 @@
   `--mem-per-gpu` and a `--mem-per-cpu` with `--exclusive` are left alone.
 - Heterogeneous jobs, ranges of nodes and unlisted queues are refused. So are `--cpus-per-gpu`,
   `--ntasks-per-gpu`, `--gpus-per-socket`, `--tres-per-task`, `--mincpus` and `--nodefile`.
+- A script that's refused for a link's name is reported under each name that it was given by. Only
+  the links on the command line count, and in a chain of them, only the first name and the file's.
+  A link to a pipe, as /dev/stdin may be, doesn't count.
 - A script is refused if quotes or a backslash hide the name of an option that matters here.
 - A script needs `--ntasks` or `--ntasks-per-node` if Slurm would otherwise count its tasks from
   sockets, cores, GPUs or a list of nodes.

@@ -27,6 +27,10 @@ been saved.
 
 A rewrite replaces the file, so other hard links to it keep the old text.
 
+A script with no `--job-name` is refused if it's given by a symbolic link whose name isn't its
+file's, since Slurm takes each name for another job. The file stays untouched, even if it's also
+given by its own name, and a dry run refuses it too.
+
 ## Leaving out small cuts
 
 With `--min-cut PERCENT`, a request stays as written if it would be cut, after rounding, by less

@@ -7,6 +7,7 @@ import system
 import time { Date }
 import zone
 import ./history { BadHistory }
+import ./links { SecondNames }
 import ./queues { BadQueues }
 import ./script { BadScript }
 import ./sizing { CutPercent, Percent, Policy, RunCount }
@@ -84,7 +85,7 @@ fn load(options: Options) -> Trimmer {
   Trimmer.new(runs, options.user, center, policy)
 }
 
-fn file_name(file: cli.File) -> Str { file.text().split('/').last() else file.text() }
+fn file_name(file: cli.File) -> Str { links.file_name(file.text()) }
 
 fn print(line: Str) { Console.print(printf.replace_control_chars(line)) }
 
@@ -94,14 +95,15 @@ fn report(file: cli.File, trimmed: Trimmed, verb: Str) {
   for remark in trimmed.remarks { print("  {remark.text}") }
 }
 
-fn preview(trimmer: Trimmer, file: cli.File) {
+fn preview(trimmer: Trimmer, second_names: SecondNames, file: cli.File) {
   source = io.read(file.path())
+  second_names.require_one_job(file, source)
   trimmed = trimmer.trim(source, file_name(file))
   report(file, trimmed, "would change")
   for line in diff.unified(source, trimmed.script, 1).utf8_lossy().lines() { print(line) }
 }
 
-fn rewrite_in_place(trimmer: Trimmer, file: cli.File) {
+fn rewrite_in_place(trimmer: Trimmer, second_names: SecondNames, file: cli.File) {
   var outcome: Trimmed? = none
   io.update(file.path(), contents => {
     claim if succeeds {
@@ -111,6 +113,7 @@ fn rewrite_in_place(trimmer: Trimmer, file: cli.File) {
     }
 
     source = contents else fail io.error(file.path(), :missing)
+    second_names.require_one_job(file, source)
     trimmed = trimmer.trim(source, file_name(file))
     outcome = trimmed
     trimmed.script
@@ -123,7 +126,7 @@ fn run(options: Options) -> u8 {
   claim if options.dry_run { io.update never called }
   claim never uses files except [files.read, io.update]
   claim never uses io.update except [rewrite_in_place]
-  claim before rewrite_in_place(used, _) {
+  claim before rewrite_in_place(used, _, _) {
     any load(given) returned loaded { given == options and identical(loaded, used) }
   }
 
@@ -137,10 +140,15 @@ fn run(options: Options) -> u8 {
     })
   }
 
+  second_names = SecondNames.among(options.scripts)
   var exit_code: u8 = 0
   for file in options.scripts {
     {
-      if options.dry_run { preview(trimmer, file) } else { rewrite_in_place(trimmer, file) }
+      if options.dry_run {
+        preview(trimmer, second_names, file)
+      } else {
+        rewrite_in_place(trimmer, second_names, file)
+      }
     } catch e {
       exit_code = complain(script_failed, match e {
         io.Error(error) => error.unquoted()

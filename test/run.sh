@@ -37,3 +37,17 @@ grep -qx '#SBATCH --mem-per-cpu=1800' simulate.sh
 # The history can come straight from another program.
 cat history.txt | "$PROGRAM" --history /dev/stdin --queues queues.csv align.sh > out
 grep -qx 'align.sh: no change' out
+
+# So can a script, in a dry run, even if it has no job name.
+grep -v job-name align.sh | jobtrim --dry-run /dev/stdin > out
+grep -qx '/dev/stdin: no change' out
+
+# A script with no job name is refused, under each name, if a link gives it a second one.
+grep -v job-name "$example/align.sh" > align
+cp align before
+ln -s align simulate
+status=0
+jobtrim align simulate > out 2> errors || status=$?
+[ "$status" = 1 ]
+[ "$(grep -c -e --job-name errors)" = 2 ]
+cmp align before
