@@ -983,3 +983,18 @@ test "however a script is named, it's trimmed as one job, or else it's refused a
     expect read_file("more/copy/fit.sh") == if is_dry_run { original } else { rewritten() }
   })
 }
+
+test "a raise stops at what the whole job had" with scenarios {
+  (before, after) = each(("8G", "16G"), ("9G", "9G"), ("64G", "20G"))
+  with_tool(() => {
+    steps: List<(Text, Text)> = [("batch", "1|1|5M"), ("0", "32|2|7G")]
+    write_runs(three_runs("cpu=64,mem=16G,node=2", steps, nodes: 2))
+    outcome = if after == before { "stays {before}" } else { "{before} -> {after}" }
+    expect_outcome(
+      "-N 2 --ntasks-per-node=16 -c 2",
+      "-p normal -t 24:00:00 --mem={before}",
+      "-p short -t 02:25:00 --mem={after}",
+      [time_cut, "memory {outcome}: 3 successful runs, peak up to 16G (job 1)", moved_to_short],
+    )
+  })
+}
