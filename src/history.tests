@@ -156,6 +156,45 @@ test "a run on several nodes also records the worst ways that its tasks may have
   expect only_run([job("COMPLETED"), step("50K", tasks: 4)]).uneven is none
 }
 
+type Few = Int where 1 <= it <= 4
+type Kibibytes = Int where 1 <= it <= 1000
+data DrawnStep { max_rss: Kibibytes, tasks_per_node: Few }
+
+data DrawnRun {
+  cpus_per_node: Few,
+  nodes: Few,
+  asks_for_one_node: Bool,
+  first: DrawnStep,
+  others: List<DrawnStep>,
+}
+
+// Each figure that's recorded for one node's memory, if ReqTRES also has `limit`.
+fn DrawnRun.node_figures(self, limit: Str) -> List<Amount> {
+  requested = "cpu={@cpus_per_node * @nodes},node={if @asks_for_one_node { 1 } else { @nodes }}"
+  steps = ([@first] + @others).map(
+    drawn => step("{drawn.max_rss}K", tasks: drawn.tasks_per_node * @nodes, nodes: @nodes)
+  )
+  run = only_run([job("COMPLETED", requested + limit, @nodes)] + steps)
+  even = run.memory.peak?.at_most else panic("its steps were measured")
+  uneven = run.uneven else return [even]
+  [even, uneven.fullest_node, uneven.one_task_each]
+}
+
+test "no node held more than its run's limit, unless one task alone did" (
+  drawn: DrawnRun,
+  limit: Kibibytes,
+) {
+  is_enforced = ([drawn.first] + drawn.others).all(each => each.max_rss <= limit)
+  estimates = drawn.node_figures("")
+  for at, figure in drawn.node_figures(",mem={limit}K") {
+    if is_enforced {
+      expect min(estimates[at], limit / drawn.nodes) <= figure <= min(estimates[at], limit)
+    } else {
+      expect figure == estimates[at]
+    }
+  }
+}
+
 test "a run records the largest task of its numbered steps, from any of its listings" {
   done = job("COMPLETED")
   named = step("900K").replace("7.0|", "7.{each("batch", "extern", "interactive")}|")
