@@ -83,10 +83,11 @@
 
 **Memory**
 - sacct only gives a step's largest task. So a node's peak is estimated as that times the tasks on
-  a node, added up over steps that overlap, and no more than the job's limit if that was enforced.
-  If the job asked for several nodes, that limit is only used if a step ran a task on each CPU and
-  those divide evenly among the nodes. Comments show the estimate as "up to". It limits a cut, but
-  only the largest task causes a raise.
+  a node, added up over steps that overlap. Comments show the estimate as "up to". It limits a cut,
+  and a raise covers it, but only the largest task causes a raise.
+- No node counts as having held more than the whole run's limit, unless one task alone was over
+  that. If the job asked for several nodes, the same goes for a node's share of that limit, but only
+  if a step ran a task on each CPU and those divide evenly among the nodes.
 - For `--mem-per-cpu`, the "up to" peak is at least each numbered step's MaxRSS divided by the
   script's `--cpus-per-task`, or the run's own limit per CPU if that's less. That limit is ReqTRES's
   `mem` divided by its `cpu`, and there's none without a `mem`.

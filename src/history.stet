@@ -307,11 +307,12 @@ fn capped(estimate: Amount, limit: Amount, largest_task: Amount) -> Amount {
 }
 
 // Returns none if a figure is out of range.
-fn if_uneven(steps: [Step], cpus: Count) -> Uneven? {
-  one_task_each = try most_at_once(steps, step => step.largest_task)
+fn if_uneven(steps: [Step], cpus: Count, total: Amount, largest_task: Amount) -> Uneven? {
+  one_task_each = capped(try most_at_once(steps, step => step.largest_task), total, largest_task)
+  fullest_node = try most_at_once(steps, step => step.on_fullest_node)
   most_tasks = steps.map(step => step.tasks).max() else panic("a step was measured")
   Uneven {
-    fullest_node: try most_at_once(steps, step => step.on_fullest_node),
+    fullest_node: capped(fullest_node, total, largest_task),
     one_task_each,
     per_cpu: try Amount.of(try one_task_each.mul_div(most_tasks, cpus, :up)),
   }
@@ -360,14 +361,13 @@ fn Run.add_memory(edit self, job: Row, step_rows: [Row]) {
   is_limit_known = @requested_nodes == 1
     or (@cpus % @requested_nodes == 0 and steps.any(step => step.tasks == @cpus))
   at_most = if is_limit_known { capped(estimate, limit, largest_task) } else { estimate }
-  @memory.peak = Peak { at_least: largest_task, at_most }
+  @memory.peak = Peak {
+    at_least: largest_task,
+    at_most: capped(at_most, @total_memory, largest_task),
+  }
 
   if @nodes == 1 { return }
-  uneven = if_uneven(steps, @cpus) else fail job.too_much_memory()
-  @uneven = Uneven {
-    ..uneven,
-    fullest_node: capped(uneven.fullest_node, @total_memory, largest_task),
-  }
+  @uneven = if_uneven(steps, @cpus, @total_memory, largest_task) else fail job.too_much_memory()
 }
 
 fn merge_usage(edit usage: Usage, other: Usage) {
