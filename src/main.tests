@@ -661,6 +661,22 @@ test "a cut of exactly --min-cut is made" with scenarios {
   })
 }
 
+test "a request that's over its own queue's limit gets its cut, however small" with scenarios {
+  with_tool(() => {
+    write_file("runs", steady_runs())
+    memory = "memory stays 15G: {align_memory}; a cut to 14G is under 50%"
+    expect_min_cut(50, "-t 4:10:00 --mem=15G", "-t 2:50:00 --mem=15G", [
+      "time 4:10:00 -> 2:50:00: {steady_time}",
+      memory,
+    ])
+
+    expect_min_cut(50, "-t 4:00:00 --mem=15G", "-t 4:00:00 --mem=15G", [
+      "time stays 4:00:00: {steady_time}; a cut to 2:50:00 is under 50%",
+      memory,
+    ])
+  })
+}
+
 test "a raise is made, however far under --min-cut it is" with scenarios {
   with_tool(() => {
     write_file("runs", steady_runs())
