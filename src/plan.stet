@@ -154,13 +154,14 @@ pub fn make(job: Job, runs: [Run], center: [Queue], policy: Policy) -> Plan {
         choice.before == job.request(resource)?.quantity.amount
           and is_safe(job, resource, runs, policy, choice.before, choice.after)
           and is_founded(job, resource, runs, policy, choice.before, choice.after)
-          and (if result.changes_anything() { allows(result.queue, job, resource, choice.after) })
+          and (lacks_history(job, runs, policy)
+            or allows(result.queue, job, resource, choice.after))
       }
     }
   }
 
   claim if succeeds { result.old_queue == queues.current(center, job).name }
-  claim if succeeds and result.changes_anything() {
+  claim if succeeds and not lacks_history(job, runs, policy) {
     every resource: Resource {
       if result.choice(resource) is some(choice) {
         has_room(center, result.queue.name, job, resource, choice.after)

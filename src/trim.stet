@@ -113,7 +113,7 @@ fn Trimmer.decide(self, asked: Job) -> (Plan, List<Remark>) {
     }
   }
 
-  claim if succeeds and result.0.changes_anything() {
+  claim if succeeds and not rules.lacks_history(asked, @runs, @policy) {
     every resource: Resource {
       if result.0.choice(resource) is some(choice) {
         rules.has_room(@center, result.0.queue.name, asked, resource, choice.after)
@@ -155,7 +155,7 @@ pub fn Trimmer.trim(self, source: [u8], file_name: Str) -> Trimmed {
       and (if rules.lacks_history(before, @runs, @policy) { result.script == source })
       and every resource: Resource {
         rules.is_rightly_sized(rules.judged(@center, before), after, resource, @runs, @policy)
-          and (result.script == source or rules.fits(@center, after, resource))
+          and (rules.lacks_history(before, @runs, @policy) or rules.fits(@center, after, resource))
       }
   }
 
@@ -180,10 +180,11 @@ pub fn Trimmer.trim(self, source: [u8], file_name: Str) -> Trimmed {
     rules.is_rightly_sized(rules.judged(@center, asked), reread, resource, @runs, @policy)
   }
 
+  spec has_history = not rules.lacks_history(asked, @runs, @policy)
   prove every resource: Resource {
-    if planned.changes_anything() { rules.fits(@center, reread, resource) }
+    if has_history { rules.fits(@center, reread, resource) }
   } by {
-    if planned.changes_anything() {
+    if has_history {
       rules.written_job_fits(@center, asked, reread, planned.queue.name, resource)
     }
   }
