@@ -1,12 +1,6 @@
 # Notes
 
 ## Open questions
-- **What if a request that `--min-cut` would keep is too large for the chosen queue?** Say 4:10:00
-  would become 3:55:00, in a move to a queue that allows 4:00:00. The ticket keeps both the request
-  and the choice of queue, which would break rule 6. So that cut is made, however small. The other
-  way would be to give up the better queue.
-- **Should that cut be made even if nothing else in the script changes?** It isn't, since rule 6 is
-  only about changed scripts. So a script that's a little over its own queue's limit can stay so.
 - **Should `--min-cut` keep a `--mem-per-cpu` at which fewer tasks fit on the new queue's nodes?**
   Say `-n 32` moves to 64G nodes, where all 32 fit at the 2000M that it would be granted, but only
   29 at the 2200M that's kept. It's moved and kept, since rule 15 goes by the amount granted. The
@@ -20,7 +14,7 @@
 4. With too little history, my script doesn't change.
 5. My commands, comments and other options stay exactly as I wrote them, and my requests stay in my
    units.
-6. A script that was changed fits the queue that it's in.
+6. A script with enough history ends up fitting the queue that it's in, or else is refused.
 7. My script is never left half written.
 8. After a cut in time, my warning signal never comes before the peak of a comparable run.
 9. My memory request is never set below what a node of a comparable run may have held, given the

@@ -42,8 +42,8 @@ request gets no new comment and keeps any earlier one, and the report says:
 Time and memory are judged separately. Raises are made however small they are, and the job gets the
 queue that it would without the option. If nothing is left to change, the script is untouched.
 
-**There's one exception.** A script that changes has to fit its queue, so it still gets any cut that
-it needs for that. For example, 4:10:00 is cut to 3:55:00 in a move to a queue that allows 4:00:00.
+**There's one exception.** A request that's over the chosen queue's limit gets its cut, however
+small, even if nothing else changes. So 4:10:00 is cut to 3:55:00 in a queue that allows 4:00:00.
 
 ## What it reads
 
@@ -149,8 +149,9 @@ misread. A run's peak of memory is an estimate from its steps, and can be too lo
 - A request only changes if 3 comparable runs (or `--min-runs`) succeeded or ran out of that
   resource, and is only cut if that many succeeded. For memory, a success has to have been measured
   in full. If neither request has that history, the script doesn't change by a byte.
-- If a script changes, its queue has room for each request that jobtrim can adjust. If it lists
-  several queues, each of them has. That's with its tasks spread as thinly as the script allows.
+- If either request has that history and the script isn't refused, its queue has room for each
+  request that jobtrim can adjust. If it lists several queues, each of them has. That's with its
+  tasks spread as thinly as the script allows.
 
 **Proved, of the rest of the script:**
 - Everything from the script's first command onward is kept byte for byte.
@@ -168,8 +169,8 @@ follows suit is only tested.
   node with `--mem`, or fewer with `--mem-per-cpu`. That's at the amount that the new queue grants,
   and not at a larger one that `--min-cut` keeps.
 - `--min-cut` never changes the choice of a queue, holds back a raise or makes a request smaller. It
-  holds back every cut that's under the percentage, unless the script changes anyway and needs that
-  cut to fit its queue. It holds back no other cut, and none at 0.
+  holds back every cut that's under the percentage, unless the script needs that cut to fit its
+  queue. It holds back no other cut, and none at 0.
 
 **Checked on every rewrite,** before it's saved. The proofs rely on these checks, and if one fails,
 jobtrim stops and leaves the script as it was:

@@ -33,11 +33,9 @@ test "a request that a queue holds back says so" {
     == "time 180 -> 240: 0 successful runs, 3 killed at up to 03:00:00 (job 9); held to the queue's limit"
 }
 
-test "a small cut is measured to what the queue would have granted" {
+test "a small cut to the queue's limit is reported like any other" {
   runs = three_runs() + [finished(4 * hour, 1)]
-  expect said("-p short -t 250", runs, Policy { ..policy, min_cut: 5 })[0]
-    == "time stays 250: 4 successful runs, peak 04:00:00 (job 7); a cut to 240 is under 5%"
-  expect said("-p short -t 250", runs, Policy { ..policy, min_cut: 4 })[0]
+  expect said("-p short -t 250", runs, Policy { ..policy, min_cut: each(4, 5) })[0]
     == "time 250 -> 240: 4 successful runs, peak 04:00:00 (job 7); held to the queue's limit"
 }
 

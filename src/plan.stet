@@ -109,8 +109,8 @@ fn Choice.without_small_cut(self, min_cut: CutPercent) -> Choice {
   if is_small { Choice { ..self, after: @before, small_cut: @after } } else { self }
 }
 
-// Takes back the cuts of less than `min_cut`. But a script that changes has to fit its queue
-// (rule 6), so one that changes anyway still gets any cut that it needs for that.
+// Takes back the cuts of less than `min_cut`. But a script has to fit its queue (rule 6), so it
+// still gets any cut that it needs for that.
 fn Plan.without_small_cuts(self, job: Job, min_cut: CutPercent) -> Plan {
   claim if min_cut == 0 { result == self }  // Rule 12
 
@@ -120,11 +120,8 @@ fn Plan.without_small_cuts(self, job: Job, min_cut: CutPercent) -> Plan {
     memory: @memory?.without_small_cut(min_cut),
   }
 
-  if spared.changes_anything() {
-    if not spared.fits(job, :time) { spared.time = @time }
-    if not spared.fits(job, :memory) { spared.memory = @memory }
-  }
-
+  if not spared.fits(job, :time) { spared.time = @time }
+  if not spared.fits(job, :memory) { spared.memory = @memory }
   spared
 }
 
@@ -282,8 +279,7 @@ pub proof fn min_cut_only_takes_back_small_cuts(
       and actual.queue == plain.queue
       and (if plain.choice(resource) is some(usual) {
         is_kept = rules.is_small_cut(usual.before, usual.after, policy.min_cut)
-          and (allows(plain.queue, job, resource, usual.before)
-            or has_only_small_cuts(plain, policy.min_cut))
+          and allows(plain.queue, job, resource, usual.before)
         actual.choice(resource)?.after == if is_kept { usual.before } else { usual.after }
       })
   }
@@ -295,13 +291,5 @@ pub proof fn min_cut_only_takes_back_small_cuts(
       and actual.choice(resource) is some(choice)
       and choice.after >= usual.after
       and (if usual.after >= usual.before { choice == usual })
-  }
-}
-
-spec fn has_only_small_cuts(plan: Plan, percent: Int) -> Bool {
-  plan.queue.name == plan.old_queue and every resource: Resource {
-    if plan.choice(resource) is some(choice) {
-      choice.after == choice.before or rules.is_small_cut(choice.before, choice.after, percent)
-    }
   }
 }

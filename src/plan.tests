@@ -95,7 +95,7 @@ test "whatever a queue's limit, a signal only holds back a cut, and keeps all of
 }
 
 // These runs call for 3:40:00 and 60G, and short allows 4:00:00 and 64G.
-test "a small cut is made if a script that changes wouldn't fit its queue without it" {
+test "a small cut is made if a script wouldn't fit its queue without it" {
   runs = three_runs(3, 50)
   expect planned("-p normal -t 240 --mem=64G", runs, min_cut: 20) == "04:00:00 64G short"
   expect planned("-p normal -t 241 --mem=64G", runs, min_cut: 20) == "03:40:00 64G short"
@@ -104,7 +104,8 @@ test "a small cut is made if a script that changes wouldn't fit its queue withou
   expect planned("-p long,short -t 60 --mem=65G", runs, min_cut: 20) == "03:40:00 60G long,short"
 }
 
-test "small cuts alone don't change a script, even if it's over its queue's limits" {
-  expect planned("-p short -t 241 --mem=65G", three_runs(3, 50), min_cut: 20)
-    == "04:01:00 65G short"
+test "a request that's over its queue's limit is cut, even if nothing else changes" {
+  runs = three_runs(3, 50)
+  expect planned("-p short -t 241 --mem=65G", runs, min_cut: 20) == "03:40:00 60G short"
+  expect planned("-p short -t 240 --mem=65G", runs, min_cut: 20) == "04:00:00 60G short"
 }

@@ -403,8 +403,6 @@ fn modeled_min_cut(asked: Asked, plain: Requests, min_cut: MinCut) -> Requests {
   keeps_memory = before.memory * (100 - min_cut) / 100 < plain.memory < before.memory
   time = if keeps_time { before.time } else { plain.time }
   memory = if keeps_memory { before.memory } else { plain.memory }
-  if before == (Requests { ..plain, time, memory }) { return before }
-
   Requests {
     time: if fits(asked, Requests { ..plain, time }) { time } else { plain.time },
     memory: if fits(asked, Requests { ..plain, memory }) { memory } else { plain.memory },
@@ -412,7 +410,7 @@ fn modeled_min_cut(asked: Asked, plain: Requests, min_cut: MinCut) -> Requests {
   }
 }
 
-test "--min-cut only takes back small cuts, and a script that changes still fits" (
+test "--min-cut only takes back small cuts, and never stops a script from fitting" (
   asked: Asked,
   successes: Successes,
   others: List<Past>,
@@ -431,6 +429,7 @@ test "--min-cut only takes back small cuts, and a script that changes still fits
   expect after == modeled_min_cut(asked, plain, min_cut)
   expect after.time >= plain.time and after.memory >= plain.memory
   expect if after == asked.requests() { script == source.bytes } else { fits(asked, after) }
+  expect fits(asked, after) == fits(asked, plain)
   expect trimmer.trim(script, "fit").script == script
 }
 
