@@ -90,3 +90,19 @@ test "a run that's set aside isn't among those that had other CPUs" {
     "time stays 600: 0 successful runs; too little history, 3 runs are needed (3 had other CPUs, nodes or GPUs)",
   ]
 }
+
+test "every count of runs is written without commas" {
+  count = each(999, 1000, 12_345)
+  success = Run { ..finished(hour, 1), name: "fit2" }
+  kinds = [success, timed_out(2), Run { ..timed_out(2), id: "5" }, Run { ..success, cpus: 2 }]
+  runs = kinds.flat_map(run => List.filled(count, run))
+  options = "-t 600\n#JOBTRIM like fit*\n#JOBTRIM skip 5"
+  expect said(options, runs, Policy { ..policy, min_runs: 3 * count })[..2] == [
+    "runs: {2 * count} comparable, {count} of them by other names, {count} set aside",
+    "time stays 600: {count} successful runs, peak 01:00:00 (job 7 of fit2), "
+      + "{count} killed at up to 02:00:00 (job 9); "
+      + "too little history, {3 * count} runs are needed ({count} had other CPUs, nodes or GPUs)",
+  ]
+
+  expect hint("fit*", count).text.ends_with("would give it {count} successful runs")
+}

@@ -30,6 +30,6 @@ printf '#!/bin/sh\n#JOBTRIM like job*.sh\n#JOBTRIM skip %s\n#SBATCH -t 1440 --me
 
 "$PROGRAM" --history history.txt --queues queues.csv job100.sh job101.sh > out
 runs=${RUNS:-200000}
-tr -d , < out | grep -qxF "  hint: \"#JOBTRIM like job*.sh\" would give it $runs successful runs"
+grep -qxF "  hint: \"#JOBTRIM like job*.sh\" would give it $runs successful runs" out
 grep -qx "  runs: $runs comparable, $runs of them by other names, 0 set aside" out
 grep -qx '#SBATCH -t 180 --mem=2G' job101.sh
