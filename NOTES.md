@@ -121,6 +121,7 @@
   `; allows for --signal` when the time is cut, or stays with no other reason given.
 - `--min-cut` judges the amount that the chosen queue would grant. If it keeps a request, that's the
   only reason given. A small cut that's made to fit the queue is reported like any other cut.
+- Counts of runs are written without commas, in the report and in comments.
 - If `--headroom` is over 50, killed runs get that much too.
 
 **Queues**

@@ -45,10 +45,15 @@ fn describe_kills(job: Job, resource: Resource, samples: [Sample]) -> Text? {
   "{kills.size} killed at {if kills.size > 1 { "up to " } else { "" }}{job.show(resource, limit)} ({run})"
 }
 
+// with_noun would put commas in the count.
+fn successful_runs(count: Int) -> Text {
+  "{count} successful {if count == 1 { "run" } else { "runs" }}"
+}
+
 fn evidence(job: Job, resource: Resource, samples: [Sample]) -> Text {
   comparable = samples.filter(sample => sample.is_comparable)
   successes = comparable.count(sample => sample.is_measured_success())
-  var parts: List<Text> = [successes.with_noun("successful run", "successful runs")]
+  var parts: List<Text> = [successful_runs(successes)]
   if describe_peak(job, resource, comparable) is some(peak) { parts.push(peak) }
   if describe_kills(job, resource, comparable) is some(kills) { parts.push(kills) }
   parts.join(", ")
@@ -144,10 +149,9 @@ pub fn remarks(job: Job, plan: Plan, runs: [Run], policy: Policy) -> List<Remark
 }
 
 pub fn hint(like: Str, successes: Int) -> Remark {
-  runs = successes.with_noun("successful run", "successful runs")
   Remark {
     subject: "hint",
     is_change: false,
-    text: "hint: \"#JOBTRIM like {like}\" would give it {runs}",
+    text: "hint: \"#JOBTRIM like {like}\" would give it {successful_runs(successes)}",
   }
 }
