@@ -125,16 +125,17 @@ The proofs start from what was read: the runs in the history, the queue limits, 
 terms.
 
 So a rule holds for the runs as they were read. Whether a run succeeded, what hardware it had and
-how much memory it used are only tested, and [REVIEWS.md](REVIEWS.md) has cases where each is
-misread. A run's peak of memory is an estimate from its steps, and can be too low.
+how much memory it used are only tested. A run's peak of memory is an estimate from its steps, and
+can be too low. [REVIEWS.md](REVIEWS.md) has cases of that, of a run that's lost, and of ways to ask
+for a GPU that are read as none.
 
 **Proved, of the requests:**
 - A script that's saved was judged by all of your runs in the history, and by nobody else's.
 - A new request is never below the peak of a comparable run, under the job's own name or any that a
   `like` matches. No `skip` lets it go below the peak of a success. Only `since` can.
 - A new `--mem-per-cpu` covers that peak once it's multiplied by a node's CPUs. Multiplied by
-  `--cpus-per-task`, it also covers the largest task of each comparable run's numbered steps, or else
-  it's at least what that run had per CPU. Finding that task and that limit is only tested.
+  `--cpus-per-task`, it also covers the largest task of each comparable run's numbered steps, or
+  else it's at least what that run had per CPU. Finding that task and that limit is only tested.
 - A new memory request also covers the worst way that a run's tasks may have been spread over its
   nodes. That's unless the script calls for an even spread, or no listed queue has room for any
   other. Then every comparable run is taken to have been evenly spread.
@@ -182,6 +183,7 @@ jobtrim stops and leaves the script as it was:
   ended, the estimate of a node's memory from its steps, that a run listed twice counts once, which
   words in a script are its options, what hardware and lead those ask for, and what its `#JOBTRIM`
   lines say.
+- That a script is refused if a link gives it a second name.
 - Today's date, if `--today` isn't given.
 - That a script is trimmed at all, the amount of headroom, and which queue is chosen.
 - What the comments and the report say, including the count of runs, the hint and the warning of a

@@ -1,5 +1,10 @@
 # Reviews
 
+These have since been fixed, and the other points stand:
+- Of the first review: bugs 1 and 2, `--mem-per-cpu` for steps that run side by side, a GPU's model,
+  and the two questions on `--min-cut`.
+- Of the second: bugs 1 and 3, and bug 2 for `--mem`. Its raise of `--mem-per-cpu` is as it was.
+
 ## 2027-01-07, at 33c684e
 
 Four bugs, all seen in the built program. The first three make a wrong cut without warning. The
