@@ -246,12 +246,13 @@ pub fn Job.is_comparable(self, run: Run) -> Bool {
     :per_node(each) => i128(run.gpus) == i128(each) * i128(run.nodes)
   }
 
-  @goes_by(run.name)
-    and not @selection.sets_aside(run)
-    and has_same_gpus
-    and @gpu_models.may_match(run.gpu_models)
+  // A hint may ask this of every run, and the numbers are much quicker to compare than the names.
+  has_same_gpus
     and (@nodes is none or @nodes == run.nodes)
     and i128(run.cpus) == i128(@tasks) * i128(@cpus_per_task)
+    and @gpu_models.may_match(run.gpu_models)
+    and @goes_by(run.name)
+    and not @selection.sets_aside(run)
 }
 
 // A run's memory, measured as the request is, however the script lets its tasks be spread.
