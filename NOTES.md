@@ -1,36 +1,28 @@
 # Notes
 
-## Open questions
-- **Should `--min-cut` keep a `--mem-per-cpu` at which fewer tasks fit on the new queue's nodes?**
-  Say `-n 32` moves to 64G nodes, where all 32 fit at the 2000M that it would be granted, but only
-  29 at the 2200M that's kept. It's moved and kept, since rule 15 goes by the amount granted. The
-  other way would be to make that cut, however small.
-
 ## Rules that must always hold
-1. My request is never set below the peak of a comparable run that succeeded, under any of my names.
-   Only `since` can set a success aside.
-2. A resource that I recently ran out of, under any of my names, is never reduced.
-3. My request is never set to an amount at which a comparable run was killed, or to less.
+1. A new request covers every comparable run, under any of my names. Only `since` can set a success
+   aside.
+   - It's never below the peak of a run that succeeded.
+   - It's above any amount at which a run was killed.
+   - Memory is never below what a node may have held, given the queues' nodes. If my tasks count as
+     evenly spread, those of a run that had another number are taken to be too.
+   - `--mem-per-cpu` covers each task of a run's numbered steps, up to what that run had per CPU.
+2. A resource that I recently ran out of, under any of my names, is never reduced, even if I set
+   that run aside. A run that I set aside has no other effect on my requests.
+3. After a cut in time, my warning signal never comes before the peak of a comparable run.
 4. With too little history, my script doesn't change.
 5. My commands, comments and other options stay exactly as I wrote them, and my requests stay in my
    units.
 6. A script with enough history ends up fitting the queue that it's in, or else is refused.
 7. My script is never left half written.
-8. After a cut in time, my warning signal never comes before the peak of a comparable run.
-9. My memory request is never set below what a node of a comparable run may have held, given the
-   queues' nodes. If my tasks count as evenly spread, those of a run that had another number are
-   taken to be too.
-10. A run that I set aside has no effect on my requests, except that a resource that it recently ran
-    out of is never reduced.
-11. `--min-cut` never holds back a raise, and never makes my request smaller than it would be
-    without it.
-12. Without `--min-cut`, no cut is held back for being small.
-13. A run with an unfinished step of my own, or on a GPU model that's known not to be mine, never
-    counts as a success for my script.
-14. A new `--mem-per-cpu` covers each task of a comparable run's numbered steps, up to what that run
-    had per CPU.
-15. If I leave my number of nodes to Slurm, I'm never moved to a queue where more of my tasks fit on
-    a node if I use `--mem`, or where fewer do if I use `--mem-per-cpu`.
+8. A run with an unfinished step of my own, or on a GPU model that's known not to be mine, never
+   counts as a success for my script.
+9. `--min-cut` never holds back a raise, and never makes my request smaller than it would be
+   without it.
+10. If I leave my number of nodes to Slurm, I'm never moved to a queue where more of my tasks fit on
+    a node if I use `--mem`, or where fewer do if I use `--mem-per-cpu`. That's at the amount that
+    the new queue would grant, even if `--min-cut` keeps a larger one.
 
 ## Other rules
 **Runs**
@@ -129,7 +121,7 @@
   above, or if it asks for GPUs or other `--gres`, a constraint, a QOS, a reservation, a cluster,
   particular nodes, local disk or exclusive use. In a list, it has to fit every queue.
 - A job with enough history moves to an earlier queue that fits even if its requests don't change.
-- For rule 15, the tasks that fit on a node are at most all of the script's. They're counted by
+- For rule 10, the tasks that fit on a node are at most all of the script's. They're counted by
   CPUs, and with `--mem-per-cpu` by memory too, in both queues at the amount that the other would
   grant. A script with `--nodes`, `--ntasks-per-node` or just one task doesn't leave its nodes to
   Slurm. If the rule bars every queue that has room, the script is left alone, and that's reported.

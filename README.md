@@ -45,6 +45,9 @@ queue that it would without the option. If nothing is left to change, the script
 **There's one exception.** A request that's over the chosen queue's limit gets its cut, however
 small, even if nothing else changes. So 4:10:00 is cut to 3:55:00 in a queue that allows 4:00:00.
 
+With `--min-cut 20`, `-n 2 --mem-per-cpu=34G` can keep its 34G and move to 64G nodes. Only one task
+fits on such a node, so a process that needs 50G would be killed. Giving `--nodes=1` avoids this.
+
 ## What it reads
 
 **The history** is sacct's output, with the jobs' steps. Every run in it counts, so start it after

@@ -112,7 +112,7 @@ fn Choice.without_small_cut(self, min_cut: CutPercent) -> Choice {
 // Takes back the cuts of less than `min_cut`. But a script has to fit its queue (rule 6), so it
 // still gets any cut that it needs for that.
 fn Plan.without_small_cuts(self, job: Job, min_cut: CutPercent) -> Plan {
-  claim if min_cut == 0 { result == self }  // Rule 12
+  claim if min_cut == 0 { result == self }
 
   var spared = Plan {
     ..self,
@@ -166,7 +166,7 @@ pub fn make(job: Job, runs: [Run], center: [Queue], policy: Policy) -> Plan {
     }
   }
 
-  // Rule 15 goes by the memory that the queue would grant, even if --min-cut then keeps more.
+  // Rule 10 goes by the memory that the queue would grant, even if --min-cut then keeps more.
   claim if succeeds {
     if result.memory is some(memory) {
       granted = memory.small_cut else memory.after
@@ -223,7 +223,7 @@ fn no_room(job: Job, unchanged: Plan, has_unsafe_move: Bool) -> BadScript {
   BadScript { problem }
 }
 
-// Rule 10: a request needs just what it would if the runs that are set aside had never been. If one
+// Rule 2: a request needs just what it would if the runs that are set aside had never been. If one
 // of them recently ran out of the resource, that only stops it from going down.
 pub proof fn runs_set_aside_only_forbid_a_cut(
   job: Job,
@@ -265,7 +265,7 @@ pub proof fn runs_set_aside_only_forbid_a_cut(
   }
 }
 
-// Rule 11: how a plan compares with the one that there would be without --min-cut.
+// Rule 9: how a plan compares with the one that there would be without --min-cut.
 pub proof fn min_cut_only_takes_back_small_cuts(
   job: Job,
   resource: Resource,

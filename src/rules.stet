@@ -70,7 +70,7 @@ pub spec fn judged(center: [Queue], job: Job) -> Job {
   Job { ..job, fills_nodes_evenly: job.fills_nodes_evenly or is_full }
 }
 
-// Rule 9: a memory request is enough for a node with as many or as few tasks as it may have had.
+// For rule 1, memory is enough for a node with as many or as few tasks as it may have had.
 pub spec fn covers_any_spread(job: Job, amount: Int, run: Run) -> Bool {
   uneven = run.uneven else return true
   if job.fills_nodes_evenly { return true }
@@ -78,7 +78,7 @@ pub spec fn covers_any_spread(job: Job, amount: Int, run: Run) -> Bool {
   amount * job.cpus_per_task >= uneven.one_task_each and amount >= uneven.per_cpu
 }
 
-// Rule 14: a --mem-per-cpu gives a task what any of a run's numbered steps had one use, or else
+// For rule 1, a --mem-per-cpu gives a task what any of a run's numbered steps had one use, or else
 // gives the job all that the run had.
 pub spec fn covers_each_task(job: Job, amount: Int, run: Run) -> Bool {
   if job.is_memory_per_cpu {
@@ -86,7 +86,7 @@ pub spec fn covers_each_task(job: Job, amount: Int, run: Run) -> Bool {
   }
 }
 
-// Rules 1 and 3: a request is enough for a run's peak, and is above a limit that killed it.
+// Rule 1: a request is enough for a run's peak, and is above a limit that killed it.
 pub spec fn covers(job: Job, resource: Resource, amount: Int, run: Run) -> Bool {
   used = usage(run, resource)
   (if used.peak is some(peak) {
@@ -99,7 +99,7 @@ pub spec fn covers(job: Job, resource: Resource, amount: Int, run: Run) -> Bool 
     })
 }
 
-// Rule 8: the time before any warning signal is enough for a run.
+// Rule 3: the time before any warning signal is enough for a run.
 pub spec fn covers_before_signal(job: Job, resource: Resource, amount: Int, run: Run) -> Bool {
   if resource is :time and job.signal_lead is some(lead) { covers(job, :time, amount - lead, run) }
 }
@@ -207,7 +207,7 @@ pub spec fn node_holds(queue: Queue, job: Job, memory: Int, tasks: Int) -> Bool 
     and (if job.is_memory_per_cpu { cpus * memory <= queue.memory_per_node })
 }
 
-// Rule 15: where Slurm chooses the nodes, a move never parts tasks that could pool their
+// Rule 10: where Slurm chooses the nodes, a move never parts tasks that could pool their
 // --mem-per-cpu on one node, nor lets more of them share one --mem.
 pub spec fn is_safe_move(job: Job, home: Queue, other: Queue, memory: Int) -> Bool {
   opaque
@@ -223,7 +223,7 @@ pub spec fn is_same_job(a: Job, b: Job) -> Bool {
   Job { ..a, time: b.time, memory: b.memory, queue: b.queue } == b
 }
 
-// Rules 1 to 4, 8, 9 and 14, for one request of a job as it was `before` and as it is `after`.
+// Rules 1 to 4, for one request of a job as it was `before` and as it is `after`.
 pub spec fn is_rightly_sized(
   before: Job,
   after: Job,
