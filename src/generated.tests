@@ -2,6 +2,7 @@
 // Nothing here uses the program's logic. Amounts are in seconds and kibibytes.
 import time
 import ./fixtures { today }
+import ./sacct
 
 // The ranges reach a little past the largest queue's limits.
 type Minutes = Int where 1 <= it <= 11_000
@@ -414,7 +415,7 @@ pub fn Past.rows(self, id: Str, asked: Asked) -> Text {
 }
 
 pub fn sacct_output(asked: Asked, pasts: [Past]) -> Text {
-  var text = "JobID|JobName|User|State|End|Elapsed|Timelimit|ReqTRES|NTasks|NNodes|MaxRSS\n"
+  var text = "{sacct.heading}\n"
   for id, past in pasts { text.add(past.rows("{id}", asked)) }
   text
 }

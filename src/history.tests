@@ -1,4 +1,5 @@
-const header = "JobID|JobName|User|State|End|Elapsed|Timelimit|ReqTRES|NTasks|NNodes|MaxRSS"
+import ./sacct { heading }
+
 const today = Date { year: 2027, month: 1, day: 5 }
 
 fn job(state: Str, requested: Str = "cpu=4,mem=1000K,node=1", nodes: Int = 1) -> Text {
@@ -16,7 +17,7 @@ fn step(
   "7.0|python||{state}|2027-01-05T{end}:00|{elapsed}:00|||{tasks}|{nodes}|{max_rss}"
 }
 
-fn runs_of(rows: [Text]) -> List<Run> { read("{header}\n{rows.join("\n")}\n") }
+fn runs_of(rows: [Text]) -> List<Run> { read("{heading}\n{rows.join("\n")}\n") }
 
 fn only_run(rows: [Text]) -> Run {
   [run] = runs_of(rows) else panic("the test has one run")
@@ -230,7 +231,7 @@ test "a running job shows its time so far, and a waiting one shows nothing" {
 
 test "a run that's exported twice counts once" {
   done = job("COMPLETED")
-  expect only_run([done, header, done, step("300K"), done, step("200K")]).memory.peak
+  expect only_run([done, heading, done, step("300K"), done, step("200K")]).memory.peak
     == between(300, 300)
 }
 
@@ -296,7 +297,7 @@ test "a kill counts if either export of a run shows it" {
 }
 
 test "columns are found by name, and a job's name may have a bar" {
-  text = "Extra|{header}\r\nx|{job("COMPLETED").replace("fit", "a|b")}\r\n"
+  text = "Extra|{heading}\r\nx|{job("COMPLETED").replace("fit", "a|b")}\r\n"
   expect read(text).map(run => (run.name, run.user)) == [("a|b", "ann")]
 }
 
@@ -325,14 +326,14 @@ test "damage is refused, with its line" {
 }
 
 test "a history that stops in the middle of its last figure is refused" {
-  expect read("{header}\n{job("COMPLETED")}\n{step("41943")}") fails BadHistory {
+  expect read("{heading}\n{job("COMPLETED")}\n{step("41943")}") fails BadHistory {
     line: 3,
     problem: "the row may be cut short, since no newline ends it",
   }
 }
 
 test "wherever a history stops, nothing is learned from a part of a row" {
-  rows = [header, job("TIMEOUT"), step("41943040K"), step("1.50G"), job("COMPLETED"), step("9K")]
+  rows = [heading, job("TIMEOUT"), step("41943040K"), step("1.50G"), job("COMPLETED"), step("9K")]
   ending = each("\n", "\r\n")
   whole = rows.join(ending) + ending
   for size in 0..=whole.size {
@@ -343,7 +344,7 @@ test "wherever a history stops, nothing is learned from a part of a row" {
 }
 
 test "no damage causes a panic" (position: u16, new_text: Text) {
-  text = "{header}\n{job("TIMEOUT")}\n{step("1.5M", state: "OUT_OF_MEMORY")}\n"
+  text = "{heading}\n{job("TIMEOUT")}\n{step("1.5M", state: "OUT_OF_MEMORY")}\n"
   at = Int(position) % text.size
   _ = read("{text[..at]}{new_text}{text[at + 1..]}") catch _ { [] }
 }

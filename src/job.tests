@@ -1,5 +1,6 @@
 import ./fixtures { finished, job_with, used }
 import ./history { Uneven }
+import ./sacct
 
 fn layout(options: Str) -> (Count?, Count, Count) {
   job = job_with(options)
@@ -148,8 +149,7 @@ fn run_on(all: [Cards], has_total: Bool) -> Run {
     requested.add(",gres/gpu={all.sum(cards => Int(cards.count))}")
   }
 
-  heading = "JobID|JobName|User|State|End|Elapsed|Timelimit|ReqTRES|NTasks|NNodes|MaxRSS"
-  history.read("{heading}\n7|fit|ann|COMPLETED|2027-01-05T12:00:00|9|9|{requested}||1|\n")[0]
+  history.read(sacct.export([sacct.ran("7", requested: requested)]))[0]
 }
 
 test "a run is comparable if it had as many GPUs, unless their models are known to differ" (

@@ -5,19 +5,22 @@ import server/scenarios {
   write_file,
 }
 import ./fixtures { queue_limits }
+import ./sacct { Step, ran, three_times }
 
 const inputs = "--history runs --queues queues --today 2027-01-07"
 
-const past_runs = """
-  JobID|JobName|User|State|End|Elapsed|Timelimit|ReqTRES|NTasks|NNodes|MaxRSS
-  1|fit.sh|ann|COMPLETED|2027-01-02T12:00:00|01:00:00|2-00:00:00|cpu=1,mem=64G,node=1||1|
-  1.batch|batch||COMPLETED|2027-01-02T12:00:00|01:00:00|||1|1|10G
-  2|fit.sh|ann|COMPLETED|2027-01-03T12:00:00|00:50:00|2-00:00:00|cpu=1,mem=64G,node=1||1|
-  2.batch|batch||COMPLETED|2027-01-03T12:00:00|00:50:00|||1|1|9G
-  3|fit.sh|ann|COMPLETED|2027-01-04T12:00:00|00:40:00|2-00:00:00|cpu=1,mem=64G,node=1||1|
-  3.batch|batch||COMPLETED|2027-01-04T12:00:00|00:40:00|||1|1|8G
+const one_cpu = "cpu=1,mem=64G,node=1"
 
-  """
+// Three successes on one CPU. The first took `longest`, and used the most memory.
+fn small_runs(name: Str = "fit.sh", longest: Str = "01:00:00") -> List<Text> {
+  [
+    ran("1", "2027-01-02", longest, "10G", name, requested: one_cpu),
+    ran("2", "2027-01-03", "00:50:00", "9G", name, requested: one_cpu),
+    ran("3", "2027-01-04", "00:40:00", "8G", name, requested: one_cpu),
+  ]
+}
+
+fn write_runs(runs: [Text]) { write_file("runs", sacct.export(runs)) }
 
 const original = "#!/bin/sh\n#SBATCH -p long -t 48:00:00 --mem=64G\nrun\n"
 
@@ -37,7 +40,11 @@ fn with_tool(scene: fn()) {
   scenarios.run(
     main,
     autostart: false,
-    files: [("runs", past_runs), ("queues", queue_limits), ("jobs/fit.sh", original)],
+    files: [
+      ("runs", sacct.export(small_runs())),
+      ("queues", queue_limits),
+      ("jobs/fit.sh", original),
+    ],
     scene,
   )
 }
@@ -66,14 +73,16 @@ test "a dry run shows the difference, and writes nothing" with scenarios {
   })
 }
 
+fn timed_out(end: Str) -> Text {
+  limit = "00:10:00"
+  ran("4", end, limit, name: "fit.sh", state: "TIMEOUT", time_limit: limit, requested: "cpu=1")
+}
+
 test "the options set the policy" with scenarios {
   with_tool(() => {
     expect first_remark("--headroom 100").starts_with("time 48:00:00 -> 02:00:00")
     expect first_remark("--min-runs 4").contains("too little history")
-    write_file(
-      "runs",
-      past_runs + "4|fit.sh|ann|TIMEOUT|2027-01-01T12:00:00|00:10:00|00:10:00|cpu=1||1|\n",
-    )
+    write_runs(small_runs() + [timed_out("2027-01-01")])
     expect first_remark("--recent-days 6").ends_with("not cut, since job 4 ran out on 2027-01-01")
     expect first_remark("--recent-days 5").starts_with("time 48:00:00 -> 01:15:00")
   })
@@ -82,10 +91,7 @@ test "the options set the policy" with scenarios {
 // The machine's clock shows 09:00 UTC on 2027-03-01, which is still 28 February in Hawaii.
 test "days are counted from the local date, as the history's are" with scenarios {
   with_tool(() => {
-    write_file(
-      "runs",
-      past_runs + "4|fit.sh|ann|TIMEOUT|2027-01-29T23:30:00|00:10:00|00:10:00|cpu=1||1|\n",
-    )
+    write_runs(small_runs() + [timed_out("2027-01-29T23:30:00")])
     arguments = "--history runs --queues queues -n jobs/fit.sh"
     expect run_command("TZ=HST10 {arguments}").stdout.contains("not cut, since job 4 ran out")
     expect run_command("TZ=Europe/Paris {arguments}").stdout.contains("time 48:00:00 -> 01:15:00")
@@ -96,14 +102,12 @@ test "days are counted from the local date, as the history's are" with scenarios
 
 test "memory isn't cut to what a job's shell used, when its work wasn't measured" with scenarios {
   with_tool(() => {
-    var runs = past_runs.lines()[0] + "\n"
-    times = "COMPLETED|2027-01-02T12:00:00|01:00:00"
-    for id in 1..=3 {
-      runs.add("{id}|fit.sh|ann|{times}|2-00:00:00|cpu=1,mem=64G,node=1||1|\n")
-      runs.add("{id}.batch|batch||{times}|||1|1|5120K\n{id}.0|python||{times}|||1|1|\n")
-    }
-
-    write_file("runs", runs)
+    steps = [Step { name: "batch", max_rss: "5120K" }, Step { max_rss: "" }]
+    write_runs(
+      three_times(
+        id => ran(id, elapsed: "01:00:00", name: "fit.sh", requested: one_cpu, steps: steps)
+      )
+    )
     expect run_command("{inputs} jobs/fit.sh").exit_code == 0
     expect read_file("jobs/fit.sh")?.lines()[1] == "#SBATCH -p short -t 01:15:00 --mem=64G"
   })
@@ -111,10 +115,8 @@ test "memory isn't cut to what a job's shell used, when its work wasn't measured
 
 test "only one person's runs are used" with scenarios {
   with_tool(() => {
-    write_file(
-      "runs",
-      past_runs + "4|fit.sh|bo|COMPLETED|2027-01-01T12:00:00|09:00:00|10:00:00|cpu=1||1|\n",
-    )
+    other = ran("4", "2027-01-01", "09:00:00", name: "fit.sh", user: "bo", requested: "cpu=1")
+    write_runs(small_runs() + [other])
     expect run_command("{inputs} jobs/fit.sh") == CommandResult {
       exit_code: 2,
       stderr: "jobtrim: the history has several people's runs, so choose one with --user\n",
@@ -144,7 +146,7 @@ test "bad input stops the run before any script is touched" with scenarios {
       == 2
     expect run_command("--history runs --queues runs jobs/fit.sh")
       == CommandResult { exit_code: 2, stderr: "jobtrim: runs: there's no column name\n" }
-    write_file("runs", past_runs + "4|fit.sh|ann|COMP")
+    write_runs(small_runs() + ["4|fit.sh|ann|COMP"])
     expect run_command("{inputs} jobs/fit.sh") == CommandResult {
       exit_code: 2,
       stderr: "jobtrim: runs: line 8: the row has too few cells\n",
@@ -163,17 +165,15 @@ test "two commands at once act as if one ran after the other" with scenarios {
   with_tool(() => check_concurrent("{inputs} jobs/fit.sh", "{inputs} {second} jobs/fit.sh"))
 }
 
-// Three runs of "align", as in example/history.txt.
-const align_runs = """
-  JobID|JobName|User|State|End|Elapsed|Timelimit|ReqTRES|NTasks|NNodes|MaxRSS
-  4101|align|ann|COMPLETED|2026-12-14T16:20:41|02:10:05|5-00:00:00|cpu=8,mem=120G,node=1||1|
-  4101.batch|batch||COMPLETED|2026-12-14T16:20:41|02:10:05|||1|1|9122304K
-  4138|align|ann|COMPLETED|2026-12-18T11:02:13|02:41:37|5-00:00:00|cpu=8,mem=120G,node=1||1|
-  4138.batch|batch||COMPLETED|2026-12-18T11:02:13|02:41:37|||1|1|11744051K
-  4175|align|ann|COMPLETED|2027-01-04T13:45:09|01:58:52|5-00:00:00|cpu=8,mem=120G,node=1||1|
-  4175.batch|batch||COMPLETED|2027-01-04T13:45:09|01:58:52|||1|1|8808038K
-
-  """
+// Three successes on 8 CPUs, as in example/history.txt. The second took `longest`.
+fn align_runs(longest: Str = "02:41:37") -> List<Text> {
+  requested = "cpu=8,mem=120G,node=1"
+  [
+    ran("4101", "2026-12-14", "02:10:05", "9122304K", "align", requested: requested),
+    ran("4138", "2026-12-18", longest, "11744051K", "align", requested: requested),
+    ran("4175", "2027-01-04", "01:58:52", "8808038K", "align", requested: requested),
+  ]
+}
 
 const align_time = "3 successful runs, peak 02:41:37 (job 4138)"
 const align_memory = "3 successful runs, peak 11.2G (job 4138)"
@@ -192,7 +192,7 @@ fn report_on(heading: Str, remarks: [Text]) -> Text {
 
 test "a cut leaves time for the job to end before its warning signal" with scenarios {
   with_tool(() => {
-    write_file("runs", align_runs)
+    write_runs(align_runs())
     write_file("a.sh", align_script("--signal=B:USR1@3600 -p long -t 5-00:00:00 --mem=120G"))
     cuts: List<Text> = [
       "time 5-00:00:00 -> 0-04:15:00: {align_time}; allows for --signal",
@@ -219,7 +219,7 @@ test "a cut leaves time for the job to end before its warning signal" with scena
 
 test "to fit a queue, a cut gives up headroom, but none of a signal's lead" with scenarios {
   with_tool(() => {
-    write_file("runs", align_runs)
+    write_runs(align_runs())
     write_file("queues", "{queue_limits.lines()[0]}\nshort*,4:00:00,128G,32,4,yes\n")
     too_early = align_script("--signal=B:USR1@7200 -t 5-00:00:00 --mem=120G")
     write_file("a.sh", too_early.replace("@7200", "@3600"))
@@ -243,7 +243,7 @@ test "to fit a queue, a cut gives up headroom, but none of a signal's lead" with
 
 test "a script is left alone if its signal can't be read" with scenarios {
   with_tool(() => {
-    write_file("runs", align_runs)
+    write_runs(align_runs())
     source = align_script("--signal=USR1@soon -p long -t 5-00:00:00 --mem=120G")
     write_file("a.sh", source)
     expect run_command("{inputs} a.sh") == CommandResult {
@@ -266,7 +266,7 @@ table Warned | signal: Str            | before: Int | after: Int | note: Str {
 test "any signal limits a cut, and none adds to a raise" with scenarios {
   warned = each(Warned.all)
   with_tool(() => {
-    write_file("runs", past_runs.replace("|01:00:00|", "|00:58:30|"))
+    write_runs(small_runs(longest: "00:58:30"))
     options = "#SBATCH {warned.signal} -p short --mem=10G"
     write_file("jobs/fit.sh", "{options} -t {warned.before}\n")
     stays = warned.after == warned.before
@@ -286,20 +286,21 @@ test "any signal limits a cut, and none adds to a raise" with scenarios {
 }
 
 fn mpi_script(options: Str, remarks: [Text] = []) -> Text {
-  "#!/bin/bash\n#SBATCH -J mpi -N 4 -n 128 {options}\n{comments_on(remarks)}srun ./x\n"
+  "#!/bin/bash\n#SBATCH -J fit -N 4 -n 128 {options}\n{comments_on(remarks)}srun ./x\n"
 }
 
-fn mpi_run(id: Int, state: Str, per_task: Str) -> Text {
-  end = "2026-11-0{id}T10:00:00"
-  "{id}|mpi|ann|{state}|{end}|01:00:00|04:00:00|cpu=128,mem=240G,node=4||4|\n"
-    + "{id}.batch|batch||COMPLETED|{end}|01:00:00|||1|1|5000K\n"
-    + "{id}.0|x||{state}|{end}|00:59:00|||128|4|{per_task}\n"
+// A run whose 128 tasks filled 4 nodes, with 60G on each.
+fn on_full_nodes(id: Str, per_task: Str = "500M", state: Str = "COMPLETED") -> Text {
+  requested = "cpu=128,mem=240G,node=4"
+  ran(id, "2026-11-0{id}", "01:00:00", state: state, requested: requested, nodes: 4, steps: [
+    Step { name: "batch", max_rss: "5000K", state: "COMPLETED" },
+    Step { max_rss: per_task, tasks: 128, nodes: 4, elapsed: "00:59:00" },
+  ])
 }
 
 // Trims a script after three successes at 500M a task and `other_runs`. It ends up with `options`.
-fn expect_mpi(other_runs: Str, options: Str, memory: Str, queue: Str) {
-  successes = [1, 2, 3].map(id => mpi_run(id, "COMPLETED", "500M")).join("")
-  write_file("runs", "{past_runs.lines()[0]}\n{successes}{other_runs}")
+fn expect_mpi(other_runs: [Text], options: Str, memory: Str, queue: Str) {
+  write_runs(three_times(id => on_full_nodes(id)) + other_runs)
   write_file("mpi.sh", mpi_script("-p normal -t 4:00:00 --mem=60G"))
   remarks: List<Text> = [
     "time 4:00:00 -> 1:15:00: 3 successful runs, peak 01:00:00 (job 1)",
@@ -314,7 +315,7 @@ fn expect_mpi(other_runs: Str, options: Str, memory: Str, queue: Str) {
 test "a job that fills its nodes is cut to what a full node held" with scenarios {
   with_tool(
     () => expect_mpi(
-      "",
+      [],
       "-p short -t 1:15:00 --mem=19G",
       "memory 60G -> 19G: 3 successful runs, peak up to 15.7G (job 1)",
       "queue normal -> short: the best fit for these requests",
@@ -325,7 +326,7 @@ test "a job that fills its nodes is cut to what a full node held" with scenarios
 test "a job that fills its nodes is raised from what a full node was killed at" with scenarios {
   with_tool(
     () => expect_mpi(
-      mpi_run(4, "OUT_OF_MEMORY", "1900M"),
+      [on_full_nodes("4", "1900M", "OUT_OF_MEMORY")],
       "-p normal -t 1:15:00 --mem=90G",
       "memory 60G -> 90G: 3 successful runs, peak up to 15.7G (job 1), 1 killed at 60G (job 4)",
       "queue stays normal",
@@ -337,23 +338,12 @@ test "a job doesn't fill its nodes if even a closed queue has larger ones" with 
   with_tool(() => {
     write_file("queues", "{queue_limits}\nwide, 1-00:00:00, 256G, 64, 4, no\n")
     expect_mpi(
-      "",
+      [],
       "-p short -t 1:15:00 --mem=60G",
       "memory stays 60G: 3 successful runs, peak up to 61.1G (job 1)",
       "queue normal -> short: the best fit for these requests",
     )
   })
-}
-
-// A job's row and its batch step's. It asked for 8 CPUs, 64G and 2 days.
-fn run_rows(id: Str, name: Str, state: Str, end: Str, elapsed: Str, max_rss: Str) -> Text {
-  ending = "{state}|{end}{if end.size == 10 { "T12:00:00" } else { "" }}|{elapsed}"
-  "{id}|{name}|ann|{ending}|2-00:00:00|cpu=8,mem=64G,node=1||1|\n"
-    + "{id}.batch|batch||{ending}|||1|1|{max_rss}\n"
-}
-
-fn write_runs(rows: [Text]) {
-  write_file("runs", "{past_runs.lines()[0]}\n{rows.join("")}")
 }
 
 // A script that runs on 8 CPUs, with some #JOBTRIM lines among its #SBATCH lines.
@@ -376,21 +366,19 @@ const copied = "-p long -t 5-00:00:00 --mem=120G"
 // Copies of one script that each ran once, and some runs that only look like them.
 fn runs_of_copies() -> List<Text> {
   [
-    run_rows("4101", "align_s1", "COMPLETED", "2026-12-14", "02:10:05", "9122304K"),
-    run_rows("4138", "align_s2", "COMPLETED", "2026-12-18", "02:41:37", "11744051K"),
-    run_rows("4175", "align_s3", "COMPLETED", "2027-01-04", "01:58:52", "8808038K"),
-    run_rows("4180", "realign_s1", "COMPLETED", "2026-12-20", "1-06:00:00", "100G"),
-    run_rows("4181", "align_s9", "COMPLETED", "2026-12-21", "20:00:00", "90G")
-      .replace("cpu=8", "cpu=16"),
-    run_rows("4182", "Align_s7", "COMPLETED", "2026-12-22", "22:00:00", "95G"),
-    run_rows("4183", "align_s1", "COMPLETED", "2026-12-23", "3-00:00:00", "110G")
-      .replace("ann", "bob"),
+    ran("4101", "2026-12-14", "02:10:05", "9122304K", "align_s1"),
+    ran("4138", "2026-12-18", "02:41:37", "11744051K", "align_s2"),
+    ran("4175", "2027-01-04", "01:58:52", "8808038K", "align_s3"),
+    ran("4180", "2026-12-20", "1-06:00:00", "100G", "realign_s1"),
+    ran("4181", "2026-12-21", "20:00:00", "90G", "align_s9", requested: "cpu=16,mem=64G,node=1"),
+    ran("4182", "2026-12-22", "22:00:00", "95G", "Align_s7"),
+    ran("4183", "2026-12-23", "3-00:00:00", "110G", "align_s1", user: "bob"),
   ]
 }
 
 test "runs that match a like line count as the job's own, each once" with scenarios {
   with_tool(() => {
-    pilot = run_rows("4190", "pilot", "COMPLETED", "2026-12-01", "01:00:00", "20G")
+    pilot = ran("4190", "2026-12-01", "01:00:00", "20G", "pilot")
     write_runs(runs_of_copies() + [pilot])
     marks = [
       "like align_s*  # realign_s1 is another program",
@@ -420,10 +408,24 @@ test "a kill under another of the job's names counts, and is cited by that name"
   with_tool(() => {
     write_runs(
       runs_of_copies() + [
-        run_rows("4090", "align_s6", "TIMEOUT", "2026-11-02", "04:00:10", "9G")
-          .replace("2-00:00:00", "04:00:00"),
-        run_rows("4186", "align_s7", "OUT_OF_MEMORY", "2027-01-02", "00:20:00", "8G")
-          .replace("cpu=8,mem=64G", "cpu=4,mem=8G"),
+        ran(
+          "4090",
+          "2026-11-02",
+          "04:00:10",
+          "9G",
+          "align_s6",
+          state: "TIMEOUT",
+          time_limit: "04:00:00",
+        ),
+        ran(
+          "4186",
+          "2027-01-02",
+          "00:20:00",
+          "8G",
+          "align_s7",
+          state: "OUT_OF_MEMORY",
+          requested: "cpu=4,mem=8G,node=1",
+        ),
       ]
     )
 
@@ -441,7 +443,7 @@ test "a kill under another of the job's names counts, and is cited by that name"
 test "a run's name can't put a control character in a script" with scenarios {
   with_tool(() => {
     name = "a\r\u{0}\u{1b}"
-    write_runs(["1", "2", "3"].map(id => run_rows(id, name, "COMPLETED", "2027-01-02", "60", "1G")))
+    write_runs(three_times(id => ran(id, "2027-01-02", "60", "1G", name)))
     write_file("a.sh", marked_script("fit", ["like a*"], "-t 600"))
     expect run_command("{inputs} a.sh").exit_code == 0
     expect read_file("a.sh") == marked_script("fit", ["like a*"], "-t 75", [
@@ -456,14 +458,13 @@ const moved_to_short = "queue normal -> short: the best fit for these requests"
 test "runs that ended before the day of a since line are set aside" with scenarios {
   with_tool(() => {
     write_runs([
-      run_rows("500", "fit", "OUT_OF_MEMORY", "2026-10-10", "00:10:00", "64G"),
-      run_rows("510", "fit", "COMPLETED", "2026-11-15", "05:00:00", "40G")
-        .replace("cpu=8", "cpu=4"),
-      run_rows("520", "fit", "COMPLETED", "2026-11-30T23:59:59", "09:00:00", "50G"),
-      run_rows("530", "fit", "COMPLETED", "2026-12-01T00:00:00", "01:00:00", "5G"),
-      run_rows("540", "fit", "COMPLETED", "2026-12-11", "00:55:00", "4G"),
-      run_rows("550", "fit", "COMPLETED", "2026-12-12", "00:50:00", "3G"),
-      run_rows("560", "fit", "RUNNING", "Unknown", "01:40:00", ""),
+      ran("500", "2026-10-10", "00:10:00", "64G", state: "OUT_OF_MEMORY"),
+      ran("510", "2026-11-15", "05:00:00", "40G", requested: "cpu=4,mem=64G,node=1"),
+      ran("520", "2026-11-30T23:59:59", "09:00:00", "50G"),
+      ran("530", "2026-12-01T00:00:00", "01:00:00", "5G"),
+      ran("540", "2026-12-11", "00:55:00", "4G"),
+      ran("550", "2026-12-12", "00:50:00", "3G"),
+      ran("560", "Unknown", "01:40:00", "", state: "RUNNING"),
     ])
 
     marks = ["since 2026-12-20", "since 2026-12-01"]
@@ -486,16 +487,16 @@ test "runs that ended before the day of a since line are set aside" with scenari
 
 fn runs_after_a_fix() -> List<Text> {
   [
-    run_rows("710", "fit", "COMPLETED", "2026-12-28", "01:00:00", "5G"),
-    run_rows("720", "fit", "COMPLETED", "2026-12-29", "00:55:00", "4G"),
-    run_rows("730", "fit", "COMPLETED", "2026-12-30", "00:50:00", "3G"),
+    ran("710", "2026-12-28", "01:00:00", "5G"),
+    ran("720", "2026-12-29", "00:55:00", "4G"),
+    ran("730", "2026-12-30", "00:50:00", "3G"),
   ]
 }
 
 test "a recent kill that's set aside causes no raise, but still forbids a cut" with scenarios {
   mark = each("since 2026-12-27", "skip 700")
   with_tool(() => {
-    killed = run_rows("700", "fit", "OUT_OF_MEMORY", "2026-12-20", "03:00:00", "64G")
+    killed = ran("700", "2026-12-20", "03:00:00", "64G", state: "OUT_OF_MEMORY")
     write_runs([killed] + runs_after_a_fix())
     expect_trimmed("fit", [mark], generous, "-p short -t 0-01:15:00 --mem=64G", [
       "runs: 3 comparable, 0 of them by other names, 1 set aside",
@@ -510,14 +511,14 @@ test "a recent kill that's set aside causes no raise, but still forbids a cut" w
 test "runs on a skip line are set aside, unless they succeeded" with scenarios {
   with_tool(() => {
     write_runs([
-      run_rows("601", "fit", "COMPLETED", "2026-12-10", "00:50:00", "3G"),
-      run_rows("602", "fit", "COMPLETED", "2026-12-11", "00:55:00", "4G"),
-      run_rows("610_1", "fit", "COMPLETED", "2026-12-12", "01:00:00", "5G"),
-      run_rows("610_2", "fit", "CANCELLED by 7", "2026-12-13", "20:00:00", "6G"),
-      run_rows("610_3", "fit", "FAILED", "2026-12-13", "10:00:00", "30G"),
-      run_rows("620", "fit", "CANCELLED by 7", "2026-12-20", "1-20:00:00", "4G"),
-      run_rows("6200", "fit", "FAILED", "2026-12-21", "01:15:00", "2G"),
-      run_rows("630", "other", "FAILED", "2026-12-22", "09:00:00", "50G"),
+      ran("601", "2026-12-10", "00:50:00", "3G"),
+      ran("602", "2026-12-11", "00:55:00", "4G"),
+      ran("610_1", "2026-12-12", "01:00:00", "5G"),
+      ran("610_2", "2026-12-13", "20:00:00", "6G", state: "CANCELLED by 7"),
+      ran("610_3", "2026-12-13", "10:00:00", "30G", state: "FAILED"),
+      ran("620", "2026-12-20", "1-20:00:00", "4G", state: "CANCELLED by 7"),
+      ran("6200", "2026-12-21", "01:15:00", "2G", state: "FAILED"),
+      ran("630", "2026-12-22", "09:00:00", "50G", "other", state: "FAILED"),
     ])
 
     marks = ["skip 620 602  # 620 hung", "skip 610 630 999"]
@@ -558,9 +559,9 @@ test "a bad #JOBTRIM line refuses its script, unless it's after a command" with 
       moved_to_short,
     ]
 
-    ran = run_command("{inputs} a.sh b.sh")
-    expect ran.exit_code == 1 and ran.stdout == report_on("b.sh: changed", cuts)
-    expect ran.stderr.starts_with("jobtrim: a.sh: left alone: #JOBTRIM ")
+    outcome = run_command("{inputs} a.sh b.sh")
+    expect outcome.exit_code == 1 and outcome.stdout == report_on("b.sh: changed", cuts)
+    expect outcome.stderr.starts_with("jobtrim: a.sh: left alone: #JOBTRIM ")
     expect read_file("a.sh") == refused
     expect read_file("b.sh")
       == marked_script("fit", [], "-p short -t 0-01:15:00 --mem=6G", cuts).replace("./x\n", ignored)
@@ -569,7 +570,7 @@ test "a bad #JOBTRIM line refuses its script, unless it's after a command" with 
 
 test "a copy with too little history is told which like line would give it enough" with scenarios {
   with_tool(() => {
-    failed = run_rows("4185", "align_s5", "FAILED", "2027-01-05", "00:00:40", "20M")
+    failed = ran("4185", "2027-01-05", "00:00:40", "20M", "align_s5", state: "FAILED")
     write_runs(runs_of_copies() + [failed])
     too_little = "too little history, 3 runs are needed"
     expect_trimmed("align_s40", [], copied, copied, [
@@ -608,7 +609,7 @@ test "a hint goes by --min-runs, and is only for a script with no #JOBTRIM line"
 }
 
 // These call for 2:50:00 and 13800M.
-fn steady_runs() -> Text { align_runs.replace("02:41:37", "02:20:00") }
+fn steady_runs() -> List<Text> { align_runs(longest: "02:20:00") }
 
 const steady_time = "3 successful runs, peak 02:20:00 (job 4138)"
 
@@ -623,7 +624,7 @@ fn expect_min_cut(percent: Int, before: Str, after: Str, remarks: [Text]) {
 
 test "a cut under --min-cut isn't made, and time and memory are judged separately" with scenarios {
   with_tool(() => {
-    write_file("runs", steady_runs())
+    write_runs(steady_runs())
     expect_min_cut(10, "-t 3:00:00 --mem=15G", "-t 3:00:00 --mem=15G", [
       "time stays 3:00:00: {steady_time}; a cut to 2:50:00 is under 10%",
       "memory stays 15G: {align_memory}; a cut to 14G is under 10%",
@@ -648,7 +649,7 @@ test "a cut under --min-cut isn't made, and time and memory are judged separatel
 
 test "a cut of exactly --min-cut is made" with scenarios {
   with_tool(() => {
-    write_file("runs", steady_runs())
+    write_runs(steady_runs())
     expect_min_cut(15, "-t 200 --mem=16235M", "-t 170 --mem=16235M", [
       "time 200 -> 170: {steady_time}",
       "memory stays 16235M: {align_memory}; a cut to 13800M is under 15%",
@@ -663,7 +664,7 @@ test "a cut of exactly --min-cut is made" with scenarios {
 
 test "a request that's over its own queue's limit gets its cut, however small" with scenarios {
   with_tool(() => {
-    write_file("runs", steady_runs())
+    write_runs(steady_runs())
     memory = "memory stays 15G: {align_memory}; a cut to 14G is under 50%"
     expect_min_cut(50, "-t 4:10:00 --mem=15G", "-t 2:50:00 --mem=15G", [
       "time 4:10:00 -> 2:50:00: {steady_time}",
@@ -679,7 +680,7 @@ test "a request that's over its own queue's limit gets its cut, however small" w
 
 test "a raise is made, however far under --min-cut it is" with scenarios {
   with_tool(() => {
-    write_file("runs", steady_runs())
+    write_runs(steady_runs())
     expect_min_cut(100, "-t 165 --mem=60G", "-t 170 --mem=60G", [
       "time 165 -> 170: {steady_time}",
       "memory stays 60G: {align_memory}; a cut to 14G is under 100%",
@@ -694,7 +695,7 @@ test "a raise is made, however far under --min-cut it is" with scenarios {
 
 test "--min-cut judges a cut with its signal's lead, and has the last word" with scenarios {
   with_tool(() => {
-    write_file("runs", steady_runs())
+    write_runs(steady_runs())
     kept = "--signal=USR1@600 -t 190 --mem-per-cpu=1900"
     expect_min_cut(10, kept, kept, [
       "time stays 190: {steady_time}; a cut to 180 is under 10%",
@@ -712,15 +713,23 @@ test "--min-cut judges a cut with its signal's lead, and has the last word" with
 test "--min-cut isn't mentioned for a request that wouldn't have been cut" with scenarios {
   with_tool(() => {
     kept = "-t 3:00:00 --mem=15G"
-    killed = run_rows("4180", "align", "OUT_OF_MEMORY", "2027-01-05", "00:04:10", "4190000K")
-    write_file("runs", steady_runs() + killed.replace("mem=64G", "mem=4G"))
+    killed = ran(
+      "4180",
+      "2027-01-05",
+      "00:04:10",
+      "4190000K",
+      "align",
+      state: "OUT_OF_MEMORY",
+      requested: "cpu=8,mem=4G,node=1",
+    )
+    write_runs(steady_runs() + [killed])
     expect_min_cut(10, kept, kept, [
       "time stays 3:00:00: {steady_time}; a cut to 2:50:00 is under 10%",
       "memory stays 15G: {align_memory}, 1 killed at 4G (job 4180); "
         + "not cut, since job 4180 ran out on 2027-01-05",
     ])
 
-    write_file("runs", past_runs)
+    write_runs(small_runs())
     expect_min_cut(10, kept, kept, [
       "time stays 3:00:00: 0 successful runs; too little history, 3 runs are needed",
       "memory stays 15G: 0 successful runs; too little history, 3 runs are needed",
@@ -730,7 +739,7 @@ test "--min-cut isn't mentioned for a request that wouldn't have been cut" with 
 
 test "a job whose cuts are too small still moves, and keeps its earlier comments" with scenarios {
   with_tool(() => {
-    write_file("runs", steady_runs())
+    write_runs(steady_runs())
     earlier = "time 5-00:00:00 -> 3:00:00: 3 successful runs, peak 02:28:10 (job 3970)"
     moved = "queue long -> short: the best fit for these requests"
     source = align_script("-p long -t 3:00:00 --mem=15G", [earlier])
@@ -758,29 +767,17 @@ test "--min-cut is in the help, and only takes a whole number from 0 to 100" wit
   with_tool(() => {
     expect run_command("--help").stdout.contains("--min-cut PERCENT")
     for value in ["101", "-1", "2.5", "10%", "ten", "99999999999999999999"] {
-      ran = run_command("{inputs} --min-cut {value} jobs/fit.sh")
-      expect ran.exit_code == 2 and ran.stdout == "" and ran.stderr.contains("--min-cut")
+      outcome = run_command("{inputs} --min-cut {value} jobs/fit.sh")
+      expect outcome.exit_code == 2
+        and outcome.stdout == ""
+        and outcome.stderr.contains("--min-cut")
       expect read_file("jobs/fit.sh") == original
     }
   })
 }
 
-// Three runs of two hours. Each step is given by its name, and its NTasks, NNodes and MaxRSS.
-fn three_runs(
-  requested: Str,
-  steps: [(Text, Text)],
-  nodes: Int = 1,
-  state: Str = "COMPLETED",
-) -> List<Text> {
-  ending = "{state}|2026-12-20T12:00:00|02:00:00"
-  [1, 2, 3].map(id => {
-    "{id}|a|ann|{ending}|1-00:00:00|{requested}||{nodes}|\n"
-      + steps.map(((name, used)) => "{id}.{name}|x||{ending}|||{used}\n").join("")
-  })
-}
-
 fn plain_script(options: Str, remarks: [Text] = []) -> Text {
-  "#!/bin/bash\n#SBATCH -J a {options}\n{comments_on(remarks)}\nsrun work\necho done\n"
+  "#!/bin/bash\n#SBATCH -J fit {options}\n{comments_on(remarks)}\nsrun work\necho done\n"
 }
 
 // Trims a script that has the options `kept` and `before`. Only the latter change, to `after`.
@@ -798,10 +795,10 @@ const too_few_runs = "too little history, 3 runs are needed"
 
 test "a job isn't cut to the time that its work took to crash" with scenarios {
   with_tool(() => {
-    write_runs([(1, "CANCELLED"), (2, "NODE_FAIL"), (3, "CANCELLED by 1000")].map(((id, state)) => {
-      "{id}|a|ann|COMPLETED|2026-12-20T12:00:00|00:00:40|1-00:00:00|cpu=1,mem=64G,node=1||1|\n"
-        + "{id}.batch|batch||COMPLETED|2026-12-20T12:00:00|00:00:40|||1|1|5M\n"
-        + "{id}.0|x||{state}|2026-12-20T11:59:50|00:00:30|||1|1|20M\n"
+    deaths = [("1", "CANCELLED"), ("2", "NODE_FAIL"), ("3", "CANCELLED by 1000")]
+    write_runs(deaths.map(((id, state)) => {
+      work = Step { max_rss: "20M", state, end: "2026-12-20T11:59:50", elapsed: "00:00:30" }
+      ran(id, "2026-12-20T12:00:00", "00:00:40", "5M", requested: one_cpu, steps: [work])
     }))
 
     expect_outcome("", for_a_day, for_a_day, [
@@ -814,11 +811,11 @@ test "a job isn't cut to the time that its work took to crash" with scenarios {
 
 test "a run with a canceled step can be skipped, unless that step is extern" with scenarios {
   with_tool(() => {
-    successes = three_runs("cpu=1,mem=64G,node=1", [("batch", "1|1|1G"), ("extern", "1|1|0")])
-      .map(rows => rows.replace("extern|x||COMPLETED", "extern|x||CANCELLED"))
-    crashed = run_rows("7", "a", "COMPLETED", "2026-12-20", "20:00:00", "1G")
-      + "7.0|x||CANCELLED|2026-12-20T12:00:00|20:00:00|||1|1|30G\n"
-    write_runs(successes + [crashed.replace("cpu=8", "cpu=1")])
+    outer = Step { name: "extern", max_rss: "0", state: "CANCELLED" }
+    successes = three_times(id => ran(id, batch_rss: "1G", requested: one_cpu, steps: [outer]))
+    work = Step { max_rss: "30G", state: "CANCELLED" }
+    crashed = ran("7", "2026-12-20", "20:00:00", "1G", requested: one_cpu, steps: [work])
+    write_runs(successes + [crashed])
     skips = "\n#JOBTRIM skip 1 7\n#SBATCH"
     expect_outcome(skips, "-p normal {for_a_day}", "-p short -t 02:25:00 --mem=2G", [
       "runs: 3 comparable, 0 of them by other names, 1 set aside",
@@ -831,9 +828,9 @@ test "a run with a canceled step can be skipped, unless that step is extern" wit
 
 test "--mem-per-cpu covers the largest of the steps that ran side by side" with scenarios {
   with_tool(() => {
-    var steps: List<(Text, Text)> = [("batch", "1|1|5M"), ("0", "1|1|3500M")]
-    for number in 1..8 { steps.push(("{number}", "1|1|100M")) }
-    write_runs(three_runs("cpu=8,mem=32000M,node=1", steps))
+    var steps: List<Step> = [Step { name: "batch", max_rss: "5M" }, Step { max_rss: "3500M" }]
+    for number in 1..8 { steps.push(Step { name: "{number}", max_rss: "100M" }) }
+    write_runs(three_times(id => ran(id, requested: "cpu=8,mem=32000M,node=1", steps: steps)))
     before = "-p normal -t 24:00:00 --mem-per-cpu=4000M"
     expect_outcome("-N 1 -n 8", before, "-p short -t 02:25:00 --mem-per-cpu=4000M", [
       time_cut,
@@ -851,7 +848,8 @@ test "--mem-per-cpu covers the largest of the steps that ran side by side" with 
 
 test "a step's task isn't taken to have needed more for a CPU than its run had" with scenarios {
   with_tool(() => {
-    write_runs(three_runs("cpu=8,mem=32G,node=1", [("batch", "1|1|5M"), ("0", "1|1|20G")]))
+    steps = [Step { name: "batch", max_rss: "5M" }, Step { max_rss: "20G" }]
+    write_runs(three_times(id => ran(id, requested: "cpu=8,mem=32G,node=1", steps: steps)))
     before = "-p normal -t 24:00:00 --mem-per-cpu=8G"
     expect_outcome("-N 1 -n 8", before, "-p short -t 02:25:00 --mem-per-cpu=5G", [
       time_cut,
@@ -872,7 +870,7 @@ test "with --mem-per-cpu, a job isn't moved where fewer of its tasks fit a node"
   job = each(OneProcess.all)
   with_tool(() => {
     requested = "cpu={job.tasks},mem={job.tasks * 8}G,node=1"
-    write_runs(three_runs(requested, [("batch", "1|1|{job.max_rss}")]))
+    write_runs(three_times(id => ran(id, batch_rss: job.max_rss, requested: requested)))
     after = "-p {job.queue} -t 02:25:00 --mem-per-cpu={job.after}"
     moved = "queue bigmem -> {job.queue}: the best fit for these requests"
     expect_outcome("-n {job.tasks}", "-p bigmem -t 24:00:00 --mem-per-cpu=8G", after, [
@@ -887,15 +885,19 @@ test "with --mem, a job isn't moved where more of its tasks fit a node" with sce
   with_tool(() => {
     time = "time stays 24:00:00: 0 successful runs, peak 02:00:00 (job 1); {too_few_runs}"
     kills = "0 successful runs, 3 killed at up to 120G (job 1)"
-    steps: List<(Text, Text)> = [("batch", "1|1|5M"), ("0", "64|2|3800M")]
-    write_runs(three_runs("cpu=64,mem=120G,node=1", steps, nodes: 2, state: "OUT_OF_MEMORY"))
+    (state, requested) = ("OUT_OF_MEMORY", "cpu=64,mem=120G,node=1")
+    steps = [Step { name: "batch", max_rss: "5M" }, Step { max_rss: "3800M", tasks: 64, nodes: 2 }]
+    write_runs(
+      three_times(id => ran(id, state: state, requested: requested, nodes: 2, steps: steps))
+    )
     expect_outcome("-t 24:00:00 -n 64", "-p normal --mem=120G", "-p normal --mem=128G", [
       time,
       "memory 120G -> 128G: {kills}; held to the queue's limit",
       "queue stays normal",
     ])
 
-    write_runs(three_runs("cpu=8,mem=120G,node=1", [("batch", "1|1|119G")], state: "OUT_OF_MEMORY"))
+    fewer_cpus = "cpu=8,mem=120G,node=1"
+    write_runs(three_times(id => ran(id, batch_rss: "119G", state: state, requested: fewer_cpus)))
     expect_outcome("-t 24:00:00 -n 8", "-p normal --mem=120G", "-p bigmem --mem=180G", [
       time,
       "memory 120G -> 180G: {kills}",
@@ -917,7 +919,8 @@ table GpuCase       | requested: Str               | options: Str        | is_co
 test "a script is only cut by runs on GPUs that may be like its own" with scenarios {
   gpus = each(GpuCase.all)
   with_tool(() => {
-    write_runs(three_runs("cpu=1,{gpus.requested},mem=64G,node=1", [("batch", "1|1|1G")]))
+    requested = "cpu=1,{gpus.requested},mem=64G,node=1"
+    write_runs(three_times(id => ran(id, batch_rss: "1G", requested: requested)))
     (kept, stays) = ("-p gpu {gpus.options}", "queue stays gpu")
     if gpus.is_comparable {
       expect_outcome(kept, for_a_day, "-t 02:25:00 --mem=2G", [time_cut, memory_cut, stays])
@@ -940,19 +943,19 @@ fn make_link(at: Path, target: Path) {
 
 test "a link's runs don't cut the script that it leads to" with scenarios {
   with_tool(() => {
-    write_runs([1, 2, 3].map(id => {
-      run_rows("{id}", "full.sh", "COMPLETED", "2026-12-20", "20:00:00", "50G")
-        + run_rows("1{id}", "quick.sh", "COMPLETED", "2026-12-20", "00:10:00", "1G")
+    write_runs(three_times(id => {
+      ran(id, "2026-12-20", "20:00:00", "50G", "full.sh")
+        + ran("1{id}", "2026-12-20", "00:10:00", "1G", "quick.sh")
     }))
 
     source = "#!/bin/bash\n#SBATCH -c 8 {for_a_day}\nsrun work\n"
     write_file("full.sh", source)
     make_link("quick.sh", "full.sh")
-    ran = run_command("{inputs} full.sh quick.sh")
+    outcome = run_command("{inputs} full.sh quick.sh")
     expect read_file("full.sh") == source
 
     why = "left alone: it needs a --job-name, since the link quick.sh gives it a second name"
-    expect ran == CommandResult {
+    expect outcome == CommandResult {
       exit_code: 1,
       stderr: "jobtrim: full.sh: {why}\njobtrim: quick.sh: {why}\n",
     }
@@ -989,11 +992,11 @@ test "however a script is named, it's trimmed as one job, or else it's refused a
     make_link("more/fit.sh", "../quick.sh")
 
     paths = routes.map(route => route.path).join(" ")
-    ran = run_command("{inputs} {if is_dry_run { "-n" } else { "" }} {paths} more/copy/fit.sh")
+    outcome = run_command("{inputs} {if is_dry_run { "-n" } else { "" }} {paths} more/copy/fit.sh")
     is_refused = not has_job_name and routes.any(route => route.renames)
-    expect ran.exit_code == Int(is_refused)
-    expect ran.stderr.count("--job-name") == if is_refused { routes.size } else { 0 }
-    expect ran.stdout.starts_with("more/copy/fit.sh: ") == is_refused
+    expect outcome.exit_code == Int(is_refused)
+    expect outcome.stderr.count("--job-name") == if is_refused { routes.size } else { 0 }
+    expect outcome.stdout.starts_with("more/copy/fit.sh: ") == is_refused
     trimmed = rewritten().replace("#SBATCH", directive)
     expect read_file("jobs/fit.sh") == if is_refused or is_dry_run { source } else { trimmed }
     expect read_file("more/copy/fit.sh") == if is_dry_run { original } else { rewritten() }
@@ -1003,8 +1006,9 @@ test "however a script is named, it's trimmed as one job, or else it's refused a
 test "a raise stops at what the whole job had" with scenarios {
   (before, after) = each(("8G", "16G"), ("9G", "9G"), ("64G", "20G"))
   with_tool(() => {
-    steps: List<(Text, Text)> = [("batch", "1|1|5M"), ("0", "32|2|7G")]
-    write_runs(three_runs("cpu=64,mem=16G,node=2", steps, nodes: 2))
+    steps = [Step { name: "batch", max_rss: "5M" }, Step { max_rss: "7G", tasks: 32, nodes: 2 }]
+    requested = "cpu=64,mem=16G,node=2"
+    write_runs(three_times(id => ran(id, requested: requested, nodes: 2, steps: steps)))
     outcome = if after == before { "stays {before}" } else { "{before} -> {after}" }
     expect_outcome(
       "-N 2 --ntasks-per-node=16 -c 2",

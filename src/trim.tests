@@ -2,6 +2,7 @@
 // comes out. The expectations use only the generated numbers, and none of the program's logic.
 import ./fixtures { center, policy, today }
 import ./generated { Asked, Bulk, DaysAgo, Home, Past, Requests, sacct_output }
+import ./sacct { Step, ran, three_times }
 import ./script { BadScript }
 
 // Few generated runs are comparable successes, so most histories would be too short without these.
@@ -154,48 +155,36 @@ test "a job that has its nodes to itself never gets more memory than they have" 
 }
 
 // The new memory request of a job that ran three times, each time with one step.
-fn memory_after(
-  options: Str,
-  requested: Str,
-  step: Str,
-  listed: [Queue] = center(),
-  step_name: Str = "0",
-) -> Text {
-  nodes = requested.cut_text("node=").1 else panic("the test gives its nodes")
-  var text = "JobID|JobName|User|State|End|Elapsed|Timelimit|ReqTRES|NTasks|NNodes|MaxRSS\n"
-  times = "COMPLETED|2027-01-02T12:00:00|01:00:00"
-  for id in 1..=3 {
-    text.add("{id}|fit|ann|{times}|02:00:00|{requested}||{nodes}|\n")
-    text.add("{id}.{step_name}|run||{times}|||{step}\n")
-  }
-
-  trimmer = Trimmer.new(history.read(text), none, listed, policy)
+fn memory_after(options: Str, requested: Str, step: Step, listed: [Queue] = center()) -> Text {
+  nodes = requested.cut_text("node=").1?.to_int() else panic("the test gives its nodes")
+  runs = three_times(id => ran(id, requested: requested, nodes: nodes, steps: [step]))
+  trimmer = Trimmer.new(history.read(sacct.export(runs)), none, listed, policy)
   job.read(trimmer.trim("#SBATCH {options}\n", "fit").script, "fit").memory?.written.text else ""
 }
 
 test "unless a script says how many tasks share a node, one node may have had nearly all" {
-  (requested, step) = ("cpu=16,mem=120G,node=2", "16|2|2G")
+  (requested, step) = ("cpu=16,mem=120G,node=2", Step { max_rss: "2G", tasks: 16, nodes: 2 })
   expect memory_after("-N 2 -n 16 --mem=60G", requested, step) == "36G"
   expect memory_after("-N 2 --ntasks-per-node=8 --mem=60G", requested, step) == "20G"
   expect memory_after("-N 2 -n 16 --mem-per-cpu=7G", requested, step) == "3G"
 }
 
 test "unless a script says how many tasks share a node, one node may have had just one" {
-  (requested, step) = ("cpu=8,mem=160G,node=2", "1|1|8G")
-  name = each("0", "batch")
-  expect memory_after("-n 8 --mem-per-cpu=20G", requested, step, step_name: name) == "10G"
-  expect memory_after("-n 4 -c 2 --mem-per-cpu=20G", requested, step, step_name: name) == "5G"
+  (requested, step) = ("cpu=8,mem=160G,node=2", Step { name: each("0", "batch"), max_rss: "8G" })
+  expect memory_after("-n 8 --mem-per-cpu=20G", requested, step) == "10G"
+  expect memory_after("-n 4 -c 2 --mem-per-cpu=20G", requested, step) == "5G"
   even = "-N 2 --ntasks-per-node=4 --mem-per-cpu=20G"
-  expect memory_after(even, requested, step, step_name: "batch") == "3G"
+  expect memory_after(even, requested, Step { ..step, name: "batch" }) == "3G"
 }
 
 test "however a job's tasks are spread, a numbered step may have had just its own CPUs' memory" {
   options = "{each("-n 8", "-N 2 --ntasks-per-node=4")} --mem-per-cpu=20G"
-  expect memory_after(options, each("cpu=8,mem=160G,node=2", "cpu=8,node=2"), "1|1|8G") == "10G"
+  requested = each("cpu=8,mem=160G,node=2", "cpu=8,node=2")
+  expect memory_after(options, requested, Step { max_rss: "8G" }) == "10G"
 }
 
 test "a large step causes no raise in --mem-per-cpu, but a raise covers it" {
-  (requested, step) = ("cpu=8,mem=160G,node=1", "1|1|8G")
+  (requested, step) = ("cpu=8,mem=160G,node=1", Step { max_rss: "8G" })
   expect memory_after("-N 1 -n 8 --mem-per-cpu=2G", requested, step) == "2G"
   expect memory_after("-N 1 -n 8 --mem-per-cpu=1G", requested, step) == "8G"
 }
@@ -232,12 +221,16 @@ test "a job is taken to be spread evenly if no queue's nodes allow another way, 
     .flat_map(queue => spreads(tasks, nodes, queue.cpus_per_node / cpus))
 
   // Each task used 10G. With --mem-per-cpu, it's worst if just one did, on a node with few CPUs.
-  step = if is_per_cpu { "1|1|10G" } else { "{tasks}|{nodes}|10G" }
-  name = if is_per_cpu { each("0", "batch") } else { "0" }
+  step = if is_per_cpu {
+    Step { name: each("0", "batch"), max_rss: "10G" }
+  } else {
+    Step { max_rss: "10G", tasks, nodes }
+  }
+
   requested = "cpu={tasks * cpus},mem=9T,node={nodes}"
   options =
     "-p home -N {nodes} -n {tasks} -c {cpus} --mem{if is_per_cpu { "-per-cpu" } else { "" }}=999G"
-  after = memory_after(options, requested, step, listed, name)
+  after = memory_after(options, requested, step, listed)
   gigabytes = after.trim_suffix("G").to_int() else panic("it keeps its unit")
   for here in possible.flat_map(spread => spread) {
     expect if is_per_cpu { gigabytes * here * cpus >= 10 } else { gigabytes >= here * 10 }
@@ -245,8 +238,7 @@ test "a job is taken to be spread evenly if no queue's nodes allow another way, 
 
   is_even = possible.all(spread => spread.min() == spread.max())
   told = if is_even { "--ntasks-per-node={tasks / nodes}" } else { "" }
-  expect after
-    == memory_after("{options} {told}", requested, step, [queue_of("home", 999, 9)], name)
+  expect after == memory_after("{options} {told}", requested, step, [queue_of("home", 999, 9)])
 }
 
 // Whether the script gives its nodes, and they'd be too full for one more task in any queue.
