@@ -22,19 +22,52 @@ fn small_runs(name: Str = "fit.sh", longest: Str = "01:00:00") -> List<Text> {
 
 fn write_runs(runs: [Text]) { write_file("runs", sacct.export(runs)) }
 
-const original = "#!/bin/sh\n#SBATCH -p long -t 48:00:00 --mem=64G\nrun\n"
+// A script to trim, apart from its requests.
+data Script {
+  options: Text = "-J fit",
+  marks: List<Text> = [],  // its #JOBTRIM lines
+  commands: Text = "\nsrun work\necho done\n",
+  flags: Text = "",  // what jobtrim is run with
+}
 
-const changes = [
+// The script's text with these requests, and with jobtrim's comment on each change in `remarks`.
+fn Script.asking(self, requests: Str, remarks: [Text] = []) -> Text {
+  marks = @marks.map(mark => "#JOBTRIM {mark}\n").join("")
+  between = if marks.is_empty() { " " } else { "\n{marks}#SBATCH " }
+  comments = lines("# jobtrim: ", remarks.filter(remark => remark.contains(" -> ")))
+  "#!/bin/sh\n#SBATCH {"{@options}{between}{requests}".trim()}\n{comments}{@commands}"
+}
+
+// Trims the script as it asks for `before`. The report is `remarks`, and it then asks for `after`.
+fn Script.expect_trim(self, before: Str, after: Str, remarks: [Text]) {
+  write_file("a.sh", @asking(before))
+  heading = if after == before { "a.sh: no change" } else { "a.sh: changed" }
+  expect run_command("{inputs} {@flags} a.sh")
+    == CommandResult { stdout: report_on(heading, remarks) }
+  expect read_file("a.sh") == @asking(after, remarks)
+}
+
+fn lines(prefix: Str, texts: [Text]) -> Text { texts.map(text => "{prefix}{text}\n").join("") }
+
+fn report_on(heading: Str, remarks: [Text]) -> Text { "{heading}\n{lines("  ", remarks)}" }
+
+fn moved(from: Str, to: Str) -> Text { "queue {from} -> {to}: the best fit for these requests" }
+
+const too_few_runs = "too little history, 3 runs are needed"
+
+// jobs/fit.sh has no job name, so its history is small_runs(), which calls for these changes.
+const unnamed = Script { options: "", commands: "run\n" }
+const oversized = "-p long -t 48:00:00 --mem=64G"
+const resized = "-p short -t 01:15:00 --mem=12G"
+
+const changes: List<Text> = [
   "time 48:00:00 -> 01:15:00: 3 successful runs, peak 01:00:00 (job 1)",
   "memory 64G -> 12G: 3 successful runs, peak 10G (job 1)",
-  "queue long -> short: the best fit for these requests",
+  moved("long", "short"),
 ]
 
-fn lines(prefix: Str) -> Text { changes.map(change => "{prefix}{change}\n").join("") }
-
-fn rewritten() -> Text {
-  "#!/bin/sh\n#SBATCH -p short -t 01:15:00 --mem=12G\n{lines("# jobtrim: ")}run\n"
-}
+const original = unnamed.asking(oversized)
+const rewritten = unnamed.asking(resized, changes)
 
 fn with_tool(scene: fn()) {
   scenarios.run(
@@ -56,19 +89,19 @@ fn first_remark(options: Str) -> Text {
 test "a script is rewritten once, and then left alone" with scenarios {
   with_tool(() => {
     expect run_command("{inputs} jobs/fit.sh")
-      == CommandResult { stdout: "jobs/fit.sh: changed\n{lines("  ")}" }
-    expect read_file("jobs/fit.sh") == rewritten()
+      == CommandResult { stdout: report_on("jobs/fit.sh: changed", changes) }
+    expect read_file("jobs/fit.sh") == rewritten
     expect run_command("{inputs} jobs/fit.sh").stdout.starts_with("jobs/fit.sh: no change\n")
-    expect read_file("jobs/fit.sh") == rewritten()
+    expect read_file("jobs/fit.sh") == rewritten
   })
 }
 
 test "a dry run shows the difference, and writes nothing" with scenarios {
   with_tool(() => {
     hunk = "@@ -1,3 +1,6 @@\n #!/bin/sh\n-#SBATCH -p long -t 48:00:00 --mem=64G\n"
-      + "+#SBATCH -p short -t 01:15:00 --mem=12G\n{lines("+# jobtrim: ")} run\n"
+      + "+#SBATCH -p short -t 01:15:00 --mem=12G\n{lines("+# jobtrim: ", changes)} run\n"
     expect run_command("{inputs} --dry-run jobs/fit.sh")
-      == CommandResult { stdout: "jobs/fit.sh: would change\n{lines("  ")}{hunk}" }
+      == CommandResult { stdout: report_on("jobs/fit.sh: would change", changes) + hunk }
     expect read_file("jobs/fit.sh") == original
   })
 }
@@ -131,7 +164,7 @@ test "a script that can't be trimmed doesn't stop the others" with scenarios {
   with_tool(() => {
     expect run_command("{inputs} absent queues jobs/fit.sh") == CommandResult {
       exit_code: 1,
-      stdout: "jobs/fit.sh: changed\n{lines("  ")}",
+      stdout: report_on("jobs/fit.sh: changed", changes),
       stderr: "jobtrim: absent: no such file or folder\n"
         + "jobtrim: queues: left alone: no #SBATCH line comes before the commands\n",
     }
@@ -175,35 +208,21 @@ fn align_runs(longest: Str = "02:41:37") -> List<Text> {
   ]
 }
 
+const align = Script { options: "-J align -c 8", commands: "bwa mem\n" }
 const align_time = "3 successful runs, peak 02:41:37 (job 4138)"
 const align_memory = "3 successful runs, peak 11.2G (job 4138)"
-
-fn comments_on(remarks: [Text]) -> Text {
-  remarks.filter(remark => remark.contains(" -> ")).map(remark => "# jobtrim: {remark}\n").join("")
-}
-
-fn align_script(options: Str, remarks: [Text] = []) -> Text {
-  "#!/bin/bash\n#SBATCH -J align -c 8 {options}\n{comments_on(remarks)}bwa mem\n"
-}
-
-fn report_on(heading: Str, remarks: [Text]) -> Text {
-  "{heading}\n" + remarks.map(remark => "  {remark}\n").join("")
-}
 
 test "a cut leaves time for the job to end before its warning signal" with scenarios {
   with_tool(() => {
     write_runs(align_runs())
-    write_file("a.sh", align_script("--signal=B:USR1@3600 -p long -t 5-00:00:00 --mem=120G"))
     cuts: List<Text> = [
       "time 5-00:00:00 -> 0-04:15:00: {align_time}; allows for --signal",
       "memory 120G -> 14G: {align_memory}",
-      "queue long -> normal: the best fit for these requests",
+      moved("long", "normal"),
     ]
 
-    trimmed = align_script("--signal=B:USR1@3600 -p normal -t 0-04:15:00 --mem=14G", cuts)
-    expect run_command("{inputs} a.sh")
-      == CommandResult { stdout: report_on("a.sh: changed", cuts) }
-    expect read_file("a.sh") == trimmed
+    after = "--signal=B:USR1@3600 -p normal -t 0-04:15:00 --mem=14G"
+    align.expect_trim("--signal=B:USR1@3600 -p long -t 5-00:00:00 --mem=120G", after, cuts)
 
     expect run_command("{inputs} a.sh") == CommandResult {
       stdout: report_on("a.sh: no change", [
@@ -213,7 +232,7 @@ test "a cut leaves time for the job to end before its warning signal" with scena
       ]),
     }
 
-    expect read_file("a.sh") == trimmed
+    expect read_file("a.sh") == align.asking(after, cuts)
   })
 }
 
@@ -221,8 +240,8 @@ test "to fit a queue, a cut gives up headroom, but none of a signal's lead" with
   with_tool(() => {
     write_runs(align_runs())
     write_file("queues", "{queue_limits.lines()[0]}\nshort*,4:00:00,128G,32,4,yes\n")
-    too_early = align_script("--signal=B:USR1@7200 -t 5-00:00:00 --mem=120G")
-    write_file("a.sh", too_early.replace("@7200", "@3600"))
+    too_early = align.asking("--signal=B:USR1@7200 -t 5-00:00:00 --mem=120G")
+    write_file("a.sh", align.asking("--signal=B:USR1@3600 -t 5-00:00:00 --mem=120G"))
     write_file("b.sh", too_early)
     cuts: List<Text> = [
       "time 5-00:00:00 -> 0-04:00:00: {align_time}; held to the queue's limit; allows for --signal",
@@ -236,7 +255,7 @@ test "to fit a queue, a cut gives up headroom, but none of a signal's lead" with
         + "no open queue has room for its CPUs and 04:42:37 of time and 11.2G of memory\n",
     }
 
-    expect read_file("a.sh") == align_script("--signal=B:USR1@3600 -t 0-04:00:00 --mem=14G", cuts)
+    expect read_file("a.sh") == align.asking("--signal=B:USR1@3600 -t 0-04:00:00 --mem=14G", cuts)
     expect read_file("b.sh") == too_early
   })
 }
@@ -244,7 +263,7 @@ test "to fit a queue, a cut gives up headroom, but none of a signal's lead" with
 test "a script is left alone if its signal can't be read" with scenarios {
   with_tool(() => {
     write_runs(align_runs())
-    source = align_script("--signal=USR1@soon -p long -t 5-00:00:00 --mem=120G")
+    source = align.asking("--signal=USR1@soon -p long -t 5-00:00:00 --mem=120G")
     write_file("a.sh", source)
     expect run_command("{inputs} a.sh") == CommandResult {
       exit_code: 1,
@@ -285,10 +304,6 @@ test "any signal limits a cut, and none adds to a raise" with scenarios {
   })
 }
 
-fn mpi_script(options: Str, remarks: [Text] = []) -> Text {
-  "#!/bin/bash\n#SBATCH -J fit -N 4 -n 128 {options}\n{comments_on(remarks)}srun ./x\n"
-}
-
 // A run whose 128 tasks filled 4 nodes, with 60G on each.
 fn on_full_nodes(id: Str, per_task: Str = "500M", state: Str = "COMPLETED") -> Text {
   requested = "cpu=128,mem=240G,node=4"
@@ -298,67 +313,48 @@ fn on_full_nodes(id: Str, per_task: Str = "500M", state: Str = "COMPLETED") -> T
   ])
 }
 
-// Trims a script after three successes at 500M a task and `other_runs`. It ends up with `options`.
-fn expect_mpi(other_runs: [Text], options: Str, memory: Str, queue: Str) {
-  write_runs(three_times(id => on_full_nodes(id)) + other_runs)
-  write_file("mpi.sh", mpi_script("-p normal -t 4:00:00 --mem=60G"))
-  remarks: List<Text> = [
-    "time 4:00:00 -> 1:15:00: 3 successful runs, peak 01:00:00 (job 1)",
-    memory,
-    queue,
-  ]
-  expect run_command("{inputs} mpi.sh")
-    == CommandResult { stdout: report_on("mpi.sh: changed", remarks) }
-  expect read_file("mpi.sh") == mpi_script(options, remarks)
-}
+const mpi = Script { options: "-J fit -N 4 -n 128" }
+const mpi_requests = "-p normal -t 4:00:00 --mem=60G"
+const mpi_time_cut = "time 4:00:00 -> 1:15:00: 3 successful runs, peak 01:00:00 (job 1)"
 
 test "a job that fills its nodes is cut to what a full node held" with scenarios {
-  with_tool(
-    () => expect_mpi(
-      [],
-      "-p short -t 1:15:00 --mem=19G",
+  with_tool(() => {
+    write_runs(three_times(id => on_full_nodes(id)))
+    mpi.expect_trim(mpi_requests, "-p short -t 1:15:00 --mem=19G", [
+      mpi_time_cut,
       "memory 60G -> 19G: 3 successful runs, peak up to 15.7G (job 1)",
-      "queue normal -> short: the best fit for these requests",
-    )
-  )
+      moved("normal", "short"),
+    ])
+  })
 }
 
 test "a job that fills its nodes is raised from what a full node was killed at" with scenarios {
-  with_tool(
-    () => expect_mpi(
-      [on_full_nodes("4", "1900M", "OUT_OF_MEMORY")],
-      "-p normal -t 1:15:00 --mem=90G",
+  with_tool(() => {
+    killed = on_full_nodes("4", "1900M", "OUT_OF_MEMORY")
+    write_runs(three_times(id => on_full_nodes(id)) + [killed])
+    mpi.expect_trim(mpi_requests, "-p normal -t 1:15:00 --mem=90G", [
+      mpi_time_cut,
       "memory 60G -> 90G: 3 successful runs, peak up to 15.7G (job 1), 1 killed at 60G (job 4)",
       "queue stays normal",
-    )
-  )
+    ])
+  })
 }
 
 test "a job doesn't fill its nodes if even a closed queue has larger ones" with scenarios {
   with_tool(() => {
+    write_runs(three_times(id => on_full_nodes(id)))
     write_file("queues", "{queue_limits}\nwide, 1-00:00:00, 256G, 64, 4, no\n")
-    expect_mpi(
-      [],
-      "-p short -t 1:15:00 --mem=60G",
+    mpi.expect_trim(mpi_requests, "-p short -t 1:15:00 --mem=60G", [
+      mpi_time_cut,
       "memory stays 60G: 3 successful runs, peak up to 61.1G (job 1)",
-      "queue normal -> short: the best fit for these requests",
-    )
+      moved("normal", "short"),
+    ])
   })
 }
 
-// A script that runs on 8 CPUs, with some #JOBTRIM lines among its #SBATCH lines.
-fn marked_script(name: Str, marks: [Str], options: Str, remarks: [Text] = []) -> Text {
-  marked = marks.map(mark => "#JOBTRIM {mark}\n").join("")
-  "#!/bin/bash\n#SBATCH -J {name} -c 8\n{marked}#SBATCH {options}\n{comments_on(remarks)}\n./x\n"
-}
-
-// Trims a script that asks for `before`. It gets this report, and then asks for `after`.
-fn expect_trimmed(name: Str, marks: [Str], before: Str, after: Str, remarks: [Text]) {
-  write_file("a.sh", marked_script(name, marks, before))
-  heading = if after == before { "a.sh: no change" } else { "a.sh: changed" }
-  expect run_command("{inputs} --user ann a.sh")
-    == CommandResult { stdout: report_on(heading, remarks) }
-  expect read_file("a.sh") == marked_script(name, marks, after, remarks)
+// A script for the 8 CPUs that these tests' runs had.
+fn marked(name: Str, marks: [Text]) -> Script {
+  Script { options: "-J {name} -c 8", marks, flags: "--user ann" }
 }
 
 const copied = "-p long -t 5-00:00:00 --mem=120G"
@@ -380,7 +376,7 @@ test "runs that match a like line count as the job's own, each once" with scenar
   with_tool(() => {
     pilot = ran("4190", "2026-12-01", "01:00:00", "20G", "pilot")
     write_runs(runs_of_copies() + [pilot])
-    marks = [
+    marks: List<Text> = [
       "like align_s*  # realign_s1 is another program",
       "like align_s2* al*_s3 realign_s? nothing",
     ]
@@ -388,14 +384,14 @@ test "runs that match a like line count as the job's own, each once" with scenar
     time = "4 successful runs, peak 02:41:37 (job 4138 of align_s2)"
     memory = "4 successful runs, peak 20G (job 4190)"
     trimmed = "-p short -t 0-03:15:00 --mem=24G"
-    expect_trimmed("pilot", marks, copied, trimmed, [
+    marked("pilot", marks).expect_trim(copied, trimmed, [
       "runs: 4 comparable, 3 of them by other names, 0 set aside",
       "time 5-00:00:00 -> 0-03:15:00: {time}",
       "memory 120G -> 24G: {memory}",
-      "queue long -> short: the best fit for these requests",
+      moved("long", "short"),
     ])
 
-    expect_trimmed("pilot", marks, trimmed, trimmed, [
+    marked("pilot", marks).expect_trim(trimmed, trimmed, [
       "runs: 4 comparable, 3 of them by other names, 0 set aside",
       "time stays 0-03:15:00: {time}",
       "memory stays 24G: {memory}",
@@ -429,13 +425,14 @@ test "a kill under another of the job's names counts, and is cited by that name"
       ]
     )
 
-    expect_trimmed("align_s40", ["like align_s*"], copied, "-p normal -t 0-06:00:00 --mem=120G", [
+    new_copy = marked("align_s40", ["like align_s*"])
+    new_copy.expect_trim(copied, "-p normal -t 0-06:00:00 --mem=120G", [
       "runs: 4 comparable, 4 of them by other names, 0 set aside",
       "time 5-00:00:00 -> 0-06:00:00: 3 successful runs, peak 02:41:37 (job 4138 of align_s2), "
         + "1 killed at 04:00:00 (job 4090 of align_s6)",
       "memory stays 120G: 3 successful runs, peak 11.2G (job 4138 of align_s2); "
         + "not cut, since job 4186 of align_s7 ran out on 2027-01-02",
-      "queue long -> normal: the best fit for these requests",
+      moved("long", "normal"),
     ])
   })
 }
@@ -444,16 +441,15 @@ test "a run's name can't put a control character in a script" with scenarios {
   with_tool(() => {
     name = "a\r\u{0}\u{1b}"
     write_runs(three_times(id => ran(id, "2027-01-02", "60", "1G", name)))
-    write_file("a.sh", marked_script("fit", ["like a*"], "-t 600"))
+    write_file("a.sh", marked("fit", ["like a*"]).asking("-t 600"))
     expect run_command("{inputs} a.sh").exit_code == 0
-    expect read_file("a.sh") == marked_script("fit", ["like a*"], "-t 75", [
+    expect read_file("a.sh") == marked("fit", ["like a*"]).asking("-t 75", [
       "time 600 -> 75: 3 successful runs, peak 01:00:00 (job 1 of a{"\u{fffd}".repeat(3)})",
     ])
   })
 }
 
 const generous = "-p normal -t 2-00:00:00 --mem=64G"
-const moved_to_short = "queue normal -> short: the best fit for these requests"
 
 test "runs that ended before the day of a since line are set aside" with scenarios {
   with_tool(() => {
@@ -467,19 +463,18 @@ test "runs that ended before the day of a since line are set aside" with scenari
       ran("560", "Unknown", "01:40:00", "", state: "RUNNING"),
     ])
 
-    marks = ["since 2026-12-20", "since 2026-12-01"]
-    expect_trimmed("fit", marks, generous, "-p short -t 0-02:00:00 --mem=6G", [
+    marks: List<Text> = ["since 2026-12-20", "since 2026-12-01"]
+    marked("fit", marks).expect_trim(generous, "-p short -t 0-02:00:00 --mem=6G", [
       "runs: 4 comparable, 0 of them by other names, 3 set aside",
       "time 2-00:00:00 -> 0-02:00:00: 3 successful runs, peak 01:40:00 (job 560)",
       "memory 64G -> 6G: 3 successful runs, peak 5G (job 530)",
-      moved_to_short,
+      moved("normal", "short"),
     ])
 
-    too_little = "too little history, 3 runs are needed"
-    expect_trimmed("fit", ["since 2026-12-02"], generous, generous, [
+    marked("fit", ["since 2026-12-02"]).expect_trim(generous, generous, [
       "runs: 3 comparable, 0 of them by other names, 4 set aside",
-      "time stays 2-00:00:00: 2 successful runs, peak 01:40:00 (job 560); {too_little}",
-      "memory stays 64G: 2 successful runs, peak 4G (job 540); {too_little}",
+      "time stays 2-00:00:00: 2 successful runs, peak 01:40:00 (job 560); {too_few_runs}",
+      "memory stays 64G: 2 successful runs, peak 4G (job 540); {too_few_runs}",
       "queue stays normal",
     ])
   })
@@ -498,12 +493,12 @@ test "a recent kill that's set aside causes no raise, but still forbids a cut" w
   with_tool(() => {
     killed = ran("700", "2026-12-20", "03:00:00", "64G", state: "OUT_OF_MEMORY")
     write_runs([killed] + runs_after_a_fix())
-    expect_trimmed("fit", [mark], generous, "-p short -t 0-01:15:00 --mem=64G", [
+    marked("fit", [mark]).expect_trim(generous, "-p short -t 0-01:15:00 --mem=64G", [
       "runs: 3 comparable, 0 of them by other names, 1 set aside",
       "time 2-00:00:00 -> 0-01:15:00: 3 successful runs, peak 01:00:00 (job 710)",
       "memory stays 64G: 3 successful runs, peak 5G (job 710); "
         + "not cut, since job 700 ran out on 2026-12-20",
-      moved_to_short,
+      moved("normal", "short"),
     ])
   })
 }
@@ -521,15 +516,15 @@ test "runs on a skip line are set aside, unless they succeeded" with scenarios {
       ran("630", "2026-12-22", "09:00:00", "50G", "other", state: "FAILED"),
     ])
 
-    marks = ["skip 620 602  # 620 hung", "skip 610 630 999"]
-    expect_trimmed("fit", marks, generous, "-p short -t 0-01:30:00 --mem=6G", [
+    marks: List<Text> = ["skip 620 602  # 620 hung", "skip 610 630 999"]
+    marked("fit", marks).expect_trim(generous, "-p short -t 0-01:30:00 --mem=6G", [
       "runs: 4 comparable, 0 of them by other names, 3 set aside",
       "time 2-00:00:00 -> 0-01:30:00: 3 successful runs, peak 01:15:00 (job 6200)",
       "memory 64G -> 6G: 3 successful runs, peak 5G (job 610_1)",
-      moved_to_short,
+      moved("normal", "short"),
     ])
 
-    expect_trimmed("fit", ["skip 620 610_2"], generous, "-p normal -t 0-12:00:00 --mem=36G", [
+    marked("fit", ["skip 620 610_2"]).expect_trim(generous, "-p normal -t 0-12:00:00 --mem=36G", [
       "runs: 5 comparable, 0 of them by other names, 2 set aside",
       "time 2-00:00:00 -> 0-12:00:00: 3 successful runs, peak 10:00:00 (job 610_3)",
       "memory 64G -> 36G: 3 successful runs, peak 30G (job 610_3)",
@@ -549,22 +544,22 @@ test "a bad #JOBTRIM line refuses its script, unless it's after a command" with 
 
   with_tool(() => {
     write_runs(runs_after_a_fix())
-    refused = marked_script("fit", [mark], generous)
+    refused = marked("fit", [mark]).asking(generous)
     ignored = "# JOBTRIM since 2027-01-01\n./y\n#JOBTRIM since 2027-01-01\n#JOBTRIM {mark}\n"
+    late = Script { ..marked("fit", []), commands: "\n{ignored}" }
     write_file("a.sh", refused)
-    write_file("b.sh", marked_script("fit", [], generous).replace("./x\n", ignored))
+    write_file("b.sh", late.asking(generous))
     cuts: List<Text> = [
       "time 2-00:00:00 -> 0-01:15:00: 3 successful runs, peak 01:00:00 (job 710)",
       "memory 64G -> 6G: 3 successful runs, peak 5G (job 710)",
-      moved_to_short,
+      moved("normal", "short"),
     ]
 
     outcome = run_command("{inputs} a.sh b.sh")
     expect outcome.exit_code == 1 and outcome.stdout == report_on("b.sh: changed", cuts)
     expect outcome.stderr.starts_with("jobtrim: a.sh: left alone: #JOBTRIM ")
     expect read_file("a.sh") == refused
-    expect read_file("b.sh")
-      == marked_script("fit", [], "-p short -t 0-01:15:00 --mem=6G", cuts).replace("./x\n", ignored)
+    expect read_file("b.sh") == late.asking("-p short -t 0-01:15:00 --mem=6G", cuts)
   })
 }
 
@@ -572,17 +567,16 @@ test "a copy with too little history is told which like line would give it enoug
   with_tool(() => {
     failed = ran("4185", "2027-01-05", "00:00:40", "20M", "align_s5", state: "FAILED")
     write_runs(runs_of_copies() + [failed])
-    too_little = "too little history, 3 runs are needed"
-    expect_trimmed("align_s40", [], copied, copied, [
-      "time stays 5-00:00:00: 0 successful runs; {too_little}",
-      "memory stays 120G: 0 successful runs; {too_little}",
+    marked("align_s40", []).expect_trim(copied, copied, [
+      "time stays 5-00:00:00: 0 successful runs; {too_few_runs}",
+      "memory stays 120G: 0 successful runs; {too_few_runs}",
       "queue stays long",
       "hint: \"#JOBTRIM like align_s*\" would give it 3 successful runs",
     ])
 
-    expect_trimmed("realign_s1", [], copied, copied, [
-      "time stays 5-00:00:00: 1 successful run, peak 1-06:00:00 (job 4180); {too_little}",
-      "memory stays 120G: 1 successful run, peak 100G (job 4180); {too_little}",
+    marked("realign_s1", []).expect_trim(copied, copied, [
+      "time stays 5-00:00:00: 1 successful run, peak 1-06:00:00 (job 4180); {too_few_runs}",
+      "memory stays 120G: 1 successful run, peak 100G (job 4180); {too_few_runs}",
       "queue stays long",
     ])
   })
@@ -592,12 +586,12 @@ test "a hint goes by --min-runs, and is only for a script with no #JOBTRIM line"
   with_tool(() => {
     write_runs(runs_of_copies())
     for (script, min_runs, has_hint) in [
-      (marked_script("align_s1", [], copied), 1, false),
-      (marked_script("align_s1", [], copied), 2, true),
-      (marked_script("align_s1", [], copied), 3, true),
-      (marked_script("align_s1", [], copied), 4, false),
-      (marked_script("align_s1", [], "-p long"), 3, true),
-      (marked_script("align_s1", ["skip 1"], copied), 3, false),
+      (marked("align_s1", []).asking(copied), 1, false),
+      (marked("align_s1", []).asking(copied), 2, true),
+      (marked("align_s1", []).asking(copied), 3, true),
+      (marked("align_s1", []).asking(copied), 4, false),
+      (marked("align_s1", []).asking("-p long"), 3, true),
+      (marked("align_s1", ["skip 1"]).asking(copied), 3, false),
     ] {
       write_file("a.sh", script)
       report = run_command("{inputs} --user ann --min-runs {min_runs} a.sh").stdout
@@ -613,36 +607,36 @@ fn steady_runs() -> List<Text> { align_runs(longest: "02:20:00") }
 
 const steady_time = "3 successful runs, peak 02:20:00 (job 4138)"
 
-// Trims a script in the queue short, which stays there, and goes from `before` to `after`.
-fn expect_min_cut(percent: Int, before: Str, after: Str, remarks: [Text]) {
-  write_file("a.sh", align_script("-p short {before}"))
-  heading = if after == before { "a.sh: no change" } else { "a.sh: changed" }
-  expect run_command("{inputs} --min-cut {percent} a.sh")
-    == CommandResult { stdout: report_on(heading, remarks + ["queue stays short"]) }
-  expect read_file("a.sh") == align_script("-p short {after}", remarks)
+// A script in the queue short, to be trimmed with this --min-cut.
+fn with_min_cut(percent: Int) -> Script {
+  Script { ..align, options: "{align.options} -p short", flags: "--min-cut {percent}" }
 }
 
 test "a cut under --min-cut isn't made, and time and memory are judged separately" with scenarios {
   with_tool(() => {
     write_runs(steady_runs())
-    expect_min_cut(10, "-t 3:00:00 --mem=15G", "-t 3:00:00 --mem=15G", [
+    with_min_cut(10).expect_trim("-t 3:00:00 --mem=15G", "-t 3:00:00 --mem=15G", [
       "time stays 3:00:00: {steady_time}; a cut to 2:50:00 is under 10%",
       "memory stays 15G: {align_memory}; a cut to 14G is under 10%",
+      "queue stays short",
     ])
 
-    expect_min_cut(10, "-t 3:00:00 --mem=60G", "-t 3:00:00 --mem=14G", [
+    with_min_cut(10).expect_trim("-t 3:00:00 --mem=60G", "-t 3:00:00 --mem=14G", [
       "time stays 3:00:00: {steady_time}; a cut to 2:50:00 is under 10%",
       "memory 60G -> 14G: {align_memory}",
+      "queue stays short",
     ])
 
-    expect_min_cut(0, "-t 3:00:00 --mem=15G", "-t 2:50:00 --mem=14G", [
+    with_min_cut(0).expect_trim("-t 3:00:00 --mem=15G", "-t 2:50:00 --mem=14G", [
       "time 3:00:00 -> 2:50:00: {steady_time}",
       "memory 15G -> 14G: {align_memory}",
+      "queue stays short",
     ])
 
-    expect_min_cut(0, "-t 3:00:00 --mem=14G", "-t 2:50:00 --mem=14G", [
+    with_min_cut(0).expect_trim("-t 3:00:00 --mem=14G", "-t 2:50:00 --mem=14G", [
       "time 3:00:00 -> 2:50:00: {steady_time}",
       "memory stays 14G: {align_memory}",
+      "queue stays short",
     ])
   })
 }
@@ -650,14 +644,16 @@ test "a cut under --min-cut isn't made, and time and memory are judged separatel
 test "a cut of exactly --min-cut is made" with scenarios {
   with_tool(() => {
     write_runs(steady_runs())
-    expect_min_cut(15, "-t 200 --mem=16235M", "-t 170 --mem=16235M", [
+    with_min_cut(15).expect_trim("-t 200 --mem=16235M", "-t 170 --mem=16235M", [
       "time 200 -> 170: {steady_time}",
       "memory stays 16235M: {align_memory}; a cut to 13800M is under 15%",
+      "queue stays short",
     ])
 
-    expect_min_cut(15, "-t 199 --mem=16236M", "-t 199 --mem=13800M", [
+    with_min_cut(15).expect_trim("-t 199 --mem=16236M", "-t 199 --mem=13800M", [
       "time stays 199: {steady_time}; a cut to 170 is under 15%",
       "memory 16236M -> 13800M: {align_memory}",
+      "queue stays short",
     ])
   })
 }
@@ -666,14 +662,16 @@ test "a request that's over its own queue's limit gets its cut, however small" w
   with_tool(() => {
     write_runs(steady_runs())
     memory = "memory stays 15G: {align_memory}; a cut to 14G is under 50%"
-    expect_min_cut(50, "-t 4:10:00 --mem=15G", "-t 2:50:00 --mem=15G", [
+    with_min_cut(50).expect_trim("-t 4:10:00 --mem=15G", "-t 2:50:00 --mem=15G", [
       "time 4:10:00 -> 2:50:00: {steady_time}",
       memory,
+      "queue stays short",
     ])
 
-    expect_min_cut(50, "-t 4:00:00 --mem=15G", "-t 4:00:00 --mem=15G", [
+    with_min_cut(50).expect_trim("-t 4:00:00 --mem=15G", "-t 4:00:00 --mem=15G", [
       "time stays 4:00:00: {steady_time}; a cut to 2:50:00 is under 50%",
       memory,
+      "queue stays short",
     ])
   })
 }
@@ -681,14 +679,16 @@ test "a request that's over its own queue's limit gets its cut, however small" w
 test "a raise is made, however far under --min-cut it is" with scenarios {
   with_tool(() => {
     write_runs(steady_runs())
-    expect_min_cut(100, "-t 165 --mem=60G", "-t 170 --mem=60G", [
+    with_min_cut(100).expect_trim("-t 165 --mem=60G", "-t 170 --mem=60G", [
       "time 165 -> 170: {steady_time}",
       "memory stays 60G: {align_memory}; a cut to 14G is under 100%",
+      "queue stays short",
     ])
 
-    expect_min_cut(100, "-t 170 --mem=13G", "-t 170 --mem=14G", [
+    with_min_cut(100).expect_trim("-t 170 --mem=13G", "-t 170 --mem=14G", [
       "time stays 170: {steady_time}",
       "memory 13G -> 14G: {align_memory}",
+      "queue stays short",
     ])
   })
 }
@@ -697,15 +697,17 @@ test "--min-cut judges a cut with its signal's lead, and has the last word" with
   with_tool(() => {
     write_runs(steady_runs())
     kept = "--signal=USR1@600 -t 190 --mem-per-cpu=1900"
-    expect_min_cut(10, kept, kept, [
+    with_min_cut(10).expect_trim(kept, kept, [
       "time stays 190: {steady_time}; a cut to 180 is under 10%",
       "memory stays 1900: 3 successful runs, peak 1.5G/CPU (job 4138); a cut to 1800 is under 10%",
+      "queue stays short",
     ])
 
     before = "--signal=USR1@600 -t 200 --mem-per-cpu=2000"
-    expect_min_cut(10, before, "--signal=USR1@600 -t 180 --mem-per-cpu=1800", [
+    with_min_cut(10).expect_trim(before, "--signal=USR1@600 -t 180 --mem-per-cpu=1800", [
       "time 200 -> 180: {steady_time}; allows for --signal",
       "memory 2000 -> 1800: 3 successful runs, peak 1.5G/CPU (job 4138)",
+      "queue stays short",
     ])
   })
 }
@@ -723,16 +725,18 @@ test "--min-cut isn't mentioned for a request that wouldn't have been cut" with 
       requested: "cpu=8,mem=4G,node=1",
     )
     write_runs(steady_runs() + [killed])
-    expect_min_cut(10, kept, kept, [
+    with_min_cut(10).expect_trim(kept, kept, [
       "time stays 3:00:00: {steady_time}; a cut to 2:50:00 is under 10%",
       "memory stays 15G: {align_memory}, 1 killed at 4G (job 4180); "
         + "not cut, since job 4180 ran out on 2027-01-05",
+      "queue stays short",
     ])
 
     write_runs(small_runs())
-    expect_min_cut(10, kept, kept, [
+    with_min_cut(10).expect_trim(kept, kept, [
       "time stays 3:00:00: 0 successful runs; too little history, 3 runs are needed",
       "memory stays 15G: 0 successful runs; too little history, 3 runs are needed",
+      "queue stays short",
     ])
   })
 }
@@ -741,25 +745,25 @@ test "a job whose cuts are too small still moves, and keeps its earlier comments
   with_tool(() => {
     write_runs(steady_runs())
     earlier = "time 5-00:00:00 -> 3:00:00: 3 successful runs, peak 02:28:10 (job 3970)"
-    moved = "queue long -> short: the best fit for these requests"
-    source = align_script("-p long -t 3:00:00 --mem=15G", [earlier])
+    move = moved("long", "short")
+    source = align.asking("-p long -t 3:00:00 --mem=15G", [earlier])
     write_file("a.sh", source)
     remarks: List<Text> = [
       "time stays 3:00:00: {steady_time}; a cut to 2:50:00 is under 10%",
       "memory stays 15G: {align_memory}; a cut to 14G is under 10%",
-      moved,
+      move,
     ]
 
-    hunk = "@@ -1,3 +1,4 @@\n #!/bin/bash\n-#SBATCH -J align -c 8 -p long -t 3:00:00 --mem=15G\n"
+    hunk = "@@ -1,3 +1,4 @@\n #!/bin/sh\n-#SBATCH -J align -c 8 -p long -t 3:00:00 --mem=15G\n"
       + "+#SBATCH -J align -c 8 -p short -t 3:00:00 --mem=15G\n"
-      + "+# jobtrim: {moved}\n # jobtrim: {earlier}\n"
+      + "+# jobtrim: {move}\n # jobtrim: {earlier}\n"
     expect run_command("{inputs} --min-cut 10 --dry-run a.sh")
       == CommandResult { stdout: report_on("a.sh: would change", remarks) + hunk }
     expect read_file("a.sh") == source
 
     expect run_command("{inputs} --min-cut 10 a.sh")
       == CommandResult { stdout: report_on("a.sh: changed", remarks) }
-    expect read_file("a.sh") == align_script("-p short -t 3:00:00 --mem=15G", [moved, earlier])
+    expect read_file("a.sh") == align.asking("-p short -t 3:00:00 --mem=15G", [move, earlier])
   })
 }
 
@@ -776,22 +780,9 @@ test "--min-cut is in the help, and only takes a whole number from 0 to 100" wit
   })
 }
 
-fn plain_script(options: Str, remarks: [Text] = []) -> Text {
-  "#!/bin/bash\n#SBATCH -J fit {options}\n{comments_on(remarks)}\nsrun work\necho done\n"
-}
-
-// Trims a script that has the options `kept` and `before`. Only the latter change, to `after`.
-fn expect_outcome(kept: Str, before: Str, after: Str, remarks: [Text]) {
-  write_file("a.sh", plain_script("{kept} {before}"))
-  heading = if after == before { "a.sh: no change" } else { "a.sh: changed" }
-  expect run_command("{inputs} a.sh") == CommandResult { stdout: report_on(heading, remarks) }
-  expect read_file("a.sh") == plain_script("{kept} {after}", remarks)
-}
-
 const for_a_day = "-t 24:00:00 --mem=64G"
 const time_cut = "time 24:00:00 -> 02:25:00: 3 successful runs, peak 02:00:00 (job 1)"
 const memory_cut = "memory 64G -> 2G: 3 successful runs, peak 1G (job 1)"
-const too_few_runs = "too little history, 3 runs are needed"
 
 test "a job isn't cut to the time that its work took to crash" with scenarios {
   with_tool(() => {
@@ -801,7 +792,7 @@ test "a job isn't cut to the time that its work took to crash" with scenarios {
       ran(id, "2026-12-20T12:00:00", "00:00:40", "5M", requested: one_cpu, steps: [work])
     }))
 
-    expect_outcome("", for_a_day, for_a_day, [
+    Script {}.expect_trim(for_a_day, for_a_day, [
       "time stays 24:00:00: 0 successful runs, peak 00:00:40 (job 1); {too_few_runs}",
       "memory stays 64G: 0 successful runs, peak up to 25M (job 1); {too_few_runs}",
       "queue stays normal",
@@ -816,12 +807,12 @@ test "a run with a canceled step can be skipped, unless that step is extern" wit
     work = Step { max_rss: "30G", state: "CANCELLED" }
     crashed = ran("7", "2026-12-20", "20:00:00", "1G", requested: one_cpu, steps: [work])
     write_runs(successes + [crashed])
-    skips = "\n#JOBTRIM skip 1 7\n#SBATCH"
-    expect_outcome(skips, "-p normal {for_a_day}", "-p short -t 02:25:00 --mem=2G", [
+    fit = Script { marks: ["skip 1 7"] }
+    fit.expect_trim("-p normal {for_a_day}", "-p short -t 02:25:00 --mem=2G", [
       "runs: 3 comparable, 0 of them by other names, 1 set aside",
       time_cut,
       memory_cut,
-      moved_to_short,
+      moved("normal", "short"),
     ])
   })
 }
@@ -832,16 +823,18 @@ test "--mem-per-cpu covers the largest of the steps that ran side by side" with 
     for number in 1..8 { steps.push(Step { name: "{number}", max_rss: "100M" }) }
     write_runs(three_times(id => ran(id, requested: "cpu=8,mem=32000M,node=1", steps: steps)))
     before = "-p normal -t 24:00:00 --mem-per-cpu=4000M"
-    expect_outcome("-N 1 -n 8", before, "-p short -t 02:25:00 --mem-per-cpu=4000M", [
+    eight_tasks = Script { options: "-J fit -N 1 -n 8" }
+    eight_tasks.expect_trim(before, "-p short -t 02:25:00 --mem-per-cpu=4000M", [
       time_cut,
       "memory stays 4000M: 3 successful runs, peak up to 3.5G/CPU (job 1)",
-      moved_to_short,
+      moved("normal", "short"),
     ])
 
-    expect_outcome("-N 1 -n 4 -c 2", before, "-p short -t 02:25:00 --mem-per-cpu=2100M", [
+    four_tasks = Script { options: "-J fit -N 1 -n 4 -c 2" }
+    four_tasks.expect_trim(before, "-p short -t 02:25:00 --mem-per-cpu=2100M", [
       time_cut,
       "memory 4000M -> 2100M: 3 successful runs, peak up to 1.8G/CPU (job 1)",
-      moved_to_short,
+      moved("normal", "short"),
     ])
   })
 }
@@ -851,10 +844,11 @@ test "a step's task isn't taken to have needed more for a CPU than its run had" 
     steps = [Step { name: "batch", max_rss: "5M" }, Step { max_rss: "20G" }]
     write_runs(three_times(id => ran(id, requested: "cpu=8,mem=32G,node=1", steps: steps)))
     before = "-p normal -t 24:00:00 --mem-per-cpu=8G"
-    expect_outcome("-N 1 -n 8", before, "-p short -t 02:25:00 --mem-per-cpu=5G", [
+    eight_tasks = Script { options: "-J fit -N 1 -n 8" }
+    eight_tasks.expect_trim(before, "-p short -t 02:25:00 --mem-per-cpu=5G", [
       time_cut,
       "memory 8G -> 5G: 3 successful runs, peak up to 4G/CPU (job 1)",
-      moved_to_short,
+      moved("normal", "short"),
     ])
   })
 }
@@ -872,11 +866,12 @@ test "with --mem-per-cpu, a job isn't moved where fewer of its tasks fit a node"
     requested = "cpu={job.tasks},mem={job.tasks * 8}G,node=1"
     write_runs(three_times(id => ran(id, batch_rss: job.max_rss, requested: requested)))
     after = "-p {job.queue} -t 02:25:00 --mem-per-cpu={job.after}"
-    moved = "queue bigmem -> {job.queue}: the best fit for these requests"
-    expect_outcome("-n {job.tasks}", "-p bigmem -t 24:00:00 --mem-per-cpu=8G", after, [
+    move = moved("bigmem", job.queue)
+    fit = Script { options: "-J fit -n {job.tasks}" }
+    fit.expect_trim("-p bigmem -t 24:00:00 --mem-per-cpu=8G", after, [
       time_cut,
       "memory 8G -> {job.after}: 3 successful runs, peak {job.peak}/CPU (job 1)",
-      if job.queue == "bigmem" { "queue stays bigmem" } else { moved },
+      if job.queue == "bigmem" { "queue stays bigmem" } else { move },
     ])
   })
 }
@@ -890,7 +885,8 @@ test "with --mem, a job isn't moved where more of its tasks fit a node" with sce
     write_runs(
       three_times(id => ran(id, state: state, requested: requested, nodes: 2, steps: steps))
     )
-    expect_outcome("-t 24:00:00 -n 64", "-p normal --mem=120G", "-p normal --mem=128G", [
+    many_tasks = Script { options: "-J fit -t 24:00:00 -n 64" }
+    many_tasks.expect_trim("-p normal --mem=120G", "-p normal --mem=128G", [
       time,
       "memory 120G -> 128G: {kills}; held to the queue's limit",
       "queue stays normal",
@@ -898,10 +894,11 @@ test "with --mem, a job isn't moved where more of its tasks fit a node" with sce
 
     fewer_cpus = "cpu=8,mem=120G,node=1"
     write_runs(three_times(id => ran(id, batch_rss: "119G", state: state, requested: fewer_cpus)))
-    expect_outcome("-t 24:00:00 -n 8", "-p normal --mem=120G", "-p bigmem --mem=180G", [
+    few_tasks = Script { options: "-J fit -t 24:00:00 -n 8" }
+    few_tasks.expect_trim("-p normal --mem=120G", "-p bigmem --mem=180G", [
       time,
       "memory 120G -> 180G: {kills}",
-      "queue normal -> bigmem: the best fit for these requests",
+      moved("normal", "bigmem"),
     ])
   })
 }
@@ -921,12 +918,12 @@ test "a script is only cut by runs on GPUs that may be like its own" with scenar
   with_tool(() => {
     requested = "cpu=1,{gpus.requested},mem=64G,node=1"
     write_runs(three_times(id => ran(id, batch_rss: "1G", requested: requested)))
-    (kept, stays) = ("-p gpu {gpus.options}", "queue stays gpu")
+    (fit, stays) = (Script { options: "-J fit -p gpu {gpus.options}" }, "queue stays gpu")
     if gpus.is_comparable {
-      expect_outcome(kept, for_a_day, "-t 02:25:00 --mem=2G", [time_cut, memory_cut, stays])
+      fit.expect_trim(for_a_day, "-t 02:25:00 --mem=2G", [time_cut, memory_cut, stays])
     } else {
       why = "0 successful runs; {too_few_runs} (3 had other CPUs, nodes or GPUs)"
-      expect_outcome(kept, for_a_day, for_a_day, [
+      fit.expect_trim(for_a_day, for_a_day, [
         "time stays 24:00:00: {why}",
         "memory stays 64G: {why}",
         stays,
@@ -981,8 +978,8 @@ test "however a script is named, it's trimmed as one job, or else it's refused a
   is_dry_run: Bool,
 ) with scenarios {
   with_tool(() => {
-    directive = if has_job_name { "#SBATCH -J fit.sh" } else { "#SBATCH" }
-    source = original.replace("#SBATCH", directive)
+    fit = Script { ..unnamed, options: if has_job_name { "-J fit.sh" } else { "" } }
+    source = fit.asking(oversized)
     write_file("jobs/fit.sh", source)
     write_file("more/copy/fit.sh", original)
     make_link("work", "jobs")
@@ -997,9 +994,9 @@ test "however a script is named, it's trimmed as one job, or else it's refused a
     expect outcome.exit_code == Int(is_refused)
     expect outcome.stderr.count("--job-name") == if is_refused { routes.size } else { 0 }
     expect outcome.stdout.starts_with("more/copy/fit.sh: ") == is_refused
-    trimmed = rewritten().replace("#SBATCH", directive)
+    trimmed = fit.asking(resized, changes)
     expect read_file("jobs/fit.sh") == if is_refused or is_dry_run { source } else { trimmed }
-    expect read_file("more/copy/fit.sh") == if is_dry_run { original } else { rewritten() }
+    expect read_file("more/copy/fit.sh") == if is_dry_run { original } else { rewritten }
   })
 }
 
@@ -1010,11 +1007,11 @@ test "a raise stops at what the whole job had" with scenarios {
     requested = "cpu=64,mem=16G,node=2"
     write_runs(three_times(id => ran(id, requested: requested, nodes: 2, steps: steps)))
     outcome = if after == before { "stays {before}" } else { "{before} -> {after}" }
-    expect_outcome(
-      "-N 2 --ntasks-per-node=16 -c 2",
-      "-p normal -t 24:00:00 --mem={before}",
-      "-p short -t 02:25:00 --mem={after}",
-      [time_cut, "memory {outcome}: 3 successful runs, peak up to 16G (job 1)", moved_to_short],
-    )
+    fit = Script { options: "-J fit -N 2 --ntasks-per-node=16 -c 2" }
+    fit.expect_trim("-p normal -t 24:00:00 --mem={before}", "-p short -t 02:25:00 --mem={after}", [
+      time_cut,
+      "memory {outcome}: 3 successful runs, peak up to 16G (job 1)",
+      moved("normal", "short"),
+    ])
   })
 }
