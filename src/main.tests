@@ -98,6 +98,18 @@ test "bad input stops the run before any script is touched" with scenarios {
   })
 }
 
+test "a history that stops within its last figure is refused" with scenarios {
+  with_tool(() => {
+    write_runs(small_runs() + [ran("4", batch_rss: "41943040K").trim_suffix("040K\n")])
+    expect run_command("{inputs} jobs/fit.sh") == CommandResult {
+      exit_code: 2,
+      stderr: "jobtrim: runs: line 9: the row may be cut short, since no newline ends it\n",
+    }
+
+    expect read_file("jobs/fit.sh") == original
+  })
+}
+
 test "whatever fails, a script is the old one or the new one" with scenarios {
   with_tool(() => check_all_or_nothing("{inputs} jobs/fit.sh"))
 }

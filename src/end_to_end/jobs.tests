@@ -13,14 +13,17 @@ pub fn small_runs(name: Str = "fit.sh", longest: Str = "01:00:00") -> List<Text>
   ]
 }
 
+pub const small_time = "3 successful runs, peak 01:00:00 (job 1)"
+pub const small_memory = "3 successful runs, peak 10G (job 1)"
+
 // jobs/fit.sh has no job name, so its history is small_runs(), which calls for these changes.
 pub const unnamed = Script { options: "", commands: "run\n" }
 pub const oversized = "-p long -t 48:00:00 --mem=64G"
 pub const resized = "-p short -t 01:15:00 --mem=12G"
 
 pub const changes: List<Text> = [
-  "time 48:00:00 -> 01:15:00: 3 successful runs, peak 01:00:00 (job 1)",
-  "memory 64G -> 12G: 3 successful runs, peak 10G (job 1)",
+  "time 48:00:00 -> 01:15:00: {small_time}",
+  "memory 64G -> 12G: {small_memory}",
   moved("long", "short"),
 ]
 

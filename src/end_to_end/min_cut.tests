@@ -170,6 +170,35 @@ test "a job whose cuts are too small still moves, and keeps its earlier comments
   })
 }
 
+// A node of short has 64G, so it only holds both tasks after the cut. See Limits in README.md.
+test "a small cut that keeps two tasks together is only made if --nodes says so" with scenarios {
+  with_tool(() => {
+    requested = "cpu=2,mem=68G,node=1"
+    write_runs([
+      ran("1", "2026-12-20", "01:00:00", "50G", requested: requested),
+      ran("2", "2026-12-20", "00:50:00", "9G", requested: requested),
+      ran("3", "2026-12-20", "00:40:00", "8G", requested: requested),
+    ])
+
+    before = "-p normal -t 600 --mem-per-cpu=34G"
+    time = "time 600 -> 75: 3 successful runs, peak 01:00:00 (job 1)"
+    memory = "3 successful runs, peak 25G/CPU (job 1)"
+    on_one_node = Script { options: "-J fit -N 1 -n 2", flags: "--min-cut 20" }
+    on_one_node.expect_trim(before, "-p short -t 75 --mem-per-cpu=30G", [
+      time,
+      "memory 34G -> 30G: {memory}",
+      moved("normal", "short"),
+    ])
+
+    anywhere = Script { ..on_one_node, options: "-J fit -n 2" }
+    anywhere.expect_trim(before, "-p short -t 75 --mem-per-cpu=34G", [
+      time,
+      "memory stays 34G: {memory}; a cut to 30G is under 20%",
+      moved("normal", "short"),
+    ])
+  })
+}
+
 test "--min-cut is in the help, and only takes a whole number from 0 to 100" with scenarios {
   with_tool(() => {
     expect run_command("--help").stdout.contains("--min-cut PERCENT")

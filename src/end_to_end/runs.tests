@@ -1,9 +1,9 @@
 // Which runs count in a script's history.
-import server/scenarios { CommandResult, run_command }
+import server/scenarios { CommandResult, read_file, run_command, write_file }
 import ../main { with_tool }
 import ../sacct { Step, ran, three_times }
 import ./helpers { Script, first_remark, inputs, moved, too_few_runs, write_runs }
-import ./jobs { changes, one_cpu, small_runs, time_cut }
+import ./jobs { changes, one_cpu, original, small_memory, small_runs, small_time, time_cut }
 
 test "only one person's runs are used" with scenarios {
   with_tool(() => {
@@ -14,6 +14,7 @@ test "only one person's runs are used" with scenarios {
       stderr: "jobtrim: the history has several people's runs, so choose one with --user\n",
     }
 
+    expect read_file("jobs/fit.sh") == original
     expect first_remark("--user ann") == changes[0]
     expect first_remark("--user bo").contains("too little history")
   })
@@ -81,5 +82,43 @@ test "a script is only cut by runs on GPUs that may be like its own" with scenar
         stays,
       ])
     }
+  })
+}
+
+fn killed_after_two_hours(end: Str) -> Text {
+  ran("4", end, "02:00:05", "1G", state: "TIMEOUT", time_limit: "02:00:00", requested: one_cpu)
+}
+
+test "a kill forbids a cut for all of the 30th day, and no longer" with scenarios {
+  with_tool(() => {
+    evidence = "{small_time}, 1 killed at 02:00:00 (job 4)"
+    before = "-p normal -t 600 --mem=12G"
+    write_runs(small_runs("fit") + [killed_after_two_hours("2026-12-08T00:00:00")])
+    Script {}.expect_trim(before, before, [
+      "time stays 600: {evidence}; not cut, since job 4 ran out on 2026-12-08",
+      "memory stays 12G: {small_memory}",
+      "queue stays normal",
+    ])
+
+    write_runs(small_runs("fit") + [killed_after_two_hours("2026-12-07T23:59:59")])
+    Script {}.expect_trim(before, "-p short -t 180 --mem=12G", [
+      "time 600 -> 180: {evidence}",
+      "memory stays 12G: {small_memory}",
+      moved("normal", "short"),
+    ])
+  })
+}
+
+test "two runs are too little history, even if two exports list them" with scenarios {
+  with_tool(() => {
+    runs = small_runs("fit")
+    unfinished = ran("2", "Unknown", "00:20:00", "", state: "RUNNING", requested: one_cpu)
+    write_file("runs", sacct.export([runs[0], unfinished]) + sacct.export(runs[..2]))
+    kept = "-p long -t 600 --mem=64G"
+    Script {}.expect_trim(kept, kept, [
+      "time stays 600: 2 successful runs, peak 01:00:00 (job 1); {too_few_runs}",
+      "memory stays 64G: 2 successful runs, peak 10G (job 1); {too_few_runs}",
+      "queue stays long",
+    ])
   })
 }
