@@ -1,4 +1,5 @@
 import ./fixtures { center, finished, gibibyte, hour, job_with, policy, timed_out }
+import ./history { Memory }
 import ./sizing { Peak, Usage }
 
 fn said(options: Str, runs: [Run], given: Policy = policy) -> List<Text> {
@@ -73,7 +74,7 @@ test "a signal that comes before the peak that's shown is always pointed out" {
 }
 
 test "an estimated peak is marked" {
-  memory = Usage { peak: Peak { at_least: gibibyte, at_most: 4 * gibibyte } }
+  memory = Memory { even: Usage { peak: Peak { at_least: gibibyte, at_most: 4 * gibibyte } } }
   expect said("--mem-per-cpu=9G", three_runs() + [Run { ..finished(1, 1), memory }])[1]
     == "memory 9G -> 5G: 4 successful runs, peak up to 4G/CPU (job 7)"
 }

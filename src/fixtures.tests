@@ -1,6 +1,6 @@
 // Values that the tests of several modules start from.
 import time { Date }
-import ./history { Run }
+import ./history { Memory, Run }
 import ./job { Job }
 import ./queues { Queue }
 import ./sizing { Peak, Policy, Shortage, Usage }
@@ -28,7 +28,7 @@ pub fn finished(seconds: Amount, kibibytes: Amount) -> Run {
     succeeded: true,
     ended: today,
     time: used(seconds),
-    memory: used(kibibytes),
+    memory: Memory { even: used(kibibytes) },
   }
 }
 

@@ -14,6 +14,15 @@ pub data Uneven {
   per_cpu: Amount,  // the same for one CPU, if the step with the most tasks shared all of them
 }
 
+// What the history shows of a run's memory.
+pub data Memory {
+  even: Usage,                        // on one node, if the tasks were spread evenly
+  uneven: Uneven? = none,             // for a run on several nodes
+  has_unmeasured_step: Bool = false,  // If so, it may have used any amount above its peak.
+  largest_srun_task: Amount = 0,      // the highest MaxRSS of its numbered steps
+  total_limit: Amount = 0,            // on all of the nodes that it asked for, or 0 if it had none
+}
+
 // The models of GPU that a run or a script names, kept so that == ignores order and case.
 pub type GpuModels { pub readonly names: List<Text> }
 
@@ -41,11 +50,7 @@ pub data Run {
   succeeded: Bool,
   ended: Date?,  // none if it's still running, or the history doesn't say
   time: Usage,
-  memory: Usage,  // on one node, if the tasks were spread evenly
-  uneven: Uneven? = none,  // for a run on several nodes
-  has_unmeasured_step: Bool = false,  // If so, it may have used any amount above its peak.
-  largest_srun_task: Amount = 0,  // the highest MaxRSS of its numbered steps
-  total_memory: Amount = 0,  // its limit on all of the nodes that it asked for, or 0 if it had none
+  memory: Memory,
 }
 
 // Shares a node's memory among its CPUs. Where they're spread unevenly, this errs on the high side.
@@ -53,14 +58,14 @@ pub fn Run.memory_per_cpu(self) -> Usage {
   cpus_used = max(@cpus / @nodes, 1)
   cpus_requested = max(@cpus / @requested_nodes, 1)
   var usage = Usage { peak: none }
-  if @memory.peak is some(peak) {
+  if @memory.even.peak is some(peak) {
     usage.peak = Peak {
       at_least: peak.at_least.ceil_div(cpus_used),
       at_most: peak.at_most.ceil_div(cpus_used),
     }
   }
 
-  if @memory.shortage is some(shortage) {
+  if @memory.even.shortage is some(shortage) {
     usage.shortage = Shortage { ..shortage, limit: shortage.limit.ceil_div(cpus_requested) }
   }
 
@@ -70,8 +75,8 @@ pub fn Run.memory_per_cpu(self) -> Usage {
 // A step may only have the memory of its own CPUs. This is what each of a task's CPUs then needs,
 // up to what the run had for one.
 pub fn Run.step_memory_per_cpu(self, cpus_per_task: Count) -> Amount {
-  used = @largest_srun_task.ceil_div(cpus_per_task)
-  if @total_memory == 0 { used } else { min(used, @total_memory.ceil_div(@cpus)) }
+  used = @memory.largest_srun_task.ceil_div(cpus_per_task)
+  if @memory.total_limit == 0 { used } else { min(used, @memory.total_limit.ceil_div(@cpus)) }
 }
 
 // A history that's damaged anywhere is refused, since the damaged row could be the one with the
@@ -216,27 +221,46 @@ fn Row.time_usage(self) -> Usage {
   Usage { peak, shortage: Shortage { limit, date: @end_date() } }
 }
 
-// Reads a job's row. Its steps fill in the memory that it used.
-fn Row.run(self) -> Run {
-  id = @cell(:id)
-  if id.is_empty() or id.skip(0, ascii_set("0123456789_+")) < id.size { fail @invalid(:id) }
-  cpus = read_count(@requested("cpu") else "") else fail @invalid(:requested)
-  (gpus, gpu_models) = @gpus()
+// A script can outlive a step that died, and end as COMPLETED without having done its work.
+fn Row.spoils_success(self) -> Bool {
+  if @is_extern() {
+    return @ran_out_of_memory() or @cell(:state) is "FAILED" | "TIMEOUT"
+  }
+
+  @cell(:state) != "COMPLETED"
+}
+
+fn has_succeeded(job: Row, step_rows: [Row]) -> Bool {
+  job.cell(:state) == "COMPLETED" and not step_rows.any(row => row.spoils_success())
+}
+
+fn read_run(job: Row, step_rows: [Row]) -> Run {
+  id = job.cell(:id)
+  if id.is_empty() or id.skip(0, ascii_set("0123456789_+")) < id.size { fail job.invalid(:id) }
+  cpus = read_count(job.requested("cpu") else "") else fail job.invalid(:requested)
+  (gpus, gpu_models) = job.gpus()
+  (nodes, requested_nodes) = (job.count(:nodes), job.requested_nodes())
   Run {
     id,
-    name: @cell(:name),
-    user: @cell(:user),
-    nodes: @count(:nodes),
-    requested_nodes: @requested_nodes(),
+    name: job.cell(:name),
+    user: job.cell(:user),
+    nodes,
+    requested_nodes,
     cpus,
     gpus,
     gpu_models,
-    succeeded: @cell(:state) == "COMPLETED",
-    ended: Date.parse(@cell(:end).first_bytes("YYYY-MM-DD".size)),
-    time: @time_usage(),
-    memory: Usage { peak: none },
+    succeeded: has_succeeded(job, step_rows),
+    ended: Date.parse(job.cell(:end).first_bytes("YYYY-MM-DD".size)),
+    time: job.time_usage(),
+    memory: read_memory(job, step_rows, Layout { cpus, nodes, requested_nodes }),
   }
 }
+
+// The CPUs and nodes that a job's memory was shared among.
+data Layout { cpus: Count, nodes: Count, requested_nodes: Count }
+
+// It's only an average, since with --mem-per-cpu, a node that has more tasks gets more.
+fn Layout.average_limit(self, total: Amount) -> Amount { total.ceil_div(@requested_nodes) }
 
 // A step's memory, and the seconds from which and until which it was held.
 data Step {
@@ -262,15 +286,6 @@ fn Row.is_extern(self) -> Bool { @cell(:id).ends_with(".extern") }
 fn Row.is_numbered(self) -> Bool { @cell(:id).cut('.').1?.get(0) is some('0'..='9') }
 
 fn Row.did_work(self) -> Bool { not @is_extern() and @elapsed() > 0 }
-
-// A script can outlive a step that died, and end as COMPLETED without having done its work.
-fn Row.spoils_success(self) -> Bool {
-  if @is_extern() {
-    return @ran_out_of_memory() or @cell(:state) is "FAILED" | "TIMEOUT"
-  }
-
-  @cell(:state) != "COMPLETED"
-}
 
 // Returns none if the step wasn't measured, which sacct shows as a blank or a 0.
 fn Row.step(self) -> Step? {
@@ -306,6 +321,20 @@ fn capped(estimate: Amount, limit: Amount, largest_task: Amount) -> Amount {
   if largest_task <= limit { min(estimate, limit) } else { estimate }
 }
 
+// A node's peak if the tasks were spread evenly, or none if that's out of range.
+fn if_even(steps: [Step], layout: Layout, total: Amount, largest_task: Amount) -> Peak? {
+  var estimate = try most_at_once(steps, step => step.on_a_node)
+
+  // Evenly spread tasks only give each node the same limit if they use every CPU.
+  is_limit_known = layout.requested_nodes == 1
+    or (layout.cpus % layout.requested_nodes == 0 and steps.any(step => step.tasks == layout.cpus))
+  if is_limit_known {
+    estimate = capped(estimate, layout.average_limit(total), largest_task)
+  }
+
+  Peak { at_least: largest_task, at_most: capped(estimate, total, largest_task) }
+}
+
 // Returns none if a figure is out of range.
 fn if_uneven(steps: [Step], cpus: Count, total: Amount, largest_task: Amount) -> Uneven? {
   one_task_each = capped(try most_at_once(steps, step => step.largest_task), total, largest_task)
@@ -328,11 +357,12 @@ fn add_shortage(edit usage: Usage, shortage: Shortage) {
 }
 
 // Works out a job's memory from its own row and its steps' rows.
-fn Run.add_memory(edit self, job: Row, step_rows: [Row]) {
-  @total_memory = job.total_memory()
-  limit: Amount = @total_memory.ceil_div(@requested_nodes)
+fn read_memory(job: Row, step_rows: [Row], layout: Layout) -> Memory {
+  total = job.total_memory()
+  limit = layout.average_limit(total)
+  var memory = Memory { even: Usage { peak: none }, total_limit: total }
   if job.ran_out_of_memory() {
-    add_shortage(edit @memory, Shortage { limit, date: job.end_date() })
+    add_shortage(edit memory.even, Shortage { limit, date: job.end_date() })
   }
 
   var steps = List<Step>()
@@ -340,34 +370,22 @@ fn Run.add_memory(edit self, job: Row, step_rows: [Row]) {
     if row.step() is some(step) {
       steps.push(step)
       if row.is_numbered() {
-        @largest_srun_task = max(@largest_srun_task, step.largest_task)
+        memory.largest_srun_task = max(memory.largest_srun_task, step.largest_task)
       }
     } else if row.did_work() {
-      @has_unmeasured_step = true
+      memory.has_unmeasured_step = true
     }
 
     if row.ran_out_of_memory() {
-      add_shortage(edit @memory, Shortage { limit, date: row.end_date() })
+      add_shortage(edit memory.even, Shortage { limit, date: row.end_date() })
     }
-
-    if row.spoils_success() { @succeeded = false }
   }
 
-  largest_task = steps.map(step => step.largest_task).max() else return
-  estimate = most_at_once(steps, step => step.on_a_node) else fail job.too_much_memory()
-
-  // `limit` is the nodes' average. With --mem-per-cpu, a node that has more tasks gets more.
-  // Evenly spread tasks only give each node the same if they use every CPU.
-  is_limit_known = @requested_nodes == 1
-    or (@cpus % @requested_nodes == 0 and steps.any(step => step.tasks == @cpus))
-  at_most = if is_limit_known { capped(estimate, limit, largest_task) } else { estimate }
-  @memory.peak = Peak {
-    at_least: largest_task,
-    at_most: capped(at_most, @total_memory, largest_task),
-  }
-
-  if @nodes == 1 { return }
-  @uneven = if_uneven(steps, @cpus, @total_memory, largest_task) else fail job.too_much_memory()
+  largest_task = steps.map(step => step.largest_task).max() else return memory
+  memory.even.peak = if_even(steps, layout, total, largest_task) else fail job.too_much_memory()
+  if layout.nodes == 1 { return memory }
+  memory.uneven = if_uneven(steps, layout.cpus, total, largest_task) else fail job.too_much_memory()
+  memory
 }
 
 fn merge_usage(edit usage: Usage, other: Usage) {
@@ -383,12 +401,12 @@ fn merge_usage(edit usage: Usage, other: Usage) {
 // Exports that overlap list a run twice. It counts once, with the most that either shows.
 fn Run.merge_usage(edit self, other: Run) {
   merge_usage(edit @time, other.time)
-  merge_usage(edit @memory, other.memory)
-  @largest_srun_task = max(@largest_srun_task, other.largest_srun_task)
-  @total_memory = max(@total_memory, other.total_memory)
-  theirs = other.uneven else return
-  ours = @uneven else theirs
-  @uneven = Uneven {
+  merge_usage(edit @memory.even, other.memory.even)
+  @memory.largest_srun_task = max(@memory.largest_srun_task, other.memory.largest_srun_task)
+  @memory.total_limit = max(@memory.total_limit, other.memory.total_limit)
+  theirs = other.memory.uneven else return
+  ours = @memory.uneven else theirs
+  @memory.uneven = Uneven {
     fullest_node: max(ours.fullest_node, theirs.fullest_node),
     one_task_each: max(ours.one_task_each, theirs.one_task_each),
     per_cpu: max(ours.per_cpu, theirs.per_cpu),
@@ -412,8 +430,7 @@ fn Listings.add(edit self, rows: [Row]) {
   job = rows.first() else return
   if job.never_started() { return }
 
-  var run = job.run()
-  run.add_memory(job, rows[1..])
+  run = read_run(job, rows[1..])
   key = if job.has_ended() {
     "{run.id} {job.cell(:end)} {job.cell(:elapsed)}"
   } else {
@@ -427,7 +444,8 @@ fn Listings.add(edit self, rows: [Row]) {
   edit runs = if job.has_ended() { @ended } else { @running }
   if edit runs.get(key) is some(earlier) {
     earlier.succeeded = earlier.succeeded and run.succeeded
-    earlier.has_unmeasured_step = earlier.has_unmeasured_step or run.has_unmeasured_step
+    earlier.memory.has_unmeasured_step =
+      earlier.memory.has_unmeasured_step or run.memory.has_unmeasured_step
     earlier.merge_usage(run)
   } else {
     runs[key] = run

@@ -39,9 +39,11 @@ test "a finished job is read with its step" {
       succeeded: true,
       ended: today,
       time: Usage { peak: between(7210, 7210) },
-      memory: Usage { peak: between(300, 300) },
-      largest_srun_task: 300,
-      total_memory: 16 << 20,
+      memory: Memory {
+        even: Usage { peak: between(300, 300) },
+        largest_srun_task: 300,
+        total_limit: 16 << 20,
+      },
     }
 }
 
@@ -59,14 +61,14 @@ test "a killed job records the limit that it hit" {
   expect only_run([job("TIMEOUT")]).time.shortage == Shortage { limit: 7200, date: today }
   expect only_run([job("TIMEOUT").replace("|02:00:00|", "|Partition_Limit|")]).time.shortage?.limit
     == 7210
-  expect only_run([job("OUT_OF_MEMORY", "cpu=4,mem=1000K,node=2", 2)]).memory.shortage
+  expect only_run([job("OUT_OF_MEMORY", "cpu=4,mem=1000K,node=2", 2)]).memory.even.shortage
     == Shortage { limit: 500, date: today }
   expect not only_run([job(each("TIMEOUT", "OUT_OF_MEMORY", "FAILED", "CANCELLED by 5"))]).succeeded
 }
 
 test "a job isn't a success if one of its steps died" {
   run = only_run([job("COMPLETED"), step("900K", state: "OUT_OF_MEMORY")])
-  expect not run.succeeded and run.memory.shortage?.limit == 1000
+  expect not run.succeeded and run.memory.even.shortage?.limit == 1000
   expect not only_run([job("COMPLETED"), step("9K", state: "FAILED")]).succeeded
 }
 
@@ -119,42 +121,47 @@ test "a step that an earlier export shows as running doesn't spoil a success" {
 
 test "tasks on a node, and steps that overlap, add up" {
   done = job("COMPLETED")
-  expect only_run([done, step("100K", tasks: 7, nodes: 2)]).memory.peak == between(100, 400)
-  expect only_run([done, step("100K"), step("200K", "11:00", "00:30")]).memory.peak
+  expect only_run([done, step("100K", tasks: 7, nodes: 2)]).memory.even.peak == between(100, 400)
+  expect only_run([done, step("100K"), step("200K", "11:00", "00:30")]).memory.even.peak
     == between(200, 300)
   expect only_run([
     done,
     step("100K", "11:00", "01:00"),
     step("200K", "12:00", "01:00"),
-  ]).memory.peak == between(200, 200)
-  expect only_run([done, step("100K", elapsed: "00:00")]).memory.peak == between(100, 100)
+  ]).memory.even.peak == between(200, 200)
+  expect only_run([done, step("100K", elapsed: "00:00")]).memory.even.peak == between(100, 100)
 }
 
 test "an estimate stops at the job's limit, if that was enforced" {
-  expect only_run([job("COMPLETED"), step("600K", tasks: 4)]).memory.peak == between(600, 1000)
-  expect only_run([job("COMPLETED"), step("1100K", tasks: 4)]).memory.peak == between(1100, 4400)
+  expect only_run([job("COMPLETED"), step("600K", tasks: 4)]).memory.even.peak == between(600, 1000)
+  expect only_run([job("COMPLETED"), step("1100K", tasks: 4)]).memory.even.peak
+    == between(1100, 4400)
 }
 
 test "an estimate doesn't stop at the average limit of nodes that may have had different ones" {
   (six_cpus, three_cpus) = ("cpu=6,mem=3000K,node=2", "cpu=3,mem=3000K,node=2")
-  expect only_run([job("COMPLETED", six_cpus, 2), step("990K", tasks: 3, nodes: 2)]).memory.peak
+  expect only_run([
+    job("COMPLETED", six_cpus, 2),
+    step("990K", tasks: 3, nodes: 2),
+  ]).memory.even.peak == between(990, 1980)
+  expect only_run([job("COMPLETED", three_cpus, 2), step("990K"), step("990K")]).memory.even.peak
     == between(990, 1980)
-  expect only_run([job("COMPLETED", three_cpus, 2), step("990K"), step("990K")]).memory.peak
+  expect only_run([job("COMPLETED", six_cpus, 2), step("990K"), step("990K")]).memory.even.peak
     == between(990, 1980)
-  expect only_run([job("COMPLETED", six_cpus, 2), step("990K"), step("990K")]).memory.peak
-    == between(990, 1980)
-  expect only_run([job("COMPLETED", six_cpus, 2), step("990K", tasks: 6, nodes: 2)]).memory.peak
-    == between(990, 1500)
+  expect only_run([
+    job("COMPLETED", six_cpus, 2),
+    step("990K", tasks: 6, nodes: 2),
+  ]).memory.even.peak == between(990, 1500)
 }
 
 test "a run on several nodes also records the worst ways that its tasks may have been spread" {
   done = job("COMPLETED", "cpu=16,mem=1000K,node=2", 2)
   steps = [step("10K"), step("50K", tasks: 8, nodes: 2)]
   uneven = Uneven { fullest_node: 360, one_task_each: 60, per_cpu: 30 }
-  expect only_run([done] + steps).uneven == uneven
-  expect only_run([done, steps[0], done] + steps + [done]).uneven == uneven
-  expect only_run([done, step("400K", tasks: 8, nodes: 2)]).uneven?.fullest_node == 1000
-  expect only_run([job("COMPLETED"), step("50K", tasks: 4)]).uneven is none
+  expect only_run([done] + steps).memory.uneven == uneven
+  expect only_run([done, steps[0], done] + steps + [done]).memory.uneven == uneven
+  expect only_run([done, step("400K", tasks: 8, nodes: 2)]).memory.uneven?.fullest_node == 1000
+  expect only_run([job("COMPLETED"), step("50K", tasks: 4)]).memory.uneven is none
 }
 
 type Few = Int where 1 <= it <= 4
@@ -176,8 +183,8 @@ fn DrawnRun.node_figures(self, limit: Str) -> List<Amount> {
     drawn => step("{drawn.max_rss}K", tasks: drawn.tasks_per_node * @nodes, nodes: @nodes)
   )
   run = only_run([job("COMPLETED", requested + limit, @nodes)] + steps)
-  even = run.memory.peak?.at_most else panic("its steps were measured")
-  uneven = run.uneven else return [even]
+  even = run.memory.even.peak?.at_most else panic("its steps were measured")
+  uneven = run.memory.uneven else return [even]
   [even, uneven.fullest_node, uneven.one_task_each]
 }
 
@@ -200,14 +207,14 @@ test "a run records the largest task of its numbered steps, from any of its list
   done = job("COMPLETED")
   named = step("900K").replace("7.0|", "7.{each("batch", "extern", "interactive")}|")
   large = step("300K").replace("7.0|", "7.{each("0", "12")}|")
-  expect only_run([done, named]).largest_srun_task == 0
-  expect only_run([done, named, large, step("200K"), done]).largest_srun_task == 300
-  expect only_run([done, step("200K"), done, large]).largest_srun_task == 300
+  expect only_run([done, named]).memory.largest_srun_task == 0
+  expect only_run([done, named, large, step("200K"), done]).memory.largest_srun_task == 300
+  expect only_run([done, step("200K"), done, large]).memory.largest_srun_task == 300
 }
 
 test "a step that's still running adds to every other" {
   unfinished = step("100K", state: "RUNNING").replace("2027-01-05T12:00:00", "Unknown")
-  expect only_run([job("RUNNING"), step("200K", "01:00", "00:30"), unfinished]).memory.peak
+  expect only_run([job("RUNNING"), step("200K", "01:00", "00:30"), unfinished]).memory.even.peak
     == between(200, 300)
 }
 
@@ -218,7 +225,7 @@ test "memory is shared among CPUs, even if the job was spread over more nodes th
 }
 
 test "memory that wasn't measured isn't taken for none used" {
-  expect only_run([job("COMPLETED"), step(each("", "0"))]).memory.peak is none
+  expect only_run([job("COMPLETED"), step(each("", "0"))]).memory.even.peak is none
 }
 
 test "a running job shows its time so far, and a waiting one shows nothing" {
@@ -231,7 +238,7 @@ test "a running job shows its time so far, and a waiting one shows nothing" {
 
 test "a run that's exported twice counts once" {
   done = job("COMPLETED")
-  expect only_run([done, heading, done, step("300K"), done, step("200K")]).memory.peak
+  expect only_run([done, heading, done, step("300K"), done, step("200K")]).memory.even.peak
     == between(300, 300)
 }
 
@@ -285,9 +292,10 @@ test "a run that ran out of memory more than once is dated by the last time" {
   late = step("900K", state: "OUT_OF_MEMORY")
   early = late.replace("2027-01-05", "2026-12-01")
   (done, killed) = (job("COMPLETED"), job("OUT_OF_MEMORY"))
-  expect only_run([killed, early]).memory.shortage?.date == today
-  expect only_run([done, each(early, late), late, each(early, late)]).memory.shortage?.date == today
-  expect only_run([done, early, done, late]).memory.shortage?.date == today
+  expect only_run([killed, early]).memory.even.shortage?.date == today
+  expect only_run([done, each(early, late), late, each(early, late)]).memory.even.shortage?.date
+    == today
+  expect only_run([done, early, done, late]).memory.even.shortage?.date == today
 }
 
 test "a kill counts if either export of a run shows it" {

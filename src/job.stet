@@ -257,14 +257,14 @@ pub fn Job.is_comparable(self, run: Run) -> Bool {
 
 // A run's memory, measured as the request is, however the script lets its tasks be spread.
 fn Job.memory_usage(self, run: Run) -> Usage {
-  usage = if @is_memory_per_cpu { run.memory_per_cpu() } else { run.memory }
+  usage = if @is_memory_per_cpu { run.memory_per_cpu() } else { run.memory.even }
   peak = usage.peak else return usage
   var at_most = peak.at_most
   if @is_memory_per_cpu {
     at_most = max(at_most, run.step_memory_per_cpu(@cpus_per_task))
   }
 
-  if not @fills_nodes_evenly and run.uneven is some(uneven) {
+  if not @fills_nodes_evenly and run.memory.uneven is some(uneven) {
     worst = if @is_memory_per_cpu {
       max(uneven.one_task_each.ceil_div(@cpus_per_task), uneven.per_cpu)
     } else {
@@ -282,8 +282,8 @@ pub fn Job.sample(self, run: Run, resource: Resource) -> Sample {
   claim if resource is :time { result.usage == run.time }
   claim if resource is :memory
       and not @is_memory_per_cpu
-      and (@fills_nodes_evenly or run.uneven is none) {
-    result.usage == run.memory
+      and (@fills_nodes_evenly or run.memory.uneven is none) {
+    result.usage == run.memory.even
   }
 
   claim result.is_measured_success() == rules.is_success(self, resource, run)
@@ -309,7 +309,7 @@ pub fn Job.sample(self, run: Run, resource: Resource) -> Sample {
     is_set_aside: @selection.sets_aside(run),
     succeeded: run.succeeded
       and justifies_cut
-      and not (resource is :memory and run.has_unmeasured_step),
+      and not (resource is :memory and run.memory.has_unmeasured_step),
     usage,
   }
 }

@@ -1,5 +1,5 @@
 import ./fixtures { finished, job_with, used }
-import ./history { Uneven }
+import ./history { Memory, Uneven }
 import ./sacct
 
 fn layout(options: Str) -> (Count?, Count, Count) {
@@ -177,7 +177,8 @@ test "a model counts in any GPU option, even with no count, but not with a count
 
 test "a step with more tasks than the script has can put one on each CPU" {
   uneven = Uneven { fullest_node: 900, one_task_each: 300, per_cpu: 300 }
-  run = Run { ..finished(60, 500), nodes: 2, cpus: 8, uneven }
+  memory = Memory { even: used(500), uneven }
+  run = Run { ..finished(60, 500), nodes: 2, cpus: 8, memory }
   expect job_with("-n 4 -c 2 --mem-per-cpu=1G").sample(run, :memory).usage.peak?.at_most == 300
 }
 

@@ -43,7 +43,7 @@ pub spec fn is_comparable(job: Job, run: Run) -> Bool {
 }
 
 pub spec fn usage(run: Run, resource: Resource) -> Usage {
-  if resource is :time { run.time } else { run.memory }
+  if resource is :time { run.time } else { run.memory.even }
 }
 
 // What a request gives to a node, if the run's CPUs are shared among `nodes`. Where they don't
@@ -72,7 +72,7 @@ pub spec fn judged(center: [Queue], job: Job) -> Job {
 
 // For rule 1, memory is enough for a node with as many or as few tasks as it may have had.
 pub spec fn covers_any_spread(job: Job, amount: Int, run: Run) -> Bool {
-  uneven = run.uneven else return true
+  uneven = run.memory.uneven else return true
   if job.fills_nodes_evenly { return true }
   if not job.is_memory_per_cpu { return amount >= uneven.fullest_node }
   amount * job.cpus_per_task >= uneven.one_task_each and amount >= uneven.per_cpu
@@ -82,7 +82,8 @@ pub spec fn covers_any_spread(job: Job, amount: Int, run: Run) -> Bool {
 // gives the job all that the run had.
 pub spec fn covers_each_task(job: Job, amount: Int, run: Run) -> Bool {
   if job.is_memory_per_cpu {
-    amount * job.cpus_per_task >= run.largest_srun_task or 0 < run.total_memory <= amount * run.cpus
+    amount * job.cpus_per_task >= run.memory.largest_srun_task
+      or 0 < run.memory.total_limit <= amount * run.cpus
   }
 }
 
@@ -136,7 +137,7 @@ pub spec fn is_success(job: Job, resource: Resource, run: Run) -> Bool {
   is_comparable(job, run)
     and run.succeeded
     and usage(run, resource).peak is not none
-    and not (resource is :memory and run.has_unmeasured_step)
+    and not (resource is :memory and run.memory.has_unmeasured_step)
     and not (is_per_node and job.nodes is none and run.nodes > 1)
 }
 
