@@ -398,75 +398,97 @@ fn merge_usage(edit usage: Usage, other: Usage) {
   }
 }
 
-// Exports that overlap list a run twice. It counts once, with the most that either shows.
-fn Run.merge_usage(edit self, other: Run) {
-  merge_usage(edit @time, other.time)
-  merge_usage(edit @memory.even, other.memory.even)
-  @memory.largest_srun_task = max(@memory.largest_srun_task, other.memory.largest_srun_task)
-  @memory.total_limit = max(@memory.total_limit, other.memory.total_limit)
-  theirs = other.memory.uneven else return
-  ours = @memory.uneven else theirs
-  @memory.uneven = Uneven {
+// Keeps the larger of each figure.
+fn merge_memory_figures(edit memory: Memory, other: Memory) {
+  merge_usage(edit memory.even, other.even)
+  memory.largest_srun_task = max(memory.largest_srun_task, other.largest_srun_task)
+  memory.total_limit = max(memory.total_limit, other.total_limit)
+  theirs = other.uneven else return
+  ours = memory.uneven else theirs
+  memory.uneven = Uneven {
     fullest_node: max(ours.fullest_node, theirs.fullest_node),
     one_task_each: max(ours.one_task_each, theirs.one_task_each),
     per_cpu: max(ours.per_cpu, theirs.per_cpu),
   }
 }
 
-// The runs so far. A job that was requeued has a run for each end. One that's still running has no
-// end to be known by, so it's kept apart until every export has been read.
-type Listings {
-  ended: Map<Text, Run> = Map(),
-  running: Map<Text, Run> = Map(),
-  spoiled: Set<Text> = Set(),  // those in `running` that have already had a step die
+// A run as one export shows it.
+type Listing {
+  run: Run,
+  has_ended: Bool,
+  has_dead_step: Bool,  // one that has already ended, in a way that spoils a success
 }
 
-fn Run.job_key(self) -> Text { "{@id} {@user} {@name}" }
+// Makes two listings of a run into one, with the worst that either shows.
+fn Listing.merge(edit self, other: Listing) {
+  require @has_ended or not other.has_ended
 
-fn Run.elapsed(self) -> Amount { @time.peak?.at_most else panic("every run's time is read") }
+  merge_usage(edit @run.time, other.run.time)
+  merge_memory_figures(edit @run.memory, other.run.memory)
+  if other.has_dead_step {
+    @has_dead_step = true
+    @run.succeeded = false
+  }
+
+  // A job that's running hasn't succeeded yet, and its running steps may have no MaxRSS yet.
+  // Neither says anything about how it ended.
+  if @has_ended and not other.has_ended { return }
+
+  if not other.run.succeeded { @run.succeeded = false }
+  if other.run.memory.has_unmeasured_step { @run.memory.has_unmeasured_step = true }
+}
+
+fn Listing.job_key(self) -> Text { "{@run.id} {@run.user} {@run.name}" }
+
+fn Listing.elapsed(self) -> Amount {
+  @run.time.peak?.at_most else panic("every run's time is read")
+}
+
+// Finds which listings are of the same run. A job that was requeued has a run for each end. One
+// that's still running has no end to be known by, so it's kept apart until every export is read.
+type Listings { ended: Map<Text, Listing> = Map(), running: Map<Text, Listing> = Map() }
 
 // Adds the job whose row is first in `rows`.
 fn Listings.add(edit self, rows: [Row]) {
   job = rows.first() else return
   if job.never_started() { return }
 
-  run = read_run(job, rows[1..])
-  key = if job.has_ended() {
-    "{run.id} {job.cell(:end)} {job.cell(:elapsed)}"
-  } else {
-    run.job_key()
+  step_rows = rows[1..]
+  listing = Listing {
+    run: read_run(job, step_rows),
+    has_ended: job.has_ended(),
+    has_dead_step: step_rows.any(row => row.spoils_success() and row.has_ended()),
   }
 
-  if not job.has_ended() and rows[1..].any(row => row.has_ended() and row.spoils_success()) {
-    @spoiled.add(key)
+  key = if listing.has_ended {
+    "{job.cell(:id)} {job.cell(:end)} {job.cell(:elapsed)}"
+  } else {
+    listing.job_key()
   }
 
-  edit runs = if job.has_ended() { @ended } else { @running }
-  if edit runs.get(key) is some(earlier) {
-    earlier.succeeded = earlier.succeeded and run.succeeded
-    earlier.memory.has_unmeasured_step =
-      earlier.memory.has_unmeasured_step or run.memory.has_unmeasured_step
-    earlier.merge_usage(run)
-  } else {
-    runs[key] = run
-  }
+  edit known = if listing.has_ended { @ended } else { @running }
+  if edit known.get(key) is some(earlier) { earlier.merge(listing) } else { known[key] = listing }
 }
 
 fn Listings.into_runs(take self) -> List<Run> {
-  Listings { ended, running, spoiled } = take self
-  var runs = ended.values(), unmatched = running
-  for edit run in runs {
-    key = run.job_key()
+  Listings { ended, running } = take self
+  var runs = List<Run>(), unmatched = running
+  runs.reserve(ended.size + unmatched.size)
+  for _, each in take ended {
+    var listing = each
+    key = listing.job_key()
 
     // A job that has been running for longer than this run took was requeued, and is on a new run.
-    if unmatched.get(key) is some(listed) and listed.elapsed() <= run.elapsed() {
-      run.merge_usage(listed)
-      if spoiled.has(key) { run.succeeded = false }
+    if unmatched.get(key) is some(earlier) and earlier.elapsed() <= listing.elapsed() {
+      listing.merge(earlier)
       _ = unmatched.swap_remove(key)
     }
+
+    runs.push(listing.run)
   }
 
-  runs + unmatched.values()
+  for _, listing in take unmatched { runs.push(listing.run) }
+  runs
 }
 
 pub fn read(text: Str) -> List<Run> {

@@ -119,6 +119,14 @@ test "a step that an earlier export shows as running doesn't spoil a success" {
   expect not only_run([job("COMPLETED"), unfinished]).succeeded
 }
 
+test "a step that wasn't measured only counts in an export that was made after its job ended" {
+  (done, measured, blank) = (job("COMPLETED"), step("9K"), step(""))
+  expect only_run([done, blank, done, measured]).memory.has_unmeasured_step
+  expect only_run([done, measured, done, blank]).memory.has_unmeasured_step
+  expect not only_run([running(9), blank, done, measured]).memory.has_unmeasured_step
+  expect not only_run([done, measured, running(9), blank]).memory.has_unmeasured_step
+}
+
 test "tasks on a node, and steps that overlap, add up" {
   done = job("COMPLETED")
   expect only_run([done, step("100K", tasks: 7, nodes: 2)]).memory.even.peak == between(100, 400)
