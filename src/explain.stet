@@ -1,8 +1,8 @@
 // Puts a plan and its evidence into words, for the report and for the comment in the script.
 import printf
-import ./history { Run }
 import ./job { Job, Resource }
 import ./plan { Choice, Plan }
+import ./run { Run }
 import ./sizing { Peak, Policy, Sample }
 
 // One line of the report. Those on a change of the time, memory or queue also become comments.

@@ -1,5 +1,5 @@
 import ./fixtures { center, finished, gibibyte, hour, job_with, policy, timed_out }
-import ./history { Memory }
+import ./run { Memory }
 import ./sizing { Peak, Usage }
 
 fn said(options: Str, runs: [Run], given: Policy = policy) -> List<Text> {

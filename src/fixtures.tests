@@ -1,8 +1,8 @@
 // Values that the tests of several modules start from.
 import time { Date }
-import ./history { Memory, Run }
 import ./job { Job }
 import ./queues { Queue }
+import ./run { Memory, Run }
 import ./sizing { Peak, Policy, Shortage, Usage }
 import ./units { Amount }
 

@@ -1,7 +1,7 @@
 // What a script asks for, and which past runs are comparable with it.
-import ./history { Count, GpuModels, Run, read_count }
 import ./lemmas
 import ./rules
+import ./run { Count, GpuModels, Run, read_count }
 import ./script { BadScript, Key, Value }
 import ./selection { Selection }
 import ./sizing { Peak, Policy, Sample, Usage }

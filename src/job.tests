@@ -1,5 +1,6 @@
 import ./fixtures { finished, job_with, used }
-import ./history { Memory, Uneven }
+import ./history
+import ./run { Memory, Uneven }
 import ./sacct
 
 fn layout(options: Str) -> (Count?, Count, Count) {

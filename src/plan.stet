@@ -1,9 +1,9 @@
 // Settles a job's new requests together with its queue.
-import ./history { Run }
 import ./job { Job, Resource }
 import ./lemmas
 import ./queues { Queue, allows }
 import ./rules { has_enough_history, has_room, is_founded, is_safe, lacks_history }
+import ./run { Run }
 import ./script { BadScript }
 import ./sizing { CutPercent, Need, Policy }
 import ./units { Amount }

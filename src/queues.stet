@@ -1,8 +1,8 @@
 // The computing center's queues, which are read from a CSV file, and what each can give a job.
 import csv
-import ./history { Count }
 import ./job { Job, Resource }
 import ./rules
+import ./run { Count, read_count }
 import ./script { BadScript }
 import ./units { Amount }
 
@@ -54,8 +54,8 @@ fn read_queue(row: csv.Reader) -> Queue {
     name: cell(row, "name", parse_name),
     max_time: cell(row, "max_time", parse_time_limit),
     memory_per_node: cell(row, "memory_per_node", text => units.read_memory(text)?.amount),
-    cpus_per_node: cell(row, "cpus_per_node", history.read_count),
-    max_nodes: cell(row, "max_nodes", history.read_count),
+    cpus_per_node: cell(row, "cpus_per_node", read_count),
+    max_nodes: cell(row, "max_nodes", read_count),
     is_open: cell(row, "open", parse_yes_or_no),
     is_default: cell(row, "name", text => some(text.ends_with("*"))),
   }

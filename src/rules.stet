@@ -1,9 +1,9 @@
 // The rules in NOTES.md, said of a job and its runs as they were read. Only claims use these. They
 // call none of the code that decides, so that one slip can't change both.
-import ./history { Run }
 import ./job { Job, Resource }
 import ./pattern { matches_from }
 import ./queues { Queue, allows }
+import ./run { Run }
 import ./sizing { Policy, Usage }
 import ./units { Amount }
 

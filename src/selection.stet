@@ -1,7 +1,7 @@
 // What a script's #JOBTRIM lines say about which runs are its history. They're taken on trust.
 import time { Date }
-import ./history { Run }
 import ./pattern
+import ./run { Run }
 import ./script { BadScript }
 
 pub data Selection { patterns: List<Text> = [], since: Date? = none, skipped: Set<Text> = Set() }

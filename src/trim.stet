@@ -1,13 +1,13 @@
 // Trims one script, from its bytes to its new bytes.
 import ./explain { Remark }
 import ./header_rules { keeps_header }
-import ./history { Run }
 import ./job { Job, Resource }
 import ./pattern
 import ./plan { Plan }
 import ./queues { Queue }
 import ./rewrite
 import ./rules
+import ./run { Run }
 import ./script { header_size }
 import ./selection { Selection }
 import ./sizing { Policy }

@@ -2,6 +2,7 @@
 // comes out. The expectations use only the generated numbers, and none of the program's logic.
 import ./fixtures { center, policy, today }
 import ./generated { Asked, Bulk, DaysAgo, Home, Past, Requests, sacct_output }
+import ./history
 import ./sacct { Step, ran, three_times }
 import ./script { BadScript }
 
