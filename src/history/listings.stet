@@ -87,8 +87,9 @@ fn Listings.into_runs(take self) -> List<Run> {
   Listings { ended, running } = take self
   var runs = List<Run>(), unmatched = running
   runs.reserve(ended.size + unmatched.size)
-  for _, each in take ended {
-    var listing = each
+  for _, each in ended {
+    // Copies have their names close together in memory, which makes searches by name quicker.
+    var listing = copy each
     key = listing.job_key()
 
     // A job that has been running for longer than this run took was requeued, and is on a new run.
