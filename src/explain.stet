@@ -1,5 +1,6 @@
 // Puts a plan and its evidence into words, for the report and for the comment in the script.
 import printf
+import ./comparison
 import ./job { Job, Resource }
 import ./plan { Choice, Plan }
 import ./run { Run }
@@ -93,7 +94,7 @@ fn resource_remark(
       text: "{subject} is left alone: the script sets no plain limit",
     }
 
-  samples = job.samples(runs, resource)
+  samples = comparison.samples(job, runs, resource)
   is_change = plan.resizes(resource)
   before = request.written.text
   outcome = if is_change {
@@ -133,8 +134,8 @@ fn queue_remark(plan: Plan) -> Remark {
 }
 
 fn runs_remark(job: Job, runs: [Run]) -> Remark {
-  comparable = runs.count(run => job.is_comparable(run))
-  borrowed = runs.count(run => run.name != job.name and job.is_comparable(run))
+  comparable = runs.count(run => comparison.is_comparable(job, run))
+  borrowed = runs.count(run => run.name != job.name and comparison.is_comparable(job, run))
   aside = runs.count(run => job.selection.sets_aside(run))
   text = "runs: {comparable} comparable, {borrowed} of them by other names, {aside} set aside"
   Remark { subject: "runs", is_change: false, text }

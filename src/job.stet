@@ -1,10 +1,7 @@
-// What a script asks for, and which past runs are comparable with it.
-import ./lemmas
-import ./rules
-import ./run { Count, GpuModels, Run, read_count }
+// Reads what a script asks for from its options.
+import ./run { Count, GpuModels, read_count }
 import ./script { BadScript, Key, Value }
 import ./selection { Selection }
-import ./sizing { Peak, Policy, Sample, Usage }
 import ./units { Amount, Quantity }
 
 pub type Resource = time | memory
@@ -228,115 +225,4 @@ pub fn Job.show(self, resource: Resource, amount: Amount) -> Text {
     :time => units.show_time(amount)
     :memory => units.show_memory(amount) + if @is_memory_per_cpu { "/CPU" } else { "" }
   }
-}
-
-// Whether runs of this name are the job's own.
-pub fn Job.goes_by(self, name: Str) -> Bool {
-  claim result == rules.goes_by(self, name)
-
-  name == @name or @selection.takes_in(name)
-}
-
-// The same job on other hardware takes another time, and another amount of memory.
-pub fn Job.is_comparable(self, run: Run) -> Bool {
-  claim result == rules.is_comparable(self, run)
-
-  has_same_gpus = match @gpus {
-    :in_all(total) => run.gpus == total
-    :per_node(each) => i128(run.gpus) == i128(each) * i128(run.nodes)
-  }
-
-  // A hint may ask this of every run, and the numbers are much quicker to compare than the names.
-  has_same_gpus
-    and (@nodes is none or @nodes == run.nodes)
-    and i128(run.cpus) == i128(@tasks) * i128(@cpus_per_task)
-    and @gpu_models.may_match(run.gpu_models)
-    and @goes_by(run.name)
-    and not @selection.sets_aside(run)
-}
-
-// A run's memory, measured as the request is, however the script lets its tasks be spread.
-fn Job.memory_usage(self, run: Run) -> Usage {
-  usage = if @is_memory_per_cpu { run.memory_per_cpu() } else { run.memory.even }
-  peak = usage.peak else return usage
-  var at_most = peak.at_most
-  if @is_memory_per_cpu {
-    at_most = max(at_most, run.step_memory_per_cpu(@cpus_per_task))
-  }
-
-  if not @fills_nodes_evenly and run.memory.uneven is some(uneven) {
-    worst = if @is_memory_per_cpu {
-      max(uneven.one_task_each.ceil_div(@cpus_per_task), uneven.per_cpu)
-    } else {
-      uneven.fullest_node
-    }
-
-    at_most = max(at_most, worst)
-  }
-
-  Usage { ..usage, peak: Peak { ..peak, at_most } }
-}
-
-pub fn Job.sample(self, run: Run, resource: Resource) -> Sample {
-  claim result.is_comparable == @is_comparable(run) and (run.succeeded or not result.succeeded)
-  claim if resource is :time { result.usage == run.time }
-  claim if resource is :memory
-      and not @is_memory_per_cpu
-      and (@fills_nodes_evenly or run.memory.uneven is none) {
-    result.usage == run.memory.even
-  }
-
-  claim result.is_measured_success() == rules.is_success(self, resource, run)
-  claim result.is_kill() == rules.is_kill(self, resource, run)
-  claim result.usage.shortage?.date == rules.usage(run, resource).shortage?.date
-  claim every amount: Int {
-    if result.is_comparable and sizing.covers(amount, result) {
-      rules.covers(self, resource, amount, run)
-    }
-  }
-
-  (usage, justifies_cut) = match resource {
-    :time => (run.time, true)
-    :memory if @is_memory_per_cpu => (@memory_usage(run), true)
-    // Tasks that Slurm chose to spread may all land on one node next time.
-    :memory => (@memory_usage(run), @nodes is not none or run.nodes == 1)
-  }
-
-  Sample {
-    job_id: run.id,
-    other_name: if run.name == @name { none } else { run.name },
-    is_comparable: @is_comparable(run),
-    is_set_aside: @selection.sets_aside(run),
-    succeeded: run.succeeded
-      and justifies_cut
-      and not (resource is :memory and run.memory.has_unmeasured_step),
-    usage,
-  }
-}
-
-// What this job's runs show about a resource, measured as its request is.
-pub fn Job.samples(self, runs: [Run], resource: Resource) -> List<Sample> {
-  claim result.count(sample => sample.is_comparable) == runs.count(run => @is_comparable(run))
-  claim result.count(sample => sample.is_measured_success())
-    == runs.count(run => rules.is_success(self, resource, run))
-  claim result.count(sample => sample.is_measured_success() or sample.is_kill()) == runs.count(
-    run => rules.is_success(self, resource, run) or rules.is_kill(self, resource, run)
-  )
-
-  claim result.filter(sample => sample.is_comparable)
-    == runs.filter(run => rules.is_comparable(self, run)).map(run => @sample(run, resource))
-  claim every policy: Policy {
-    result.any(sample => sample.ran_out_recently(policy))
-      == runs.any(run => rules.ran_out_recently(self, resource, run, policy))
-  }
-
-  proof lemmas.filter_twice(runs, run => @goes_by(run.name), run => rules.is_comparable(self, run))
-  proof lemmas.filter_after_map(
-    runs.filter(run => @goes_by(run.name)),
-    run => @sample(run, resource),
-    run => rules.is_comparable(self, run),
-    sample => sample.is_comparable,
-  )
-
-  runs.filter(run => @goes_by(run.name)).map(run => @sample(run, resource))
 }

@@ -1,4 +1,5 @@
 // Settles a job's new requests together with its queue.
+import ./comparison
 import ./job { Job, Resource }
 import ./lemmas
 import ./queues { Queue, allows }
@@ -46,7 +47,7 @@ fn assess(job: Job, resource: Resource, runs: [Run], policy: Policy) -> Choice? 
   }
 
   quantity = (try job.request(resource)).quantity
-  samples = job.samples(runs, resource)
+  samples = comparison.samples(job, runs, resource)
   need = sizing.size(quantity.amount, quantity.step(), samples, policy, job.lead(resource))
   Choice { before: quantity.amount, after: quantity.amount, need }
 }
@@ -245,8 +246,8 @@ pub proof fn runs_set_aside_only_forbid_a_cut(
   }
 
   if job.request(resource) is some(request) {
-    spec samples = job.samples(runs, resource)
-    spec fewer = job.samples(kept, resource)
+    spec samples = comparison.samples(job, runs, resource)
+    spec fewer = comparison.samples(job, kept, resource)
     lemmas.filter_twice(
       runs,
       run => not rules.is_set_aside(job, run),

@@ -1,4 +1,5 @@
 // Trims one script, from its bytes to its new bytes.
+import ./comparison
 import ./explain { Remark }
 import ./header_rules { keeps_header }
 import ./job { Job, Resource }
@@ -65,14 +66,16 @@ pub fn Trimmer.new(take runs: List<Run>, user: Text?, center: [Queue], policy: P
 fn Trimmer.own_runs(self, asked: Job) -> List<Run> {
   claim result == @runs.filter(run => rules.goes_by(asked, run.name))
 
-  if not asked.selection.patterns.is_empty() { return @runs.filter(run => asked.goes_by(run.name)) }
+  if not asked.selection.patterns.is_empty() {
+    return @runs.filter(run => comparison.goes_by(asked, run.name))
+  }
 
   positions = @positions_by_name.get(asked.name) else return []
   positions.map(at => @runs[at])
 }
 
 fn is_comparable_success(asked: Job, run: Run) -> Bool {
-  run.succeeded and asked.is_comparable(run)
+  run.succeeded and comparison.is_comparable(asked, run)
 }
 
 // Suggests a like line, if the job has too few successes in `runs` and its copies have enough.
@@ -88,7 +91,7 @@ fn Trimmer.hint(self, asked: Job, runs: [Run]) -> Remark? {
   widened = Job { ..asked, selection: Selection { patterns: [like] } }
   var successes = 0
   for name, positions in @positions_by_name {
-    if widened.goes_by(name) {
+    if comparison.goes_by(widened, name) {
       successes += positions.count(at => is_comparable_success(widened, @runs[at]))
     }
   }
