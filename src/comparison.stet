@@ -53,8 +53,18 @@ fn memory_usage(job: Job, run: Run) -> Usage {
   Usage { ..usage, peak: Peak { ..peak, at_most } }
 }
 
+// Whether a run shows all that the job needs of a resource.
+fn can_justify_cut(job: Job, run: Run, resource: Resource) -> Bool {
+  if resource is :time { return run.succeeded }
+
+  // Tasks that Slurm chose to spread may all land on one node next time, and share one --mem.
+  may_share_a_node = not job.is_memory_per_cpu and job.nodes is none and run.nodes > 1
+  run.succeeded and not run.memory.has_unmeasured_step and not may_share_a_node
+}
+
 pub fn sample(job: Job, run: Run, resource: Resource) -> Sample {
-  claim result.is_comparable == is_comparable(job, run) and (run.succeeded or not result.succeeded)
+  claim result.is_comparable == is_comparable(job, run)
+    and (run.succeeded or not result.can_justify_cut)
   claim if resource is :time { result.usage == run.time }
   claim if resource is :memory
       and not job.is_memory_per_cpu
@@ -71,22 +81,16 @@ pub fn sample(job: Job, run: Run, resource: Resource) -> Sample {
     }
   }
 
-  (usage, justifies_cut) = match resource {
-    :time => (run.time, true)
-    :memory if job.is_memory_per_cpu => (memory_usage(job, run), true)
-    // Tasks that Slurm chose to spread may all land on one node next time.
-    :memory => (memory_usage(job, run), job.nodes is not none or run.nodes == 1)
-  }
-
   Sample {
     job_id: run.id,
     other_name: if run.name == job.name { none } else { run.name },
     is_comparable: is_comparable(job, run),
     is_set_aside: job.selection.sets_aside(run),
-    succeeded: run.succeeded
-      and justifies_cut
-      and not (resource is :memory and run.memory.has_unmeasured_step),
-    usage,
+    can_justify_cut: can_justify_cut(job, run, resource),
+    usage: match resource {
+      :time => run.time
+      :memory => memory_usage(job, run)
+    },
   }
 }
 

@@ -127,11 +127,11 @@ test "a step with more tasks than the script has can put one on each CPU" {
 
 test "samples are measured as the request is" {
   runs = [Run { ..finished(60, 800), nodes: 2, cpus: 8 }, Run { ..finished(1, 1), name: "other" }]
-  success = Sample { job_id: "7", is_comparable: true, succeeded: true, usage: used(800) }
+  success = Sample { job_id: "7", is_comparable: true, can_justify_cut: true, usage: used(800) }
   expect samples(job_with("-N 2 -n 8 --mem=1G"), runs, :memory) == [success]
   expect samples(job_with("-n 8 --mem-per-cpu=1G"), runs, :memory)
     == [Sample { ..success, usage: used(200) }]
   expect samples(job_with("-n 8 --mem=1G"), runs, :memory)
-    == [Sample { ..success, succeeded: false }]
+    == [Sample { ..success, can_justify_cut: false }]
   expect samples(job_with("-n 8 --mem=1G"), runs, :time) == [Sample { ..success, usage: used(60) }]
 }

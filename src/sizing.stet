@@ -18,7 +18,7 @@ pub data Sample {
   other_name: Text? = none,  // its job name, if that isn't the script's
   is_comparable: Bool,
   is_set_aside: Bool = false,
-  succeeded: Bool,
+  can_justify_cut: Bool,  // Only a run that succeeded can, and not every one of those.
   usage: Usage,
 }
 
@@ -49,7 +49,7 @@ pub type Verdict =
 pub data Need { least: Int, wanted: Int, verdict: Verdict }
 
 pub fn Sample.is_measured_success(self) -> Bool {
-  @is_comparable and @succeeded and @usage.peak is not none
+  @is_comparable and @can_justify_cut and @usage.peak is not none
 }
 
 pub fn Sample.is_kill(self) -> Bool { @is_comparable and @usage.shortage is not none }

@@ -3,13 +3,13 @@ const policy = Policy { today, headroom: 20, min_runs: 3, recent_days: 30 }
 
 fn finished(amount: Amount) -> Sample {
   usage = Usage { peak: Peak { at_least: amount, at_most: amount } }
-  Sample { job_id: "1", is_comparable: true, succeeded: true, usage }
+  Sample { job_id: "1", is_comparable: true, can_justify_cut: true, usage }
 }
 
 fn killed(limit: Amount, days_ago: Int) -> Sample {
   date = today.plus_days(-days_ago) else panic("the test's date is valid")
   usage = Usage { peak: none, shortage: Shortage { limit, date } }
-  Sample { job_id: "2", is_comparable: true, succeeded: false, usage }
+  Sample { job_id: "2", is_comparable: true, can_justify_cut: false, usage }
 }
 
 fn three_runs() -> List<Sample> { [finished(80), finished(100), finished(90)] }
@@ -29,7 +29,7 @@ test "a request goes to the highest peak and its headroom, rounded up" {
 test "too little history changes nothing" {
   unmeasured = Sample { ..finished(0), usage: Usage { peak: none } }
   other_shape = Sample { ..finished(50), is_comparable: false }
-  failed = Sample { ..finished(50), succeeded: false }
+  failed = Sample { ..finished(50), can_justify_cut: false }
   expect sized(1000, []) == (1000, :too_little_history)
   expect sized(1000, [killed(1000, 1)]) == (1000, :too_little_history)
   expect sized(1000, [finished(80), finished(90), each(unmeasured, other_shape, failed)])
@@ -40,7 +40,8 @@ test "a killed run is a lower bound" {
   expect sized(200, three_runs() + [killed(200, 1)]) == (300, :raise)
   expect sized(200, [killed(200, 1), killed(200, 2), killed(100, 3)]) == (300, :raise)
   expect sized(1000, three_runs() + [killed(200, 31)]) == (300, :cut)
-  expect sized(1000, three_runs() + [Sample { ..finished(500), succeeded: false }]) == (600, :cut)
+  expect sized(1000, three_runs() + [Sample { ..finished(500), can_justify_cut: false }])
+    == (600, :cut)
 }
 
 test "a recent shortage forbids a cut, even in another shape or with a date in the future" {
