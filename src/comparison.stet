@@ -40,7 +40,7 @@ fn memory_usage(job: Job, run: Run) -> Usage {
     at_most = max(at_most, run.step_memory_per_cpu(job.cpus_per_task))
   }
 
-  if not job.fills_nodes_evenly and run.memory.uneven is some(uneven) {
+  if not job.is_spread_evenly() and run.memory.uneven is some(uneven) {
     worst = if job.is_memory_per_cpu {
       max(uneven.one_task_each.ceil_div(job.cpus_per_task), uneven.per_cpu)
     } else {
@@ -68,7 +68,7 @@ pub fn sample(job: Job, run: Run, resource: Resource) -> Sample {
   claim if resource is :time { result.usage == run.time }
   claim if resource is :memory
       and not job.is_memory_per_cpu
-      and (job.fills_nodes_evenly or run.memory.uneven is none) {
+      and (job.is_spread_evenly() or run.memory.uneven is none) {
     result.usage == run.memory.even
   }
 

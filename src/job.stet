@@ -20,7 +20,10 @@ pub data Job {
   gives_nodes: Bool,  // Otherwise any `nodes` was worked out from its tasks.
   tasks: Count,
   cpus_per_task: Count,
-  fills_nodes_evenly: Bool,  // Otherwise Slurm chooses how many tasks each node gets.
+  asks_for_even_spread: Bool,  // Otherwise Slurm chooses how many tasks each node gets.
+  // Whether the queues' nodes only have room for an even spread. A script doesn't say, so it's
+  // false until queues.judged works it out.
+  has_full_nodes: Bool = false,
   gpus: Gpus,
   gpu_models: GpuModels,
   time: Request?,
@@ -192,7 +195,7 @@ pub fn read(source: [u8], file_name: Str) -> Job {
     gives_nodes: given_nodes is not none,
     tasks,
     cpus_per_task: count(options, :cpus_per_task) else 1,
-    fills_nodes_evenly: nodes is some(all)
+    asks_for_even_spread: nodes is some(all)
       and (tasks == all or tasks == i128(all) * (per_node else 0)),
     gpus: gpus(options, tasks),
     gpu_models: gpu_models(options),
@@ -213,6 +216,8 @@ pub fn Job.request(self, resource: Resource) -> Request? {
     :memory => @memory
   }
 }
+
+pub fn Job.is_spread_evenly(self) -> Bool { @asks_for_even_spread or @has_full_nodes }
 
 // How much of a request may be left when the job is told to stop.
 pub fn Job.lead(self, resource: Resource) -> Amount {

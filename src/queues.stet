@@ -198,5 +198,5 @@ pub fn judged(queues: [Queue], job: Job) -> Job {
       and queue.cpus_per_node / job.cpus_per_task > job.tasks / nodes
   )
 
-  if has_spare_cpus { job } else { Job { ..job, fills_nodes_evenly: true } }
+  if has_spare_cpus { job } else { Job { ..job, has_full_nodes: true } }
 }

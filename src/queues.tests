@@ -53,8 +53,8 @@ test "the room for memory depends on how many CPUs share a node" {
 
 test "only a script that gives its nodes, and shares its tasks evenly, can be known to fill them" {
   full = each("-N 4 -n 128", "-N 4-4 -n 8 -c 11", "-N 2 -n 96", "-N 4 -n 128 --ntasks-per-node=40")
-  expect judged(center(), job_with(full)).fills_nodes_evenly
+  expect judged(center(), job_with(full)).is_spread_evenly()
 
   other = each("-N 4 -n 124", "-N 4 -n 127", "-N 2 -n 64", "-n 512", "-n 128 --ntasks-per-node=40")
-  expect not judged(center(), job_with(other)).fills_nodes_evenly
+  expect not judged(center(), job_with(other)).is_spread_evenly()
 }

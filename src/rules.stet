@@ -60,20 +60,19 @@ pub spec fn can_hold(center: [Queue], job: Job, nodes: Int, tasks: Int) -> Bool 
   }
 }
 
-// A job whose nodes can't take more than an even share of its tasks counts as having asked for
-// that.
+// A job has full nodes if they can't take more than an even share of its tasks.
 pub spec fn judged(center: [Queue], job: Job) -> Job {
   is_full = job.gives_nodes
     and job.nodes is some(nodes)
     and job.tasks % nodes == 0
     and not can_hold(center, job, nodes, job.tasks / nodes + 1)
-  Job { ..job, fills_nodes_evenly: job.fills_nodes_evenly or is_full }
+  Job { ..job, has_full_nodes: job.has_full_nodes or is_full }
 }
 
 // For rule 1, memory is enough for a node with as many or as few tasks as it may have had.
 pub spec fn covers_any_spread(job: Job, amount: Int, run: Run) -> Bool {
   uneven = run.memory.uneven else return true
-  if job.fills_nodes_evenly { return true }
+  if job.asks_for_even_spread or job.has_full_nodes { return true }
   if not job.is_memory_per_cpu { return amount >= uneven.fullest_node }
   amount * job.cpus_per_task >= uneven.one_task_each and amount >= uneven.per_cpu
 }
@@ -283,7 +282,7 @@ pub proof fn written_job_fits(
   name: Text,
   resource: Resource,
 ) {
-  require is_same_job(Job { ..planned, fills_nodes_evenly: written.fills_nodes_evenly }, written)
+  require is_same_job(planned, written)
   require if written.queue is some(named) {
     named.text == name
   } else {
