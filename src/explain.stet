@@ -1,10 +1,11 @@
 // Puts a plan and its evidence into words, for the report and for the comment in the script.
 import printf
 import ./comparison
-import ./job { Job, Resource }
+import ./job { Job, Request, Resource }
 import ./plan { Choice, Plan }
 import ./run { Run }
 import ./sizing { Peak, Policy, Sample }
+import ./units { Amount }
 
 // One line of the report. Those on a change of the time, memory or queue also become comments.
 pub data Remark { subject: Text, is_change: Bool, text: Text }
@@ -68,8 +69,8 @@ fn caveat(choice: Choice, samples: [Sample], policy: Policy) -> Text? {
     :too_few_successes => "a cut needs {policy.min_runs} successful runs"
     :too_little_history => {
       others = samples.count(sample => not sample.is_comparable and not sample.is_set_aside)
-      hint = if others == 0 { "" } else { " ({others} had other CPUs, nodes or GPUs)" }
-      "too little history, {policy.min_runs} runs are needed{hint}"
+      other_hardware = if others == 0 { "" } else { " ({others} had other CPUs, nodes or GPUs)" }
+      "too little history, {policy.min_runs} runs are needed{other_hardware}"
     }
     :recently_ran_out => {
       shortages = samples.filter_map(sample => ((try sample.usage.shortage).date, cite(sample)))
@@ -77,6 +78,29 @@ fn caveat(choice: Choice, samples: [Sample], policy: Policy) -> Text? {
       "not cut, since {run} ran out on {date}"
     }
   }
+}
+
+// What a remark says after its evidence. The first case that applies wins.
+fn ending(
+  request: Request,
+  choice: Choice,
+  signal_lead: Amount,
+  samples: [Sample],
+  policy: Policy,
+) -> Text {
+  if choice.small_cut is some(amount) {
+    return "; a cut to {request.quantity.spell(amount)} is under {policy.min_cut}%"
+  }
+
+  reason = caveat(choice, samples, policy).map(text => "; {text}") else ""
+  if signal_lead == 0 { return reason }
+  if shown_peak(samples) is some((peak, _)) and choice.after - signal_lead < peak.at_most {
+    return "{reason}; --signal comes before the peak"
+  }
+
+  if choice.after < choice.before { return "{reason}; allows for --signal" }
+  if choice.after == choice.before and reason.is_empty() { return "; allows for --signal" }
+  reason
 }
 
 fn resource_remark(
@@ -103,23 +127,8 @@ fn resource_remark(
     "stays {before}"
   }
 
-  var text = "{subject} {outcome}: {evidence(job, resource, samples)}"
-  if choice.small_cut is some(amount) {
-    text.add("; a cut to {request.quantity.spell(amount)} is under {policy.min_cut}%")
-    return Remark { subject, is_change, text }
-  }
-
-  reason = caveat(choice, samples, policy)
-  if reason is some(given) { text.add("; {given}") }
-  lead = job.lead(resource)
-  if lead > 0 {
-    if shown_peak(samples) is some((peak, _)) and choice.after - lead < peak.at_most {
-      text.add("; --signal comes before the peak")
-    } else if choice.after < choice.before or (not is_change and reason is none) {
-      text.add("; allows for --signal")
-    }
-  }
-
+  text = "{subject} {outcome}: {evidence(job, resource, samples)}"
+    + ending(request, choice, job.lead(resource), samples, policy)
   Remark { subject, is_change, text }
 }
 
