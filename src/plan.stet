@@ -2,8 +2,11 @@
 import ./comparison
 import ./job { Job, Resource }
 import ./lemmas
-import ./queues { Queue, allows }
-import ./rules { has_enough_history, has_room, is_founded, is_safe, lacks_history }
+import ./queues { Queue }
+import ./rules {
+  each_listed_queue_accepts, has_enough_history, is_founded, is_safe, is_within_limits,
+  lacks_history,
+}
 import ./run { Run }
 import ./script { BadScript }
 import ./sizing { CutPercent, Need, Policy }
@@ -153,7 +156,7 @@ pub fn make(job: Job, runs: [Run], center: [Queue], policy: Policy) -> Plan {
           and is_safe(job, resource, runs, policy, choice.before, choice.after)
           and is_founded(job, resource, runs, policy, choice.before, choice.after)
           and (lacks_history(job, runs, policy)
-            or allows(result.queue, job, resource, choice.after))
+            or is_within_limits(result.queue, job, resource, choice.after))
       }
     }
   }
@@ -162,7 +165,7 @@ pub fn make(job: Job, runs: [Run], center: [Queue], policy: Policy) -> Plan {
   claim if succeeds and not lacks_history(job, runs, policy) {
     every resource: Resource {
       if result.choice(resource) is some(choice) {
-        has_room(center, result.queue.name, job, resource, choice.after)
+        each_listed_queue_accepts(center, result.queue.name, job, resource, choice.after)
       }
     }
   }
@@ -179,7 +182,9 @@ pub fn make(job: Job, runs: [Run], center: [Queue], policy: Policy) -> Plan {
 
   home = queues.current(center, job)
   prove every resource: Resource, amount: Amount {
-    if allows(home, job, resource, amount) { has_room(center, home.name, job, resource, amount) }
+    if is_within_limits(home, job, resource, amount) {
+      each_listed_queue_accepts(center, home.name, job, resource, amount)
+    }
   }
 
   unchanged = Plan {
@@ -280,7 +285,7 @@ pub proof fn min_cut_only_takes_back_small_cuts(
       and actual.queue == plain.queue
       and (if plain.choice(resource) is some(usual) {
         is_kept = rules.is_small_cut(usual.before, usual.after, policy.min_cut)
-          and allows(plain.queue, job, resource, usual.before)
+          and is_within_limits(plain.queue, job, resource, usual.before)
         actual.choice(resource)?.after == if is_kept { usual.before } else { usual.after }
       })
   }

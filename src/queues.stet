@@ -147,21 +147,10 @@ pub fn current(queues: [Queue], job: Job) -> Queue {
   joint
 }
 
-// Whether the queue can run the job with this much of a resource, with its tasks spread as thinly
-// as the script and the queue allow.
-pub spec fn allows(queue: Queue, job: Job, resource: Resource, amount: Int) -> Bool {
-  nodes = job.nodes else queue.max_nodes
-  cpus = job.tasks.ceil_div(nodes) * job.cpus_per_task
-  nodes <= queue.max_nodes and cpus <= queue.cpus_per_node and match resource {
-    :time => amount <= queue.max_time
-    :memory => amount * (if job.is_memory_per_cpu { cpus } else { 1 }) <= queue.memory_per_node
-  }
-}
-
 // The largest request that the job could make here, or none if its CPUs or nodes don't fit.
 pub fn Queue.room(self, job: Job, resource: Resource) -> Amount? {
   claim every amount: Amount {
-    allows(self, job, resource, amount) == (result is some(most) and amount <= most)
+    rules.is_within_limits(self, job, resource, amount) == (result is some(most) and amount <= most)
   }
 
   nodes = job.nodes else @max_nodes

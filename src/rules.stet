@@ -2,10 +2,12 @@
 // call none of the code that decides, so that one slip can't change both.
 import ./job { Job, Resource }
 import ./pattern { matches_from }
-import ./queues { Queue, allows }
+import ./queues { Queue }
 import ./run { Run }
 import ./sizing { Policy, Usage }
 import ./units { Amount }
+
+// --- Which runs are a job's history ---
 
 // A job's names are its own, and those that match one of its `like` patterns.
 pub spec fn goes_by(job: Job, name: Str) -> Bool {
@@ -41,6 +43,8 @@ pub spec fn has_same_hardware(job: Job, run: Run) -> Bool {
 pub spec fn is_comparable(job: Job, run: Run) -> Bool {
   goes_by(job, run.name) and not is_set_aside(job, run) and has_same_hardware(job, run)
 }
+
+// --- What a request has to cover: rules 1 to 3 ---
 
 pub spec fn usage(run: Run, resource: Resource) -> Usage {
   if resource is :time { run.time } else { run.memory.even }
@@ -130,6 +134,8 @@ pub spec fn is_safe(
     })
 }
 
+// --- Enough history: rule 4 ---
+
 // Tasks that Slurm chose to spread may share a node next time, so such a run can't justify a --mem.
 pub spec fn is_success(job: Job, resource: Resource, run: Run) -> Bool {
   is_per_node = resource is :memory and not job.is_memory_per_cpu
@@ -171,12 +177,48 @@ pub spec fn is_founded(
     })
 }
 
-// Whether a request goes down, but by less than `percent` of what it was.
-pub spec fn is_small_cut(before: Int, after: Int, percent: Int) -> Bool {
-  before * (100 - percent) < after * 100 < before * 100
+// --- A job before and after it's trimmed ---
+
+// Whether two jobs have the same name, #JOBTRIM lines and hardware, and ask for memory in the same
+// way.
+pub spec fn is_same_job(a: Job, b: Job) -> Bool {
+  Job { ..a, time: b.time, memory: b.memory, queue: b.queue } == b
 }
 
-pub spec fn queue_allows(
+pub spec fn amount_of(job: Job, resource: Resource) -> Amount? {
+  if resource is :time { job.time?.quantity.amount } else { job.memory?.quantity.amount }
+}
+
+// Rules 1 to 4, for one request of a job as it was `before` and as it is `after`.
+pub spec fn is_rightly_sized(
+  before: Job,
+  after: Job,
+  resource: Resource,
+  runs: [Run],
+  policy: Policy,
+) -> Bool {
+  opaque
+  old_amount = amount_of(before, resource) else return amount_of(after, resource) is none
+  new_amount = amount_of(after, resource) else return false
+  is_safe(before, resource, runs, policy, old_amount, new_amount)
+    and is_founded(before, resource, runs, policy, old_amount, new_amount)
+}
+
+// --- Fitting a queue: rule 6. Each of these builds on the one before it. ---
+
+// Whether the queue can run the job with this much of a resource, with its tasks spread as thinly
+// as the script and the queue allow.
+pub spec fn is_within_limits(queue: Queue, job: Job, resource: Resource, amount: Int) -> Bool {
+  nodes = job.nodes else queue.max_nodes
+  cpus = job.tasks.ceil_div(nodes) * job.cpus_per_task
+  nodes <= queue.max_nodes and cpus <= queue.cpus_per_node and match resource {
+    :time => amount <= queue.max_time
+    :memory => amount * (if job.is_memory_per_cpu { cpus } else { 1 }) <= queue.memory_per_node
+  }
+}
+
+// Whether the center has a queue of this name, and the request is within its limits.
+pub spec fn has_queue_for(
   center: [Queue],
   name: [u8],
   job: Job,
@@ -184,21 +226,43 @@ pub spec fn queue_allows(
   amount: Int,
 ) -> Bool {
   any queue in center {
-    queue.name.bytes == name and allows(queue, job, resource, amount)
+    queue.name.bytes == name and is_within_limits(queue, job, resource, amount)
   }
 }
 
-// Rule 6: the center's queue of this name has room for a request, or each in a list of names has.
-pub spec fn has_room(
+// The same for a --partition, which is one name or a list such as short,normal.
+pub spec fn each_listed_queue_accepts(
   center: [Queue],
   names: [u8],
   job: Job,
   resource: Resource,
   amount: Int,
 ) -> Bool {
-  queue_allows(center, names, job, resource, amount)
-    or every name in names.parts(',') { queue_allows(center, name, job, resource, amount) }
+  has_queue_for(center, names, job, resource, amount)
+    or every name in names.parts(',') { has_queue_for(center, name, job, resource, amount) }
 }
+
+// Rule 6: a job's request is accepted by each queue that the job names, or else by the default one.
+pub spec fn fits_own_queue(center: [Queue], job: Job, resource: Resource) -> Bool {
+  opaque
+  amount = amount_of(job, resource) else return true
+  if job.queue is some(named) {
+    return each_listed_queue_accepts(center, named.text, job, resource, amount)
+  }
+
+  any queue in center {
+    queue.is_default and each_listed_queue_accepts(center, queue.name, job, resource, amount)
+  }
+}
+
+// --- Leaving out small cuts: rule 9 ---
+
+// Whether a request goes down, but by less than `percent` of what it was.
+pub spec fn is_small_cut(before: Int, after: Int, percent: Int) -> Bool {
+  before * (100 - percent) < after * 100 < before * 100
+}
+
+// --- Moving to another queue: rule 10 ---
 
 // Whether one of a queue's nodes has room for this many of a job's tasks, if it asks for `memory`.
 pub spec fn node_holds(queue: Queue, job: Job, memory: Int, tasks: Int) -> Bool {
@@ -217,84 +281,7 @@ pub spec fn is_safe_move(job: Job, home: Queue, other: Queue, memory: Int) -> Bo
   }
 }
 
-// Whether two jobs have the same name, #JOBTRIM lines and hardware, and ask for memory in the same
-// way.
-pub spec fn is_same_job(a: Job, b: Job) -> Bool {
-  Job { ..a, time: b.time, memory: b.memory, queue: b.queue } == b
-}
-
-// Rules 1 to 4, for one request of a job as it was `before` and as it is `after`.
-pub spec fn is_rightly_sized(
-  before: Job,
-  after: Job,
-  resource: Resource,
-  runs: [Run],
-  policy: Policy,
-) -> Bool {
-  opaque
-  old_amount = amount_of(before, resource) else return amount_of(after, resource) is none
-  new_amount = amount_of(after, resource) else return false
-  is_safe(before, resource, runs, policy, old_amount, new_amount)
-    and is_founded(before, resource, runs, policy, old_amount, new_amount)
-}
-
-pub spec fn amount_of(job: Job, resource: Resource) -> Amount? {
-  if resource is :time { job.time?.quantity.amount } else { job.memory?.quantity.amount }
-}
-
-// Rule 6, for one request of a job in the queue that it names, or else in the default one.
-pub spec fn fits(center: [Queue], job: Job, resource: Resource) -> Bool {
-  opaque
-  amount = amount_of(job, resource) else return true
-  if job.queue is some(named) { return has_room(center, named.text, job, resource, amount) }
-  any queue in center {
-    queue.is_default and has_room(center, queue.name, job, resource, amount)
-  }
-}
-
-pub proof fn other_jobs_runs_are_ignored(
-  job: Job,
-  resource: Resource,
-  all_runs: [Run],
-  runs: [Run],
-) {
-  require runs == all_runs.filter(run => goes_by(job, run.name))
-  claim runs.count(run => is_success(job, resource, run))
-    == all_runs.count(run => is_success(job, resource, run))
-  claim every policy: Policy {
-    has_enough_history(job, resource, runs, policy)
-      == has_enough_history(job, resource, all_runs, policy)
-  }
-
-  claim every policy: Policy, before: Amount, after: Amount {
-    if is_safe(job, resource, runs, policy, before, after) {
-      is_safe(job, resource, all_runs, policy, before, after)
-    }
-  }
-}
-
-// A job that was planned as `planned` fits once it's been written as `written`, in the queue
-// `name`.
-pub proof fn written_job_fits(
-  center: [Queue],
-  planned: Job,
-  written: Job,
-  name: Text,
-  resource: Resource,
-) {
-  require is_same_job(planned, written)
-  require if written.queue is some(named) {
-    named.text == name
-  } else {
-    any queue in center { queue.is_default and queue.name == name }
-  }
-
-  require if amount_of(written, resource) is some(amount) {
-    has_room(center, name, planned, resource, amount)
-  }
-
-  claim fits(center, written, resource)
-}
+// --- Harm that the rules are proved to prevent ---
 
 // The harm that `judged` must not do: however Slurm placed the tasks of a job that it takes to be
 // full, so long as the queues' nodes could hold them, no node had more or fewer than its share.

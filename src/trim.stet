@@ -12,6 +12,7 @@ import ./run { Run }
 import ./script { header_size }
 import ./selection { Selection }
 import ./sizing { Policy }
+import ./units { Amount }
 
 // All that scripts are judged by. `runs` is all of the user's runs.
 pub type Trimmer {
@@ -119,7 +120,7 @@ fn Trimmer.decide(self, asked: Job) -> (Plan, List<Remark>) {
   claim if succeeds and not rules.lacks_history(asked, @runs, @policy) {
     every resource: Resource {
       if result.0.choice(resource) is some(choice) {
-        rules.has_room(@center, result.0.queue.name, asked, resource, choice.after)
+        rules.each_listed_queue_accepts(@center, result.0.queue.name, asked, resource, choice.after)
       }
     }
   }
@@ -140,8 +141,8 @@ fn Trimmer.decide(self, asked: Job) -> (Plan, List<Remark>) {
 
   // For either resource, only the runs with the job's names count as its history.
   prove runs == @runs.filter(run => rules.goes_by(judged, run.name))
-  proof rules.other_jobs_runs_are_ignored(judged, :time, @runs, runs)
-  proof rules.other_jobs_runs_are_ignored(judged, :memory, @runs, runs)
+  proof other_jobs_runs_are_ignored(judged, :time, @runs, runs)
+  proof other_jobs_runs_are_ignored(judged, :memory, @runs, runs)
   prove if rules.lacks_history(asked, @runs, @policy) {
     rules.lacks_history(judged, @runs, @policy)
   }
@@ -158,7 +159,8 @@ pub fn Trimmer.trim(self, source: [u8], file_name: Str) -> Trimmed {
       and (if rules.lacks_history(before, @runs, @policy) { result.script == source })
       and every resource: Resource {
         rules.is_rightly_sized(rules.judged(@center, before), after, resource, @runs, @policy)
-          and (rules.lacks_history(before, @runs, @policy) or rules.fits(@center, after, resource))
+          and (rules.lacks_history(before, @runs, @policy)
+            or rules.fits_own_queue(@center, after, resource))
       }
   }
 
@@ -185,12 +187,51 @@ pub fn Trimmer.trim(self, source: [u8], file_name: Str) -> Trimmed {
 
   spec has_history = not rules.lacks_history(asked, @runs, @policy)
   prove every resource: Resource {
-    if has_history { rules.fits(@center, reread, resource) }
+    if has_history { rules.fits_own_queue(@center, reread, resource) }
   } by {
     if has_history {
-      rules.written_job_fits(@center, asked, reread, planned.queue.name, resource)
+      written_job_fits(@center, asked, reread, planned.queue.name, resource)
     }
   }
 
   Trimmed { script: rewritten, remarks }
+}
+
+proof fn other_jobs_runs_are_ignored(job: Job, resource: Resource, all_runs: [Run], runs: [Run]) {
+  require runs == all_runs.filter(run => rules.goes_by(job, run.name))
+  claim runs.count(run => rules.is_success(job, resource, run))
+    == all_runs.count(run => rules.is_success(job, resource, run))
+  claim every policy: Policy {
+    rules.has_enough_history(job, resource, runs, policy)
+      == rules.has_enough_history(job, resource, all_runs, policy)
+  }
+
+  claim every policy: Policy, before: Amount, after: Amount {
+    if rules.is_safe(job, resource, runs, policy, before, after) {
+      rules.is_safe(job, resource, all_runs, policy, before, after)
+    }
+  }
+}
+
+// A job that was planned as `planned` fits once it's been written as `written`, in the queue
+// `name`.
+proof fn written_job_fits(
+  center: [Queue],
+  planned: Job,
+  written: Job,
+  name: Text,
+  resource: Resource,
+) {
+  require rules.is_same_job(planned, written)
+  require if written.queue is some(named) {
+    named.text == name
+  } else {
+    any queue in center { queue.is_default and queue.name == name }
+  }
+
+  require if rules.amount_of(written, resource) is some(amount) {
+    rules.each_listed_queue_accepts(center, name, planned, resource, amount)
+  }
+
+  claim rules.fits_own_queue(center, written, resource)
 }
