@@ -4,7 +4,6 @@ import ./fixtures { center, policy, today }
 import ./generated { Asked, Bulk, DaysAgo, Home, Past, Requests, sacct_output }
 import ./history
 import ./sacct { Step, ran, three_times }
-import ./script { BadScript }
 
 // Few generated runs are comparable successes, so most histories would be too short without these.
 type Successes = List<Past> where it.size <= 4
@@ -16,8 +15,30 @@ fn history_of(successes: Successes, others: [Past]) -> List<Past> {
 
 type MinCut = Int where 0 <= it <= 100
 
-fn trimmer_for(asked: Asked, pasts: [Past], center: [Queue], min_cut: MinCut = 0) -> Trimmer {
-  Trimmer.new(history.read(sacct_output(asked, pasts)), "ann", center, Policy { ..policy, min_cut })
+// What a job's script asks for once it's trimmed by the history in `export`, or none if no queue
+// has room for it. `extra_lines` go in its header. This also checks what holds of every trim: only
+// the requests change, the script is untouched if they don't, and a second pass changes nothing.
+fn trimmed(
+  asked: Asked,
+  export: Str,
+  listed: [Queue] = center(),
+  min_cut: MinCut = 0,
+  extra_lines: Str = "",
+) -> Requests? {
+  trimmer = Trimmer.new(history.read(export), "ann", listed, Policy { ..policy, min_cut })
+  extended = "{extra_lines}# Sam"
+  source = asked.script().replace("# Sam", extended)
+  script = trimmer.trim(source, "fit").script catch e {
+    expect e.problem.contains("room for")
+    return none
+  }
+
+  expect script.contains(extended)
+  after = asked.read_back(script.replace(extended, "# Sam"))
+    else panic("only the requests change, and they keep their units")
+  expect (script == source.bytes) == (after == asked.requests())
+  expect trimmer.trim(script, "fit").script == script
+  after
 }
 
 // Whether the queue can run the job, spread as thinly as the script and the queue allow.
@@ -86,17 +107,10 @@ fn expect_no_harm(asked: Asked, drawn: [Past]) {
   // No run can have had more tasks on a node than there are CPUs for.
   is_full = fills_its_nodes(asked, center())
   pasts = drawn.map(past => if is_full { Past { ..past, share: :even } } else { past })
-  trimmer = trimmer_for(asked, pasts, center())
-  source = asked.script()
-  script = trimmer.trim(source, "fit").script catch e {
-    expect e.problem.contains("room for")
-    return
-  }
-
-  after = asked.read_back(script) else panic("only the requests change, and they keep their units")
+  after = trimmed(asked, sacct_output(asked, pasts)) else return
   for past in pasts { expect_safe(asked, after, past) }
-  if pasts.count(past => past.is_comparable(asked)) < 3 { expect script == source.bytes }
-  if script != source.bytes { expect fits(asked, after) }
+  if pasts.count(past => past.is_comparable(asked)) < 3 { expect after == asked.requests() }
+  if after != asked.requests() { expect fits(asked, after) }
   if after.memory < asked.requests().memory {
     expect pasts.count(
       past => past.is_comparable(asked) and past.ending is :completed and past.is_fully_measured()
@@ -107,7 +121,6 @@ fn expect_no_harm(asked: Asked, drawn: [Past]) {
   if home is :gpu or asked.gpus is not none { expect after.home == home }
   expect (after.home is :gpu) == (home is :gpu)
   expect may_go_to(asked, after)
-  expect trimmer.trim(script, "fit").script == script
 }
 
 test "no history leads to a harmful script" (
@@ -128,9 +141,9 @@ test "no history leads to a harmful cut" (asked: Asked, successes: Successes, ot
 test "no run, repeated three times, leads to a harmful --mem-per-cpu" (drawn: Asked, past: Past) {
   asked = Asked { ..drawn, is_per_cpu: true }
   pasts = history_of([past, past, past], []).map(run => run.in_megabytes())
-  trimmer = trimmer_for(asked, pasts, without_limits(asked.requests().home))
-  script = trimmer.trim(asked.script(), "fit").script
-  expect_safe(asked, asked.read_back(script) else panic("only the requests change"), pasts[0])
+  roomy = without_limits(asked.requests().home)
+  after = trimmed(asked, sacct_output(asked, pasts), roomy) else panic("the queue has room")
+  expect_safe(asked, after, pasts[0])
 }
 
 // Slurm gives such a job every CPU of its nodes, whatever it asked for.
@@ -139,15 +152,8 @@ test "a job that has its nodes to itself never gets more memory than they have" 
   successes: Successes,
   others: List<Past>,
 ) {
-  trimmer = trimmer_for(asked, history_of(successes, others), center())
-  source = asked.script().replace("--comment", "--exclusive --comment")
-  script = trimmer.trim(source, "fit").script catch e {
-    expect e.problem.contains("room for")
-    return
-  }
-
-  text = script.utf8_lossy().replace("--exclusive ", "")
-  after = asked.read_back(text) else panic("only the requests change")
+  export = sacct_output(asked, history_of(successes, others))
+  after = trimmed(asked, export, extra_lines: "#SBATCH --exclusive\n") else return
   expect after.home == asked.requests().home
   if after.memory != asked.requests().memory {
     expect after.memory * (if asked.is_per_cpu { after.home.cpus } else { 1 })
@@ -355,9 +361,8 @@ test "in a queue with no limits, the requests match a model" (
 ) {
   (pasts, before) = (history_of(successes, others), asked.requests())
   roomy = without_limits(before.home)
-  script = trimmer_for(asked, pasts, roomy).trim(asked.script(), "fit").script
   (time, memory) = modeled_amounts(asked, pasts, roomy)
-  expect asked.read_back(script) == Requests {
+  expect trimmed(asked, sacct_output(asked, pasts), roomy) == Requests {
     time: time else before.time,
     memory: memory else before.memory,
     home: before.home,
@@ -385,8 +390,7 @@ test "a job gets all of its headroom in the first queue that has room for it" (
     wanted.first_where(requests => fits(asked, requests) and may_go_to(asked, requests)) else return
   }
 
-  script = trimmer_for(asked, pasts, center()).trim(asked.script(), "fit").script
-  expect asked.read_back(script) == expected
+  expect trimmed(asked, sacct_output(asked, pasts)) == expected
 }
 
 // What README.md says that a script asks for with --min-cut, if it would get `plain` without it.
@@ -410,20 +414,18 @@ test "--min-cut only takes back small cuts, and never stops a script from fittin
   min_cut: MinCut,
 ) {
   pasts = history_of(successes, others).map(past => past.in_megabytes())
-  (source, trimmer) = (asked.script(), trimmer_for(asked, pasts, center(), min_cut))
-  plain_script = trimmer_for(asked, pasts, center()).trim(source, "fit").script catch BadScript(_) {
-    expect trimmer.trim(source, "fit") fails BadScript { .. }
+  export = sacct_output(asked, pasts)
+  with_option = trimmed(asked, export, min_cut: min_cut)
+  plain = trimmed(asked, export) else {
+    expect with_option is none
     return
   }
 
-  script = trimmer.trim(source, "fit").script
-  plain = asked.read_back(plain_script) else panic("only the requests change")
-  after = asked.read_back(script) else panic("only the requests change")
+  after = with_option else panic("a queue has room without the option")
   expect after == modeled_min_cut(asked, plain, min_cut)
   expect after.time >= plain.time and after.memory >= plain.memory
-  expect if after == asked.requests() { script == source.bytes } else { fits(asked, after) }
+  if after != asked.requests() { expect fits(asked, after) }
   expect fits(asked, after) == fits(asked, plain)
-  expect trimmer.trim(script, "fit").script == script
 }
 
 // How a run is listed in the history, and whether the script skips its number.
@@ -474,15 +476,7 @@ fn Family.trimmed(self, listed: [Queue], is_listed: fn(Marked) -> Bool) -> Reque
     text.add(if run.listing.is_a_copy { rows.replace("|fit|", "|fit_{id}|") } else { rows })
   }
 
-  trimmer = Trimmer.new(history.read(text), "ann", listed, policy)
-  marked = "{@lines()}# Sam"
-  script = trimmer.trim(@asked.script().replace("# Sam", marked), "fit").script catch e {
-    expect e.problem.contains("room for")
-    return none
-  }
-
-  expect script.contains(marked)
-  some(@asked.read_back(script.replace(marked, "# Sam")) else panic("only the requests change"))
+  trimmed(@asked, text, listed, extra_lines: @lines())
 }
 
 // To the model, a run that's set aside is like one on other CPUs, and a copy is the job itself.
