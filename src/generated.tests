@@ -140,6 +140,8 @@ pub fn Asked.nodes(self) -> Int? {
   }
 }
 
+pub fn Asked.cpus(self) -> Int { @tasks * @cpus_per_task }
+
 // The CPUs on the fullest of this many nodes.
 pub fn Asked.cpus_on_a_node(self, nodes: Int) -> Int { @tasks.ceil_div(nodes) * @cpus_per_task }
 
@@ -364,9 +366,7 @@ pub fn Past.memory_request(self, asked: Asked) -> Int {
   if @has_tight_limit or @ran_out_of_memory() { needed } else { needed * 3 }
 }
 
-fn Past.cpus(self, asked: Asked) -> Int {
-  asked.tasks * asked.cpus_per_task + Int(@difference == :cpus)
-}
+fn Past.cpus(self, asked: Asked) -> Int { asked.cpus() + Int(@difference == :cpus) }
 
 fn Past.requested_nodes(self, asked: Asked) -> Int {
   if asked.nodes() is none { 1 } else { @nodes(asked) }

@@ -8,9 +8,12 @@ import ./sacct { Step, ran, three_times }
 // Few generated runs are comparable successes, so most histories would be too short without these.
 type Successes = List<Past> where it.size <= 4
 
+fn as_success(past: Past) -> Past {
+  Past { ..past, ending: :completed, difference: none, unmeasured: none }
+}
+
 fn history_of(successes: Successes, others: [Past]) -> List<Past> {
-  successes.map(past => Past { ..past, ending: :completed, difference: none, unmeasured: none })
-    + others
+  successes.map(as_success) + others
 }
 
 type MinCut = Int where 0 <= it <= 100
@@ -269,41 +272,56 @@ fn time_evidence(past: Past) -> Evidence {
   }
 }
 
+// A node's memory, measured as the request is. CPUs that don't divide among the nodes make it err
+// high.
+fn as_requested(asked: Asked, on_a_node: Int, nodes: Int) -> Int {
+  if asked.is_per_cpu { on_a_node.ceil_div(asked.cpus() / nodes) } else { on_a_node }
+}
+
+fn is_spread_evenly(asked: Asked, listed: [Queue]) -> Bool {
+  nodes = asked.nodes() else return false
+  nodes == asked.tasks
+    or fills_its_nodes(asked, listed)
+    or (asked.placement is :per_node(each) and each * nodes == asked.tasks)
+}
+
+// With --mem, a node may have had nearly all of the tasks, and with --mem-per-cpu, just one.
+fn for_the_worst_spread(asked: Asked, past: Past, listed: [Queue]) -> Int {
+  nodes = past.nodes(asked)
+  if nodes == 1 or is_spread_evenly(asked, listed) { return 0 }
+  if asked.is_per_cpu { return past.peak_with(1).ceil_div(asked.cpus_per_task) }
+  min(past.peak_with(asked.tasks - nodes + 1), past.total_memory(asked))
+}
+
+// A --mem-per-cpu covers each task of a step with its own CPUs, up to what the run had for one.
+fn for_the_largest_task(asked: Asked, past: Past) -> Int {
+  if not asked.is_per_cpu { return 0 }
+  largest = past.steps.map(step => step.per_task.kibibytes()).max() else 0
+  min(largest.ceil_div(asked.cpus_per_task), past.total_memory(asked).ceil_div(asked.cpus()))
+}
+
+// The history only gives the whole run's limit, which is shared among the nodes that it asked for.
+fn memory_killed_at(asked: Asked, past: Past) -> Int? {
+  if not past.ran_out_of_memory() { return none }
+  if not asked.is_per_cpu { return past.memory_request(asked) }
+  nodes = asked.nodes() else 1
+  as_requested(asked, (past.memory_request(asked) * asked.cpus()).ceil_div(nodes), nodes)
+}
+
+fn is_success_for_memory(asked: Asked, past: Past) -> Bool {
+  may_share_a_node = not asked.is_per_cpu and asked.nodes() is none and past.nodes(asked) > 1
+  past.ending is :completed and past.is_fully_measured() and not may_share_a_node
+}
+
 fn memory_evidence(asked: Asked, past: Past, listed: [Queue]) -> Evidence {
-  (cpus, nodes) = (asked.tasks * asked.cpus_per_task, past.nodes(asked))
-  var sharers = 1, limit = past.memory_request(asked)
-  if asked.is_per_cpu {
-    // CPUs that don't divide among the nodes make these err high.
-    requested_nodes = asked.nodes() else 1
-    sharers = cpus / nodes
-    limit = (limit * cpus).ceil_div(requested_nodes).ceil_div(cpus / requested_nodes)
-  }
-
-  is_even = asked.nodes() is not none
-    and (nodes == asked.tasks
-      or fills_its_nodes(asked, listed)
-      or (asked.placement is :per_node(each) and each * nodes == asked.tasks))
-  worst = if nodes == 1 or is_even {
-    0
-  } else if asked.is_per_cpu {
-    past.peak_with(1).ceil_div(asked.cpus_per_task)
-  } else {
-    min(past.peak_with(asked.tasks - nodes + 1), past.total_memory(asked))
-  }
-
-  largest_of_a_step = past.steps.map(step => step.per_task.kibibytes()).max() else 0
-  for_a_step = if asked.is_per_cpu {
-    min(largest_of_a_step.ceil_div(asked.cpus_per_task), past.total_memory(asked).ceil_div(cpus))
-  } else {
-    0
-  }
-
-  may_share_a_node = not asked.is_per_cpu and asked.nodes() is none and nodes > 1
+  nodes = past.nodes(asked)
+  if_even = as_requested(asked, past.peak(asked), nodes)
+  at_worst = max(for_the_worst_spread(asked, past, listed), for_the_largest_task(asked, past))
   Evidence {
-    certain: past.largest_task().ceil_div(sharers),
-    possible: max(past.peak(asked).ceil_div(sharers), max(worst, for_a_step)),
-    killed_at: if past.ran_out_of_memory() { limit } else { none },
-    is_success: past.ending is :completed and past.is_fully_measured() and not may_share_a_node,
+    certain: as_requested(asked, past.largest_task(), nodes),
+    possible: max(if_even, at_worst),
+    killed_at: memory_killed_at(asked, past),
+    is_success: is_success_for_memory(asked, past),
   }
 }
 
@@ -431,20 +449,13 @@ test "--min-cut only takes back small cuts, and never stops a script from fittin
 // How a run is listed in the history, and whether the script skips its number.
 data Listing { is_a_copy: Bool, is_a_task: Bool, is_skipped: Bool }
 data Marked { past: Past, listing: Listing }
+type MarkedSuccesses = List<Marked> where it.size <= 4
 
 // A job whose script has #JOBTRIM lines. Its `since` is so many days ago.
-data Family { asked: Asked, successes: Successes, others: List<Marked>, since: DaysAgo? }
+data Family { asked: Asked, successes: MarkedSuccesses, others: List<Marked>, since: DaysAgo? }
 
 fn Family.runs(self) -> List<Marked> {
-  successes = history_of(@successes, []).map(past => Marked {
-    past,
-    listing: Listing {
-      is_a_copy: past.minutes % 2 == 0,
-      is_a_task: past.minutes % 3 == 0,
-      is_skipped: past.minutes % 5 < 2,
-    },
-  })
-
+  successes = @successes.map(run => Marked { ..run, past: as_success(run.past) })
   (successes + @others).map(run => Marked { ..run, past: run.past.in_megabytes() })
 }
 
