@@ -21,44 +21,39 @@
 9. `--min-cut` never holds back a raise, and never makes my request smaller than it would be
    without it.
 10. If I leave my number of nodes to Slurm, I'm never moved to a queue where more of my tasks fit on
-    a node if I use `--mem`, or where fewer do if I use `--mem-per-cpu`. That's at the amount that
-    the new queue would grant, even if `--min-cut` keeps a larger one.
+    a node if I use `--mem`, or where fewer do if I use `--mem-per-cpu`. Both queues are judged at
+    the amount that the new one would grant, even if `--min-cut` keeps a larger one.
 
 ## Other rules
 **Runs**
-- A history with several people's runs is refused unless `--user` picks one. A damaged row anywhere
-  refuses the whole history, since it could be the one with the peak. So does a last row with no
-  newline. A history that stops between two rows can't be told from a complete one.
+- A damaged row anywhere refuses the whole history, since it could be the one with the peak. So does
+  a last row with no newline.
 - A job with no `--job-name` has its file's name. If a script leaves the number of nodes to Slurm,
   runs on any number are comparable.
-- Scripts with the same job name and hardware are the same job, whatever their commands.
 - Without `gres/gpu`, a run's GPUs are the sum of its models' counts. A script's models are those in
   all of its GPU options together. In either, a model with a count of 0 isn't named.
-- The `extern` step only spoils a success if it failed, timed out or ran out of memory. Runs that
-  didn't succeed raise the peak, but unless they ran out, they don't count as enough history.
+- The `extern` step only spoils a success if it failed, timed out or ran out of memory.
+- A comparable run raises the peak even if it didn't succeed.
 - A run whose memory wasn't measured says nothing about memory. If only some of its steps were, they
   raise the peak, but it doesn't count as a success for memory. That ignores the `extern` step, and
   any that took less than a second.
 - A recent kill forbids a cut even if that run had other CPUs, nodes or GPUs. The 30th day still
-  counts as recent, and so does a date in the future. Without `--today`, the date is the local one,
-  and an unknown time zone is refused.
+  counts as recent, and so does a date in the future.
 - A run that ran out of memory in several steps is dated by the last of them to end.
 - A run that's listed twice counts once, with any kill or dead step that either listing shows, even
   if one was made while it was running. But if it's listed as running for longer than it took, it
   was requeued, and that's another run. Each task of an array is a run.
 
 **`#JOBTRIM` lines**
-- They count where `#SBATCH` lines do. `#JOBTRIM` has to be a word of its own, so `#JOBTRIMMED` is
-  just a comment. Blanks separate words, quotes mean nothing, and a word that starts with `#` begins
-  a comment.
+- `#JOBTRIM` has to be a word of its own, so `#JOBTRIMMED` is just a comment. Blanks separate words,
+  quotes mean nothing, and a word that starts with `#` begins a comment.
 - Repeated `like` and `skip` lines add up, and the last `since` counts.
 - A missing or unknown keyword, a missing value, a bad job number, or anything but one real date
   after any `since` refuses the script. Patterns and numbers that match no run are fine.
 - `since` never sets aside a run whose `End` isn't a date.
 - A job number is digits, or two lots of them with `_` between. It's compared as sacct writes it.
-  A COMPLETED run with a step that died isn't a success, so it can be skipped.
-- A run that's set aside isn't comparable, and isn't among those that "had other CPUs". If it ran
-  out recently, it's still named as the reason for no cut.
+- A run that's set aside isn't among those that "had other CPUs". If it ran out recently, it's still
+  named as the reason for no cut.
 - The report's `runs:` line counts runs in any state, and those set aside on any hardware. Neither
   it nor a hint is written into the script.
 - A run with another job name is cited as `job 4138 of align_s2`, with any control characters in
@@ -74,25 +69,22 @@
 - No node counts as having held more than the whole run's limit, unless one task alone was over
   that. If the job asked for several nodes, the same goes for a node's share of that limit, but only
   if a step ran a task on each CPU and those divide evenly among the nodes.
-- For `--mem-per-cpu`, the "up to" peak is at least each numbered step's MaxRSS divided by the
-  script's `--cpus-per-task`, or the run's own limit per CPU if that's less. That limit is ReqTRES's
-  `mem` divided by its `cpu`, and there's none without a `mem`.
-- Tasks are only taken to be spread evenly if the script has one for each node, or fills each node
-  to its `--ntasks-per-node`, or has full nodes. Otherwise `--mem` has to cover a node that had all
-  but one task for each other node, up to the whole job's limit, and `--mem-per-cpu` a node that had
-  just one task.
-- A script has full nodes if it gives `--nodes`, its tasks divide evenly among them, and no listed
-  queue that allows that many nodes, open or not, has the CPUs for one more task on a node.
+- For `--mem-per-cpu`, the "up to" peak includes what rule 1 asks for each task. What a run had per
+  CPU is ReqTRES's `mem` divided by its `cpu`, and there's no such limit without a `mem`.
+- Tasks count as evenly spread if the script has one for each node, or fills each node to its
+  `--ntasks-per-node`. They also do if they divide evenly among its `--nodes`, and no listed queue
+  that allows that many nodes, open or not, has the CPUs for one more task on a node. Otherwise
+  `--mem` has to cover a node that had all but one task for each other node, and `--mem-per-cpu` a
+  node that had just one task.
 - If `--mem` is used and the number of nodes is left to Slurm, successes that were spread over
   several nodes don't count as enough history, since next time the tasks may share one.
 
 **Scripts**
 - As in sbatch, `#SBATCH` lines after the first command are ignored, and the last of a repeated
-  option counts.
+  option counts. `#JOBTRIM` lines there are ignored too.
 - The value of `--comment`, `--wrap`, `--output`, `--error`, `--input` or `--chdir` is never taken
   for an option, even if it looks like one.
 - Time and memory are judged separately, so one may change while the other lacks history.
-- With too little history, not even a kill raises a request.
 - The author's unit is kept however coarse it is, so `--mem=1T` is never trimmed.
 - A missing request isn't added. An unlimited time, a time with `--time-min`, `--mem=0`,
   `--mem-per-gpu` and a `--mem-per-cpu` with `--exclusive` are left alone.
@@ -101,13 +93,11 @@
 - A script that's refused for a link's name is reported under each name that it was given by. Only
   the links on the command line count, and in a chain of them, only the first name and the file's.
   A link to a pipe, as /dev/stdin may be, doesn't count.
-- A script is refused if quotes or a backslash hide the name of an option that matters here.
+- A script is refused if quotes or a backslash hide the name of an option that matters here, or if
+  the seconds of its `--signal` aren't plain digits, even if its time would be left alone.
 - A script needs `--ntasks` or `--ntasks-per-node` if Slurm would otherwise count its tasks from
   sockets, cores, GPUs or a list of nodes.
-- A new comment replaces jobtrim's earlier one on the same subject. A line is taken for jobtrim's if
-  it starts with `# jobtrim: ` and has ` -> ` in it.
-- A script is refused if the seconds of its `--signal` aren't plain digits, even if its time would
-  be left alone.
+- A new comment replaces jobtrim's earlier one on the same subject.
 - If a time, new or kept, less its signal's lead, is below the peak that's shown, its remark ends
   with `; --signal comes before the peak`. Otherwise, with a `--signal`, it ends with
   `; allows for --signal` when the time is cut, or stays with no other reason given.
@@ -122,9 +112,9 @@
   particular nodes, local disk or exclusive use. In a list, it has to fit every queue.
 - A job with enough history moves to an earlier queue that fits even if its requests don't change.
 - For rule 10, the tasks that fit on a node are at most all of the script's. They're counted by
-  CPUs, and with `--mem-per-cpu` by memory too, in both queues at the amount that the other would
-  grant. A script with `--nodes`, `--ntasks-per-node` or just one task doesn't leave its nodes to
-  Slurm. If the rule bars every queue that has room, the script is left alone, and that's reported.
+  CPUs, and with `--mem-per-cpu` by memory too. A script with `--nodes`, `--ntasks-per-node` or just
+  one task doesn't leave its nodes to Slurm. If the rule bars every queue that has room, the script
+  is left alone, and that's reported.
 - If no queue has room for all the headroom, the one that falls least short is chosen. If none has
   room for the peak, and in a cut for the signal's lead too, the whole script is left alone and
   reported.
