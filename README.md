@@ -74,7 +74,8 @@ time zone are wrong.
 - **`--mem-per-cpu`** also has to cover each task of each `srun` step with that task's own CPUs, up
   to what the run had per CPU. That limits a cut, and never causes a raise.
 - A change needs **3 comparable runs** that succeeded or ran out of that resource. A cut needs 3
-  that succeeded, and that the resource hasn't run out in the last **30 days**.
+  that succeeded, and that the resource hasn't run out in the last **30 days**. Time and memory are
+  judged separately, so one may change while the other lacks history.
 - The job goes to the **first open queue** with room for the new requests. If none has, some of the
   headroom is given up, but never any of the peak, nor any of the lead in a cut.
 - If a script **leaves its number of nodes to Slurm,** it isn't moved where more of its tasks fit on
@@ -117,7 +118,7 @@ small, even if nothing else changes. So 4:10:00 is cut to 3:55:00 in a queue tha
 
 ## Limits
 
-jobtrim has never been tried on a real cluster, and none of its test data comes from one.
+None of jobtrim's test data comes from a real cluster, and these limits weren't checked on one.
 
 ### Limits that can get a job killed
 

@@ -2,7 +2,7 @@
 import time { Date }
 import ./units { Amount, Unit }
 
-// A run's highest use. The records don't always give it exactly (see history.stet).
+// A run's highest use. The records don't always give it exactly (see history/memory.stet).
 pub data Peak { at_least: Amount, at_most: Amount } where at_least <= at_most
 
 // A run was killed on this date, because it needed more than `limit`.
